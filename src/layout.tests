@@ -1,0 +1,55 @@
+fn empty() -> Layout { Layout.new(Pair { x: 900, y: 2000 }, 18) }
+
+fn Layout.sizes(self) -> List<(Mm, Mm)> {
+  @openings.map(opening => (opening.size(:x), opening.size(:y)))
+}
+
+expect empty().sizes() == [(864, 1964)]
+expect Layout.new(Pair { x: 36, y: 2000 }, 18) fails :no_room
+
+test "a board takes its thickness out of the opening" {
+  var layout = empty()
+  layout.split(0, :y, 400)
+  layout.split(1, :x, 300.5)
+  expect layout.sizes() == [(864, 382), (282.5, 1564), (563.5, 1564)]
+}
+
+test "a board needs some room on both sides" {
+  var layout = empty()
+  expect layout.split(0, :x, each(-5, 18, 864, 900)) fails :no_room
+}
+
+test "a locked width can't be divided, and passes to both parts of the height" {
+  var layout = empty()
+  layout.toggle_lock(0, :x)
+  expect layout.split(0, :x, 400) fails :locked
+  layout.split(0, :y, 400)
+  expect layout.openings.all(opening => opening.is_locked.x)
+}
+
+test "joining undoes a split" {
+  var layout = empty()
+  axis = each(Axis.all)
+  layout.split(0, axis, 400)
+  layout.join(0, axis)
+  expect layout == empty()
+}
+
+test "a board stays while another ends on it" {
+  var layout = empty()
+  layout.split(0, :y, 400)
+  layout.split(each(0, 1), :x, 300)
+  expect layout.join(0, :y) fails :carries_boards
+}
+
+test "joining keeps a locked width, and is refused by a locked height" {
+  var layout = empty()
+  layout.split(0, :y, 400)
+  index = each(0, 1)
+  for axis in Axis.all { layout.toggle_lock(index, axis) }
+  expect layout.join(0, :y) fails :locked
+
+  layout.toggle_lock(index, :y)
+  layout.join(0, :y)
+  expect layout.openings[0].is_locked == Pair { x: true, y: false }
+}

@@ -1,0 +1,49 @@
+// The straight runs of wood between a layout's openings, before they're cut into boards.
+import ./geometry { Axis, Mm, Point, Side, Span, pair }
+import ./layout { Layout }
+
+pub data Line {
+  axis: Axis,
+  at: Mm,
+  // The positions of the boards at its two ends.
+  span: Span,
+  // The indexes of the openings to its left or below it, and of those on its other side.
+  before: List<Size> = [],
+  after: List<Size> = [],
+}
+
+// The lines that run along `axis`, in order. One is broken in two at a crossing that's in `breaks`.
+pub fn find_lines(layout: Layout, axis: Axis, breaks: Set<Point> = Set()) -> List<Line> {
+  var edges = List<Line>()
+  for index, opening in layout.openings {
+    (span, across) = (layout.bounds(opening, axis), layout.bounds(opening, axis.other()))
+    edges.push(Line { axis, at: across.low, span, after: [index] })
+    edges.push(Line { axis, at: across.high, span, before: [index] })
+  }
+
+  edges.sort_by(edge => (edge.at, edge.span.low))
+
+  var lines = List<Line>()
+  for edge in take edges {
+    if edit lines.last() is some(line) and line.goes_on_to(edge, breaks) {
+      line.span.high = max(line.span.high, edge.span.high)
+      line.before.extend(edge.before)
+      line.after.extend(edge.after)
+    } else {
+      lines.push(edge)
+    }
+  }
+
+  lines
+}
+
+fn Line.goes_on_to(self, edge: Line, breaks: Set<Point>) -> Bool {
+  is_joined = @span.high == edge.span.low and not breaks.has(@end(:high))
+  @at == edge.at and (is_joined or @span.overlaps(edge.span))
+}
+
+pub fn Line.end(self, side: Side) -> Point { pair(@axis, @span.end(side), @at) }
+
+pub fn Line.has(self, point: Point) -> Bool {
+  point.on(@axis.other()) == @at and @span.low <= point.on(@axis) <= @span.high
+}

@@ -22,8 +22,7 @@ pub type Layout {
   // on either side of them add up to the outside size.
   claim every axis: Axis, at: Int {
     if 0 <= at < (@outside.on(axis.other()) - @thickness).units {
-      @thickness.units + @openings.sum(opening => taped(opening.clear, @thickness, axis, at))
-        == @outside.on(axis).units
+      tape(@openings, @thickness, axis, at) == @outside.on(axis).units
     }
   }
 
@@ -32,8 +31,12 @@ fn is_inside(clear: Rect, outside: Pair<Length>, thickness: Length) -> Bool {
     and thickness <= clear.y.low < clear.y.high <= outside.y - thickness
 }
 
-// What an opening and the board before it add to a tape that runs along `axis`, in tenths. A tape
-// that lies on a board's edge measures the openings just past that board.
+// The openings that a tape along `axis` crosses, with one more board than openings, in tenths. A
+// tape that lies along a board measures the openings just past that board.
+spec fn tape(openings: [Opening], thickness: Length, axis: Axis, at: Int) -> Int {
+  thickness.units + openings.sum(opening => taped(opening.clear, thickness, axis, at))
+}
+
 spec fn taped(clear: Rect, thickness: Length, axis: Axis, at: Int) -> Int {
   (along, across) = (clear.on(axis), clear.on(axis.other()))
   if not across.low.units - thickness.units <= at < across.high.units { return 0 }
@@ -49,6 +52,126 @@ pub fn Layout.new(outside: Pair<Length>, thickness: Length) -> Layout {
 
   if not is_inside(clear, outside, thickness) { fail Refusal.no_room }
   Layout { outside, thickness, openings: [Opening { clear }] }
+}
+
+// Checks openings that were worked out elsewhere, or read from a file.
+pub fn Layout.of(outside: Pair<Length>, thickness: Length, take openings: List<Opening>) -> Layout {
+  claim if succeeds {
+    result.outside == outside and result.thickness == thickness and result.openings == openings
+  }
+
+  if not openings.all(opening => is_inside(opening.clear, outside, thickness)) {
+    fail Refusal.no_room
+  }
+
+  if not adds_up(outside, thickness, openings, :x)
+      or not adds_up(outside, thickness, openings, :y)
+      or has_overlap(thickness, openings) {
+    fail Refusal.does_not_add_up
+  }
+
+  Layout { outside, thickness, openings }
+}
+
+// Whether two openings have less than a board between them.
+fn has_overlap(thickness: Length, openings: [Opening]) -> Bool {
+  for index, first in openings {
+    for second in openings[..index] {
+      is_close = Axis.all.all(axis => {
+        (one, other) = (first.clear.on(axis), second.clear.on(axis))
+        one.low < other.high + thickness and other.low < one.high + thickness
+      })
+
+      if is_close { return true }
+    }
+  }
+
+  false
+}
+
+// A tape's reading only changes at the edge of an opening, so it's enough to measure at those.
+fn adds_up(outside: Pair<Length>, thickness: Length, openings: [Opening], axis: Axis) -> Bool {
+  claim every at: Int {
+    if result and 0 <= at < (outside.on(axis.other()) - thickness).units {
+      tape(openings, thickness, axis, at) == outside.on(axis).units
+    }
+  }
+
+  end = outside.on(axis.other()) - thickness
+  length = outside.on(axis)
+  if measure(openings, thickness, axis, 0) != length { return false }
+  for index, opening in openings {
+    invariant every done in openings[..index] {
+      reads_at_edges(openings, thickness, axis, done.clear, end.units, length.units)
+    }
+
+    (low, high) =
+      (opening.clear.on(axis.other()).low - thickness, opening.clear.on(axis.other()).high)
+    if measure(openings, thickness, axis, low) != length { return false }
+    if high < end and measure(openings, thickness, axis, high) != length { return false }
+  }
+
+  prove every at in 0..end.units { tape(openings, thickness, axis, at) == length.units } by {
+    edges_suffice(openings, thickness, axis, end.units, length.units, at)
+  }
+
+  true
+}
+
+fn measure(openings: [Opening], thickness: Length, axis: Axis, at: Mm) -> Mm {
+  claim result.units == tape(openings, thickness, axis, at.units)
+
+  var total: Mm = thickness
+  for index, opening in openings {
+    invariant total.units == tape(openings[..index], thickness, axis, at.units)
+
+    across = opening.clear.on(axis.other())
+    if across.low - thickness <= at < across.high { total += opening.size(axis) + thickness }
+  }
+
+  total
+}
+
+spec fn reads_at_edges(
+  openings: [Opening],
+  thickness: Length,
+  axis: Axis,
+  clear: Rect,
+  end: Int,
+  length: Int,
+) -> Bool {
+  across = clear.on(axis.other())
+  tape(openings, thickness, axis, across.low.units - thickness.units) == length
+    and (across.high.units >= end or tape(openings, thickness, axis, across.high.units) == length)
+}
+
+proof fn edges_suffice(
+  openings: [Opening],
+  thickness: Length,
+  axis: Axis,
+  end: Int,
+  length: Int,
+  at: Int,
+) {
+  require 0 <= at < end and tape(openings, thickness, axis, 0) == length
+  require every opening in openings {
+    reads_at_edges(openings, thickness, axis, opening.clear, end, length)
+  }
+
+  claim tape(openings, thickness, axis, at) == length
+
+  is_edge = any opening in openings {
+    taped(opening.clear, thickness, axis, at) != taped(opening.clear, thickness, axis, at - 1)
+  }
+
+  if at > 0 and not is_edge {
+    edges_suffice(openings, thickness, axis, end, length, at - 1)
+    sum_same(
+      openings,
+      opening => taped(opening.clear, thickness, axis, at),
+      opening => taped(opening.clear, thickness, axis, at - 1),
+    )
+  }
 }
 
 // The positions of the boards before and after an opening.

@@ -53,3 +53,21 @@ test "joining keeps a locked width, and is refused by a locked height" {
   layout.join(0, :y)
   expect layout.openings[0].is_locked == Pair { x: true, y: false }
 }
+
+test "openings from elsewhere are accepted only if they fill the case" {
+  var layout = empty()
+  layout.split(0, :y, 400)
+  layout.split(1, :x, 300)
+  expect Layout.of(layout.outside, 18, layout.openings) == layout
+  expect Layout.of(layout.outside, 18, copy layout.openings[..each(0..3)]) fails :does_not_add_up
+
+  var changed = copy layout.openings
+  changed[1].clear.x.high += each(0.1, -0.1)
+  expect Layout.of(layout.outside, 18, changed) fails :does_not_add_up
+}
+
+test "openings that add up but lie on each other are refused" {
+  (low, high) = (Span { low: 10, high: 50 }, Span { low: 60, high: 100 })
+  diagonal = [low, low, high, high].map(span => Opening { clear: Pair { x: span, y: span } })
+  expect Layout.of(Pair { x: 110, y: 110 }, 10, diagonal) fails :does_not_add_up
+}

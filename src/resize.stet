@@ -1,0 +1,158 @@
+// Moves a layout's boards while its locked openings keep their sizes. Openings keep their indexes.
+import ./geometry { Axis, Length, Mm, Pair, Point, Side, Span, pair }
+import ./layout { Layout, Opening, keeps_locks }
+import ./lines { Line, find_lines }
+import ./refusal { Refusal }
+import ./spacing { Gap }
+
+const smallest_opening: Mm = 0.1
+
+// Fits the layout to another alcove or stock. The unlocked openings share the difference in
+// proportion to their sizes. Boards that are in line stay so, unless the locks can only be kept by
+// letting them part at the crossings in `breaks`.
+pub fn refit(
+  layout: Layout,
+  outside: Pair<Length>,
+  thickness: Length,
+  breaks: Pair<Set<Point>>,
+) -> Layout {
+  claim if succeeds { result.outside == outside and result.thickness == thickness }
+  claim if succeeds { keeps_locks(layout.openings, result.openings) }
+
+  widths = refit_axis(layout, :x, outside.x, thickness, breaks.y)
+  heights = refit_axis(layout, :y, outside.y, thickness, breaks.x)
+  Layout.of(outside, thickness, with_spans(layout.openings, Pair { x: widths, y: heights }))
+}
+
+fn refit_axis(
+  layout: Layout,
+  axis: Axis,
+  outside: Length,
+  thickness: Length,
+  breaks: Set<Point>,
+) -> List<Span> {
+  claim if succeeds { suits_locks(layout, axis, result) }
+
+  has_locks = layout.openings.any(opening => opening.is_locked.on(axis))
+  share_out(layout, axis, outside, thickness, Set())
+    else share_out(layout, axis, outside, thickness, breaks)
+    else fail if has_locks { Refusal.locked } else { Refusal.no_room }
+}
+
+// Puts each board as far through its new leeway as it was through its old one.
+fn share_out(
+  layout: Layout,
+  axis: Axis,
+  outside: Length,
+  thickness: Length,
+  breaks: Set<Point>,
+) -> List<Span>? {
+  claim if result is some(spans) { suits_locks(layout, axis, spans) }
+
+  lines = find_lines(layout, axis.other(), breaks)
+  last = layout.last_position(axis)
+  old_gaps = find_gaps(layout, axis, lines, layout.thickness)
+  before = spacing.leeway(lines.map(line => limit(line, last, last)), old_gaps)
+    else panic("a layout meets its own gaps")
+
+  gaps = find_gaps(layout, axis, lines, thickness)
+  limits = lines.map(line => limit(line, last, outside - thickness))
+  after = try spacing.leeway(limits, gaps)
+  wanted =
+    List.filled_by(lines.size, index => rescale(lines[index].at, before[index], after[index]))
+  clear_spans(gaps, try spacing.place(wanted, limits, gaps), thickness)
+}
+
+// The outer boards stay against the alcove, and the others stay between them.
+fn limit(line: Line, old_last: Mm, last: Mm) -> Span {
+  Span {
+    low: if line.at == old_last { last } else { 0 },
+    high: if line.at == 0 { 0 } else { last },
+  }
+}
+
+fn rescale(at: Mm, from: Span, to: Span) -> Mm {
+  if from.size() == 0 { return to.middle() }
+  offset = to.size().mul_div_decimal(at - from.low, from.size(), :half_up)
+    else panic("the offset is within its span")
+  to.low + offset
+}
+
+// Moves the board on one side of an opening, along with any that locked openings tie to it. It
+// parts from the boards that it's in line with at the crossings in `breaks`.
+pub fn shift(
+  layout: Layout,
+  index: Size,
+  axis: Axis,
+  side: Side,
+  distance: Mm,
+  breaks: Set<Point>,
+) -> Layout {
+  claim if succeeds { keeps_locks(layout.openings, result.openings) }
+
+  lines = find_lines(layout, axis.other(), breaks)
+  moved = lines.find_where(line => if side is :low {
+    line.after.has(index)
+  } else {
+    line.before.has(index)
+  }) else panic("an opening has a board on every side")
+
+  last = layout.last_position(axis)
+  target = lines[moved].at + distance
+  if lines[moved].at == 0 or lines[moved].at == last { fail Refusal.outer_board }
+  if not 0 < target < last { fail Refusal.no_room }
+
+  var limits = lines.map(line => limit(line, last, last))
+  limits[moved] = Span { low: target, high: target }
+  gaps = find_gaps(layout, axis, lines, layout.thickness)
+
+  // Only locks pull other boards along. If the board runs into another, Layout.of refuses it.
+  positions = spacing.place(lines.map(line => line.at), limits, gaps.filter(gap => gap.is_exact))
+    else fail Refusal.locked
+  along = clear_spans(gaps, positions, layout.thickness)
+  across = layout.openings.map(opening => opening.clear.on(axis.other()))
+  Layout.of(
+    layout.outside,
+    layout.thickness,
+    with_spans(layout.openings, pair(axis, along, across)),
+  )
+}
+
+// What each opening asks of the two lines that it lies between.
+fn find_gaps(layout: Layout, axis: Axis, lines: [Line], thickness: Length) -> List<Gap> {
+  claim result.size == layout.openings.size
+  claim every index, opening in layout.openings {
+    if opening.is_locked.on(axis) {
+      result[index].is_exact and result[index].size == opening.size(axis) + thickness
+    }
+  }
+
+  var low = List<Size>.filled(layout.openings.size, 0), high = copy low
+  for number, line in lines {
+    for index in line.after { low[index] = number }
+    for index in line.before { high[index] = number }
+  }
+
+  List.filled_by(layout.openings.size, index => {
+    is_exact = layout.openings[index].is_locked.on(axis)
+    clear = if is_exact { layout.openings[index].size(axis) } else { smallest_opening }
+    Gap { low: low[index], high: high[index], size: clear + thickness, is_exact }
+  })
+}
+
+fn clear_spans(gaps: [Gap], positions: [Mm], thickness: Length) -> List<Span> {
+  gaps.map(gap => Span { low: positions[gap.low] + thickness, high: positions[gap.high] })
+}
+
+fn with_spans(openings: [Opening], spans: Pair<List<Span>>) -> List<Opening> {
+  List.filled_by(openings.size, index => {
+    Opening { ..openings[index], clear: Pair { x: spans.x[index], y: spans.y[index] } }
+  })
+}
+
+spec fn suits_locks(layout: Layout, axis: Axis, spans: [Span]) -> Bool {
+  spans.size == layout.openings.size and every index, opening in layout.openings {
+    was = opening.clear.on(axis)
+    if opening.is_locked.on(axis) { spans[index].high - spans[index].low == was.high - was.low }
+  }
+}

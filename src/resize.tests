@@ -1,0 +1,59 @@
+const alcove: Pair<Length> = Pair { x: 900, y: 1080 }
+
+// Openings of 200, 300 and 500, from the bottom up.
+fn tower(locked: [Size]) -> Layout {
+  var layout = Layout.new(alcove, 20)
+  layout.split(0, :y, 220)
+  layout.split(1, :y, 540)
+  for index in locked { layout.toggle_lock(index, :y) }
+  layout
+}
+
+fn heights(layout: Layout) -> List<Mm> { layout.openings.map(opening => opening.size(:y)) }
+
+fn restocked(layout: Layout, thickness: Length) -> Layout {
+  refit(layout, alcove, thickness, Pair { x: Set(), y: Set() })
+}
+
+test "unlocked openings share a change of thickness in proportion" {
+  expect heights(restocked(tower([]), 25)) == [196, 294, 490]
+  expect heights(restocked(tower([2]), 25)) == [192, 288, 500]
+  expect heights(restocked(tower([1]), 13)) == [208, 300, 520]
+  expect heights(restocked(tower([0, 2]), 25)) == [200, 280, 500]
+}
+
+test "a thickness is refused if nothing can take it up" {
+  expect restocked(tower([0, 1, 2]), each(19.9, 20.1)) fails :locked
+  expect restocked(tower([0, 1, 2]), 20) == tower([0, 1, 2])
+  expect heights(restocked(tower([0, 2]), 94.9)) == [200, 0.4, 500]
+  expect restocked(tower([0, 2]), 95) fails :locked
+  expect restocked(tower([]), each(270, 100_000)) fails :no_room
+}
+
+test "shelves stay in line, and part only if the locks need that" {
+  var layout = Layout.new(alcove, 20)
+  layout.split(0, :x, 400)
+  layout.split(0, :y, 540)
+  layout.split(1, :y, 540)
+  layout.split(0, :y, 220)
+  for index in [0, 4] { layout.toggle_lock(index, :y) }
+  crossing: Point = Pair { x: 400, y: 540 }
+  breaks = Pair { x: Set.of([crossing]), y: Set<Point>() }
+  expect heights(refit(layout, alcove, 25, breaks)) == [200, 525, 480, 480, 300]
+
+  layout.toggle_lock(1, :y)
+  expect heights(refit(layout, alcove, 25, breaks)) == [200, 520, 480, 485, 300]
+  expect restocked(layout, 25) fails :locked
+}
+
+test "a moved shelf takes a locked opening with it" {
+  expect heights(shift(tower([]), 0, :y, :high, 50, Set())) == [250, 250, 500]
+  expect heights(shift(tower([1]), 0, :y, :high, 50, Set())) == [250, 300, 450]
+  expect heights(shift(tower([1]), 2, :y, :low, -50, Set())) == [150, 300, 550]
+}
+
+test "a shelf isn't moved against a lock, into another or away from the alcove" {
+  expect shift(tower([1, 2]), 0, :y, :high, 1, Set()) fails :locked
+  expect shift(tower([]), 0, :y, :high, each(300, 500, -200, 9000), Set()) fails :no_room
+  expect shift(tower([]), 0, :y, :low, 1, Set()) fails :outer_board
+}

@@ -182,6 +182,13 @@ pub fn Layout.bounds(self, opening: Opening, axis: Axis) -> Span {
 // The position of the right side, or of the top.
 pub fn Layout.last_position(self, axis: Axis) -> Mm { @outside.on(axis) - @thickness }
 
+// An opening to the left of, or below, the board that runs along `axis` over this span.
+pub fn Layout.opening_before(self, axis: Axis, at: Mm, span: Span) -> Size? {
+  @openings.find_where(opening => {
+    opening.clear.on(axis.other()).high == at and @bounds(opening, axis).overlaps(span)
+  })
+}
+
 pub fn Layout.toggle_lock(edit self, index: Size, axis: Axis) {
   @openings[index].is_locked.on(axis) = not @openings[index].is_locked.on(axis)
 }

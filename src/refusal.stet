@@ -4,5 +4,11 @@ pub table Refusal | message: Str {
   locked          | "A locked opening would have to change. Unlock one first."
   outer_board     | "The outer boards stay against the alcove."
   carries_boards  | "Other boards end on this one. Remove them first."
+  nothing_beyond  | "There's no opening past that end."
+  groove_too_deep | "A groove has to be shallower than the stock is thick."
+  grooves_meet    | "Grooves from both faces would cut a board in two. Make them shallower."
+  joints_clash    | "A board would be cut where another meets it from the other side."
+  joints_differ   | "That would line up two joints that are made differently."
+  wrong_joints    | "The joints aren't where the boards meet."
   does_not_add_up | "The openings and boards don't add up to the outside size."
 }

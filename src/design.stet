@@ -1,0 +1,200 @@
+// A whole bookcase, and the changes that can be made to it. A refused change alters nothing.
+import ./geometry { Axis, Length, Mm, Pair, Point, Side, Span, pair }
+import ./layout { Layout, Opening, keeps_locks }
+import ./lines { Line, find_lines }
+import ./refusal { Refusal }
+import ./resize
+
+// What every board has in common, apart from the layout's thickness.
+pub data Stock { depth: Length = 330, groove_depth: Length = 6 }
+
+// Where an upright meets a level board. The one that runs along `through` continues, and the other
+// stops against it, or sits in a groove in it.
+pub data Joint { through: Axis, is_grooved: Bool = false }
+
+// There's a joint at each corner of each opening, under the positions of its two boards.
+pub type Joints = Map<Point, Joint>
+
+pub type Design {
+  pub readonly layout: Layout,
+  pub readonly stock: Stock,
+  pub readonly joints: Joints,
+}
+  // No groove goes right through its board.
+  claim @stock.groove_depth < @layout.thickness
+
+// An empty case, whose sides run from the floor to the top.
+pub fn Design.new(outside: Pair<Length>, thickness: Length, stock: Stock = Stock {}) -> Design {
+  layout = Layout.new(outside, thickness)
+  Design.of(layout, stock, Map.of(corners(layout), point => (point, Joint { through: :y })))
+}
+
+pub fn Design.of(take layout: Layout, stock: Stock, take joints: Joints) -> Design {
+  claim if succeeds { result.layout == layout and result.stock == stock }
+
+  if stock.groove_depth >= layout.thickness { fail Refusal.groove_too_deep }
+  if Set.of(corners(layout)) != Set.of(joints.keys()) { fail Refusal.wrong_joints }
+  design = Design { layout, stock, joints }
+  for axis in Axis.all {
+    for line in find_lines(design.layout, axis) { design.check_joints(line) }
+  }
+
+  design
+}
+
+// Four points for each opening, in the order of the openings.
+fn corners(layout: Layout) -> List<Point> {
+  var points = List<Point>()
+  for opening in layout.openings {
+    (across, up) = (layout.bounds(opening, :x), layout.bounds(opening, :y))
+    for x in [across.low, across.high] {
+      for y in [up.low, up.high] { points.push(Pair { x, y }) }
+    }
+  }
+
+  points
+}
+
+// Boards that meet a line from opposite sides, within a thickness of each other, share its wood.
+fn Design.check_joints(self, line: Line) {
+  meetings = line.meetings(@layout)
+  for index in 1..meetings.size {
+    (low, high) = (meetings[index - 1], meetings[index])
+    if high - low > @layout.thickness { continue }
+
+    both = [low, high].map(at => @joint(pair(line.axis, at, line.at)))
+    if low != high and both.any(joint => joint.through != line.axis) { fail Refusal.joints_clash }
+    if both.all(joint => joint.through == line.axis and joint.is_grooved)
+        and @stock.groove_depth * 2 >= @layout.thickness {
+      fail Refusal.grooves_meet
+    }
+  }
+}
+
+pub fn Design.joint(self, point: Point) -> Joint {
+  @joints.get(point) else panic("every corner of an opening has a joint")
+}
+
+// The joints at which boards that run along `axis` stop.
+pub fn Design.stops(self, axis: Axis) -> Set<Point> {
+  Set.of(@joints.keys().filter(point => @joint(point).through != axis))
+}
+
+pub fn Design.set_joint(edit self, point: Point, joint: Joint) {
+  claim @layout == old @layout
+  claim if fails { identical(self, old self) }
+
+  var joints = copy @joints
+  joints[point] = joint
+  self = Design.of(copy @layout, @stock, joints)
+}
+
+pub fn Design.toggle_lock(edit self, index: Size, axis: Axis) { @layout.toggle_lock(index, axis) }
+
+// Divides an opening's width or height into equal parts, to the nearest tenth, with `count` boards.
+pub fn Design.divide(edit self, index: Size, axis: Axis, count: Size = 1) {
+  claim keeps_locks(old @layout.openings, @layout.openings)
+  claim if fails { identical(self, old self) }
+
+  var layout = copy @layout
+  bounds = layout.bounds(layout.openings[index], axis)
+  for number in reverse 0..count {
+    invariant keeps_locks(@layout.openings, layout.openings)
+
+    layout.split(index, axis, bounds.low + (bounds.size() * (number + 1)).div(count + 1, :half_up))
+  }
+
+  self = @redrawn(layout, Joint { through: axis })
+}
+
+// Adds a board in line with one that runs along `axis`, across the opening past its end.
+pub fn Design.extend(edit self, axis: Axis, end: Point, side: Side) {
+  claim keeps_locks(old @layout.openings, @layout.openings)
+  claim if fails { identical(self, old self) }
+
+  var layout = copy @layout
+  at = end.on(axis.other())
+  index = layout.openings.find_where(opening => {
+    across = layout.bounds(opening, axis.other())
+    layout.bounds(opening, axis).end(side.other()) == end.on(axis) and across.low < at < across.high
+  }) else fail Refusal.nothing_beyond
+
+  layout.split(index, axis.other(), at)
+  self = @redrawn(layout, Joint { through: axis.other() })
+}
+
+// Takes out the board that runs along `axis` between two joints.
+pub fn Design.remove(edit self, axis: Axis, at: Mm, span: Span) {
+  claim if fails { identical(self, old self) }
+
+  var layout = copy @layout
+  if at == 0 or at == layout.last_position(axis.other()) { fail Refusal.outer_board }
+  while layout.opening_before(axis, at, span) is some(index) { layout.join(index, axis.other()) }
+  self = Design.of(layout, @stock, Map.of(corners(layout), point => (point, @joint(point))))
+}
+
+// This design with more boards in it, whose new joints are all alike.
+fn Design.redrawn(self, layout: Layout, new_joint: Joint) -> Design {
+  Design.of(
+    layout,
+    @stock,
+    Map.of(corners(layout), point => (point, @joints.get(point) else new_joint)),
+  )
+}
+
+// Moves the board that runs along `axis` between two joints.
+pub fn Design.move(edit self, axis: Axis, at: Mm, span: Span, distance: Mm) {
+  claim keeps_locks(old @layout.openings, @layout.openings)
+  claim if fails { identical(self, old self) }
+
+  index = @layout.opening_before(axis, at, span) else fail Refusal.outer_board
+  layout = resize.shift(@layout, index, axis.other(), :high, distance, @stops(axis))
+  self = @moved_to(layout, @stock)
+}
+
+// Moves the board above or to the right of an opening, or the other one if that can't move.
+pub fn Design.set_size(edit self, index: Size, axis: Axis, size: Length) {
+  claim keeps_locks(old @layout.openings, @layout.openings)
+  claim if fails { identical(self, old self) }
+
+  growth = size - @layout.openings[index].size(axis)
+  if growth == 0 { return }
+  self = @stretched(index, axis, :high, growth) catch first {
+    @stretched(index, axis, :low, -growth) catch second {
+      fail if first is :outer_board { second } else { first }
+    }
+  }
+}
+
+fn Design.stretched(self, index: Size, axis: Axis, side: Side, distance: Mm) -> Design {
+  layout = resize.shift(@layout, index, axis, side, distance, @stops(axis.other()))
+
+  // If locks tie its two boards together, the opening has moved and not grown.
+  if layout.openings[index].size(axis) == @layout.openings[index].size(axis) { fail Refusal.locked }
+  @moved_to(layout, @stock)
+}
+
+// Changes the alcove or the stock.
+pub fn Design.refit(edit self, outside: Pair<Length>, thickness: Length, stock: Stock) {
+  claim if succeeds {
+    @layout.outside == outside and @layout.thickness == thickness and @stock == stock
+  }
+
+  claim keeps_locks(old @layout.openings, @layout.openings)
+  claim if fails { identical(self, old self) }
+
+  breaks = Pair { x: @stops(:x), y: @stops(:y) }
+  self = @moved_to(resize.refit(@layout, outside, thickness, breaks), stock)
+}
+
+// Carries each joint to its place in a layout that has the same openings.
+fn Design.moved_to(self, layout: Layout, stock: Stock) -> Design {
+  var joints = Joints()
+  from = corners(@layout)
+  for index, point in corners(layout) {
+    joint = @joint(from[index])
+    if joints.get_or_insert(point, joint) != joint { fail Refusal.joints_differ }
+  }
+
+  Design.of(layout, stock, joints)
+}

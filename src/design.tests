@@ -1,0 +1,90 @@
+import ./samples { empty_case, four_square, point }
+
+const left_bay = Span { low: 0, high: 500 }
+
+fn Design.sizes(self, axis: Axis) -> List<Mm> {
+  @layout.openings.map(opening => opening.size(axis))
+}
+
+test "boards are spaced evenly, to the nearest tenth" {
+  var design = empty_case()
+  design.divide(0, :y, 2)
+  expect design.sizes(:y) == [313.3, 313.3, 313.4]
+}
+
+test "a new board stops against those that were there" {
+  design = four_square()
+  expect design.joints.size == 9
+  expect design.joint(point(500, 0)) == Joint { through: :x }
+  expect design.joint(point(500, 500)) == Joint { through: :y }
+}
+
+test "a shelf that stops at a crossing moves alone, and one that runs through moves whole" {
+  var design = four_square()
+  design.set_size(0, :y, 300)
+  expect design.sizes(:y) == [300, 480, 660, 480]
+
+  design = four_square()
+  design.set_joint(point(500, 500), Joint { through: :x })
+  design.set_size(2, :y, 300)
+  expect design.sizes(:y) == [660, 660, 300, 300]
+}
+
+test "a size isn't set against its own lock or a neighbour's" {
+  var design = empty_case()
+  design.divide(0, :x, 2)
+  design.divide(2, :y)
+  design.toggle_lock(2, :x)
+  expect design.set_size(each(2, 3), :x, 200) fails :locked
+}
+
+test "a joint goes with its board, and only merges with one like it" {
+  var design = four_square()
+  grooved = Joint { through: :y, is_grooved: true }
+  design.move(:x, 500, left_bay, 100)
+  design.set_joint(point(500, 600), grooved)
+  design.move(:x, 600, left_bay, 100)
+  expect design.joint(point(500, 700)) == grooved
+  expect design.move(:x, 700, left_bay, -200) fails :joints_differ
+
+  design.set_joint(point(500, 500), grooved)
+  design.move(:x, 700, left_bay, -200)
+  expect design.layout == four_square().layout
+}
+
+test "a shelf can't cut an upright where a staggered shelf meets it" {
+  var design = four_square()
+  step: Mm = each(0.1, 20, -20)
+  design.move(:x, 500, left_bay, step)
+  expect design.set_joint(point(500, 500 + step), Joint { through: :x }) fails :joints_clash
+}
+
+test "grooves never cut a board in two" {
+  var design = four_square()
+  outside = design.layout.outside
+  expect design.refit(outside, 6, Stock {}) fails :groove_too_deep
+
+  design.set_joint(point(0, 500), Joint { through: :y, is_grooved: true })
+  design.refit(outside, 12, Stock {})
+  expect design.set_joint(point(504, 504), Joint {
+    through: each(:x, :y),
+    is_grooved: true,
+  }) fails :grooves_meet
+}
+
+test "a removed shelf comes back by extending its neighbour" {
+  var design = four_square()
+  design.remove(:x, 500, left_bay)
+  expect design.joints.size == 8
+  expect design.extend(:x, point(1000, 500), :high) fails :nothing_beyond
+  design.extend(:x, point(500, 500), :low)
+  expect design.joints == four_square().joints and design.sizes(:y) == [480, 480, 480, 480]
+}
+
+test "removing a divider joins the shelves on its two sides" {
+  var design = four_square()
+  whole = Span { low: 0, high: 1000 }
+  expect design.remove(:y, each(0, 1000), whole) fails :outer_board
+  design.remove(:y, 500, whole)
+  expect design.sizes(:x) == [980, 980]
+}

@@ -1,4 +1,4 @@
-import ./samples { empty_case, four_square, point }
+import ./samples { Edit, apply, empty_case, four_square, point }
 
 const left_bay = Span { low: 0, high: 500 }
 
@@ -87,4 +87,31 @@ test "removing a divider joins the shelves on its two sides" {
   expect design.remove(:y, each(0, 1000), whole) fails :outer_board
   design.remove(:y, 500, whole)
   expect design.sizes(:x) == [980, 980]
+}
+
+test "any edit keeps the locks, does what it says, and is only refused for a reason of the user's" (
+  steps: List<Edit>,
+) {
+  var design = four_square()
+  for step in steps {
+    before = copy design
+    apply(edit design, step) catch refusal {
+      expect refusal is not :does_not_add_up | :wrong_joints
+      continue
+    }
+
+    if step is :lock(_, _) { continue }  // This is how the user unlocks an opening.
+    for axis in Axis.all {
+      for was in before.layout.openings.filter(opening => opening.is_locked.on(axis)) {
+        expect design.layout.openings.any(
+          now => now.is_locked.on(axis) and now.size(axis) == was.size(axis)
+        )
+      }
+    }
+
+    if step is :set_size(opening, axis, size) {
+      expect design.sizes(axis)[Int(opening) % design.layout.openings.size].units
+        == 50 * (Int(size) + 1)
+    }
+  }
 }

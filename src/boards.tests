@@ -1,0 +1,80 @@
+import ./geometry { Rect }
+import ./samples { Edit, empty_case, four_square, jointed, point }
+
+fn lengths(design: Design, axis: Axis) -> List<Mm> {
+  cut_boards(design, axis).map(board => board.length())
+}
+
+test "a corner's choice moves a thickness from one board to the other" {
+  var design = empty_case()
+  expect lengths(design, :y) == [1020, 1020] and lengths(design, :x) == [980, 980]
+  design.set_joint(point(0, 1000), Joint { through: :x })
+  expect lengths(design, :y) == [1000, 1020] and lengths(design, :x) == [980, 1000]
+  design.set_joint(point(0, 1000), Joint { through: :x, is_grooved: true })
+  expect lengths(design, :y) == [1006, 1020] and lengths(design, :x) == [980, 1000]
+}
+
+test "the board that stops at a crossing becomes two" {
+  var design = four_square()
+  expect lengths(design, :y) == [1020, 980, 1020] and lengths(design, :x) == [980, 480, 480, 980]
+  design.set_joint(point(500, 500), Joint { through: :x, is_grooved: true })
+  expect lengths(design, :y) == [1020, 486, 486, 1020] and lengths(design, :x) == [980, 980, 980]
+}
+
+test "a groove is measured from the board's cut end, which may itself be in a groove" {
+  var design = four_square()
+  design.set_joint(point(500, 500), Joint { through: :y, is_grooved: true })
+  design.set_joint(point(500, 0), Joint { through: :x, is_grooved: true })
+  grooves = Parts(design).grooves(1)
+  expect grooves.map(groove => (groove.face(), groove.offset)) == [(:low, 486), (:high, 486)]
+}
+
+test "a new thickness changes every length that it affects" {
+  var design = four_square()
+  design.toggle_lock(0, :x)
+  design.refit(design.layout.outside, 25.5, design.stock)
+  expect lengths(design, :y) == [1020, 969, 1020] and lengths(design, :x) == [969, 480, 463.5, 969]
+}
+
+// The front view as rectangles that are added (1) or cut away (-1).
+fn layers(design: Design) -> List<(Rect, Int)> {
+  parts = Parts(design)
+  (thickness, depth) = (design.layout.thickness, design.stock.groove_depth)
+  var found = design.layout.openings.map(opening => (opening.clear, 1))
+  for index, board in parts.boards {
+    found.push(
+      (pair(board.axis, board.extent, Span { low: board.at, high: board.at + thickness }), 1)
+    )
+    for groove in parts.grooves(index) {
+      start = board.extent.low + groove.offset
+      expect 0 <= groove.offset <= board.length() - thickness
+      floor = if groove.face() is :low { board.at } else { board.at + thickness - depth }
+      along = Span { low: start, high: start + thickness }
+      found.push((pair(board.axis, along, Span { low: floor, high: floor + depth }), -1))
+    }
+  }
+
+  found
+}
+
+// Rectangles cancel out everywhere just when their corners do, with opposite signs on neighbours.
+test "boards, less their grooves, and openings cover the alcove exactly once" (
+  steps: List<Edit>,
+  joints: [Joint; 7],
+) {
+  design = jointed(steps, joints)
+  outside = design.layout.outside
+  alcove = pair(:x, Span { low: 0, high: outside.x }, Span { low: 0, high: outside.y })
+  var corners = Map<Point, Int>()
+  for (rect, sign) in layers(design) + [(alcove, -1)] {
+    expect rect.x.size() > 0 and rect.y.size() > 0
+    for across in Side.all {
+      for up in Side.all {
+        corner = point(rect.x.end(across), rect.y.end(up))
+        corners.get_or_insert(corner, 0) += if across == up { sign } else { -sign }
+      }
+    }
+  }
+
+  expect corners.all((_, count) => count == 0)
+}

@@ -4,6 +4,7 @@ import ./layout { Layout, Opening, keeps_locks }
 import ./lines { Line, find_lines }
 import ./refusal { Refusal }
 import ./resize
+import ./things { Spare, Thing }
 
 // What every board has in common, apart from the layout's thickness.
 pub data Stock { depth: Length = 330, groove_depth: Length = 6 }
@@ -90,6 +91,21 @@ pub fn Design.set_joint(edit self, point: Point, joint: Joint) {
 }
 
 pub fn Design.toggle_lock(edit self, index: Size, axis: Axis) { @layout.toggle_lock(index, axis) }
+
+pub fn Design.drop_in(edit self, index: Size, thing: Thing) {
+  @layout.set_things(index, @layout.openings[index].things + [thing])
+}
+
+// Takes out whatever was last dropped into an opening.
+pub fn Design.take_out(edit self, index: Size) {
+  var rest = copy @layout.openings[index].things
+  _ = rest.pop() else fail Refusal.empty_opening
+  @layout.set_things(index, rest)
+}
+
+pub fn Design.spare(self, opening: Opening) -> Spare {
+  things.spare(opening.things, opening.size(:x), opening.size(:y), @stock.depth)
+}
 
 // Divides an opening's width or height into equal parts, to the nearest tenth, with `count` boards.
 pub fn Design.divide(edit self, index: Size, axis: Axis, count: Size = 1) {

@@ -115,3 +115,17 @@ test "any edit keeps the locks, does what it says, and is only refused for a rea
     }
   }
 }
+
+test "things stay under a new shelf, and are put together when it's removed" {
+  var design = empty_case()
+  design.drop_in(0, things.catalogue[0])
+  design.divide(0, :y)
+  design.drop_in(1, things.catalogue[1])
+  design.set_size(0, :y, 300)
+  expect design.layout.openings.map(opening => design.spare(opening).fits()) == [false, true]
+
+  design.remove(:x, 320, Span { low: 0, high: 1000 })
+  expect design.layout.openings[0].things == things.catalogue[..2]
+  for _ in 0..2 { design.take_out(0) }
+  expect design.take_out(0) fails :empty_opening
+}

@@ -2,11 +2,13 @@
 // what lies between the openings. A board's position is that of its left or lower face.
 import ./geometry { Axis, Length, Mm, Pair, Rect, Span }
 import ./refusal { Refusal }
+import ./things { Thing }
 
 pub data Opening {
   // The space between the faces of its four boards.
   clear: Rect,
   is_locked: Pair<Bool> = Pair { x: false, y: false },
+  things: List<Thing> = [],
 }
 
 pub fn Opening.size(self, axis: Axis) -> Mm { @clear.on(axis).size() }
@@ -193,8 +195,12 @@ pub fn Layout.toggle_lock(edit self, index: Size, axis: Axis) {
   @openings[index].is_locked.on(axis) = not @openings[index].is_locked.on(axis)
 }
 
+pub fn Layout.set_things(edit self, index: Size, take things: List<Thing>) {
+  @openings[index].things = things
+}
+
 // Divides an opening's width (x) or height (y) with a board. The left or lower part keeps the
-// index, and the other part becomes the last opening.
+// index and the things, and the other part becomes the last opening.
 pub fn Layout.split(edit self, index: Size, axis: Axis, at: Mm) {
   claim keeps_locks(old @openings, @openings)
 
@@ -206,6 +212,7 @@ pub fn Layout.split(edit self, index: Size, axis: Axis, at: Mm) {
 
   before.clear.on(axis).high = at
   after.clear.on(axis).low = at + @thickness
+  after.things.clear()
   @openings[index] = before
   @openings.push(after)
 }
@@ -236,6 +243,7 @@ pub fn Layout.join(edit self, index: Size, axis: Axis) {
   var joined = copy first
   joined.clear.on(axis).high = second.clear.on(axis).high
   if second.is_locked.on(axis.other()) { joined.is_locked.on(axis.other()) = true }
+  joined.things.extend(second.things)
   @openings[index] = joined
   _ = @openings.remove(next)
 }

@@ -5,6 +5,7 @@ pub table Refusal | message: Str {
   outer_board     | "The outer boards stay against the alcove."
   carries_boards  | "Other boards end on this one. Remove them first."
   nothing_beyond  | "There's no opening past that end."
+  empty_opening   | "There's nothing in this opening."
   groove_too_deep | "A groove has to be shallower than the stock is thick."
   grooves_meet    | "Grooves from both faces would cut a board in two. Make them shallower."
   joints_clash    | "A board would be cut where another meets it from the other side."

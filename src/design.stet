@@ -6,8 +6,17 @@ import ./refusal { Refusal }
 import ./resize
 import ./things { Spare, Thing }
 
-// What every board has in common, apart from the layout's thickness.
-pub data Stock { depth: Length = 330, groove_depth: Length = 6 }
+// A figure from a material's data sheet. The limit only keeps the arithmetic in range.
+pub type Figure = Int where 1 <= it <= 1_000_000
+
+// What every board has in common, apart from the layout's thickness. The defaults suit plywood.
+pub data Stock {
+  depth: Length = 330,
+  groove_depth: Length = 6,
+  stiffness: Figure = 8000,   // The modulus of elasticity, in N/mm².
+  density: Figure = 650,      // In kg/m³.
+  allowed_sag: Length = 1.7,  // For each metre of span.
+}
 
 // Where an upright meets a level board. The one that runs along `through` continues, and the other
 // stops against it, or sits in a groove in it.

@@ -1,0 +1,82 @@
+import ./boards { Parts }
+import ./design { Joint, Stock }
+import ./geometry { Length }
+import ./samples { Edit, empty_case, four_square, jointed, point }
+import ./things { Thing }
+
+// The figures for the samples' 980 mm shelf, for the formulas in any table of beams.
+const rigidity = 8000.0 * 330 * 20 * 20 * 20 / 12
+const own_kg = 0.98 * 0.33 * 0.02 * 650
+
+fn spread_sag(kg: F64) -> F64 { 5 * kg * 9.81 * 980 * 980 * 980 / (384 * rigidity) }
+fn point_sag(kg: F64) -> F64 { kg * 9.81 * 980 * 980 * 980 / (48 * rigidity) }
+
+fn is_near(found: F64?, wanted: F64) -> Bool {
+  found is some(value) and (value - wanted).abs() <= wanted / 1000
+}
+
+fn sags(design: Design) -> List<Estimate> { estimates(design, Parts(design).boards) }
+
+fn fifty_kg(width: Length) -> Thing {
+  Thing { name: "Load", count: 1, width, height: 100, depth: 100, weight: 50 }
+}
+
+fn one_shelf() -> Design {
+  var design = empty_case()
+  design.divide(0, :y)
+  design
+}
+
+test "a spread load and a point load match the textbook" {
+  (width, wanted): (Length, F64) = each((980, spread_sag(50)), (1, point_sag(50)))
+  var design = one_shelf()
+  design.drop_in(1, fifty_kg(width))
+  [shelf, top] = sags(design) else panic("there are two spans")
+  expect is_near(shelf.sag, wanted + spread_sag(own_kg)) and is_near(shelf.kg, 50 + own_kg)
+  expect is_near(shelf.allowed, 1.666) and not shelf.is_fine()
+  expect is_near(top.sag, spread_sag(own_kg)) and top.is_fine()
+}
+
+test "stiffer stock sags less" {
+  var design = one_shelf()
+  design.refit(design.layout.outside, 20, Stock { stiffness: 16_000 })
+  expect is_near(sags(design)[0].sag, spread_sag(own_kg) / 2)
+}
+
+test "a divider under a shelf halves its span, and a load may be on either half" {
+  var design = one_shelf()
+  design.divide(0, :x)
+  design.drop_in(1, fifty_kg(100))
+  expect sags(design).map(estimate => estimate.span.size()) == [480, 480, 980]
+  expect sags(design)[..2].all(estimate => is_near(estimate.kg, 50 + own_kg * 480 / 980))
+}
+
+test "a divider that stands on a shelf loads it with what the divider carries" {
+  var design = one_shelf()
+  design.divide(1, :x)
+  design.divide(1, :y)
+  design.drop_in(3, fifty_kg(100))
+  on_divider = own_kg * 500 / 980 + (50 + own_kg * 480 / 980) / 2
+  expect is_near(sags(design)[0].sag, point_sag(on_divider) + spread_sag(own_kg))
+}
+
+test "shelves that end on a divider in mid-air aren't held up" {
+  var design = one_shelf()
+  design.divide(1, :x)
+  design.set_joint(point(500, 500), Joint { through: :y })
+  expect sags(design).all(estimate => estimate.sag is not none)  // It hangs from the top.
+
+  design.set_joint(point(500, 1000), Joint { through: :y })
+  expect sags(design).count(estimate => estimate.sag is none and not estimate.is_fine()) == 4
+}
+
+test "adding a load never lessens any sag" (steps: List<Edit>, joints: [Joint; 7], opening: u8) {
+  var design = jointed(steps, joints)
+  before = sags(design)
+  design.drop_in(Int(opening) % design.layout.openings.size, fifty_kg(100))
+  for index, after in sags(design) {
+    if before[index].sag is some(was) {
+      expect after.sag is some(now) and 0 < was * 0.999999 <= now
+    }
+  }
+}

@@ -1,0 +1,101 @@
+// A design together with what's worked out from it, and the parts of it that can be selected.
+import ./boards { Parts }
+import ./design { Design }
+import ./geometry { Axis, Mm, Pair, Point, Rect, Side, Span, pair }
+import ./sag { Estimate }
+
+pub type Plan {
+  pub readonly design: Design,
+  pub readonly parts: Parts,
+  pub readonly sags: List<Estimate>,
+}
+
+pub fn Plan.new(take design: Design) -> Plan {
+  parts = Parts(design)
+  sags = sag.estimates(design, parts.boards)
+  Plan { design, parts, sags }
+}
+
+pub type Target = opening(Size) | board(Size) | joint(Point)
+
+pub table Mode | title: Str {
+  openings     | "Openings"
+  boards       | "Boards"
+  joints       | "Joints"
+}
+
+pub fn Target.mode(self) -> Mode {
+  match self {
+    :opening(_) => :openings
+    :board(_) => :boards
+    :joint(_) => :joints
+  }
+}
+
+pub fn Plan.targets(self, mode: Mode) -> List<Target> {
+  match mode {
+    :openings => List.filled_by(@design.layout.openings.size, index => Target.opening(index))
+    :boards => List.filled_by(@parts.boards.size, index => Target.board(index))
+    :joints => @design.joints.keys().map(point => Target.joint(point))
+  }
+}
+
+// Where a target is, in the positions of boards, so that a board is a line and a joint is a point.
+pub fn Plan.place(self, target: Target) -> Rect {
+  match target {
+    :opening(index) => {
+      opening = @design.layout.openings[index]
+      Pair { x: @design.layout.bounds(opening, :x), y: @design.layout.bounds(opening, :y) }
+    }
+    :board(index) => {
+      board = @parts.boards[index]
+      pair(board.axis, board.span, Span { low: board.at, high: board.at })
+    }
+    :joint(point) => Pair {
+      x: Span { low: point.x, high: point.x },
+      y: Span { low: point.y, high: point.y },
+    }
+  }
+}
+
+pub fn Plan.centre(self, target: Target) -> Point {
+  place = @place(target)
+  Pair { x: place.x.middle(), y: place.y.middle() }
+}
+
+fn distance(at: Mm, span: Span) -> Mm { (at - at.clamp(span.low, span.high)).abs() }
+
+pub fn Plan.nearest(self, mode: Mode, point: Point) -> Target {
+  @targets(mode).min_by(target => {
+    (place, centre) = (@place(target), @centre(target))
+    to_edge = distance(point.x, place.x) + distance(point.y, place.y)
+    (to_edge, (centre.x - point.x).abs() + (centre.y - point.y).abs())
+  }) else panic("a design has openings, boards and joints")
+}
+
+// The target that an arrow key leads to, favouring those that are straight ahead.
+pub fn Plan.neighbour(self, from: Target, axis: Axis, side: Side) -> Target? {
+  start = @centre(from)
+  sign = if side is :high { 1 } else { -1 }
+
+  // An opening has to be wholly ahead, or Up in a top opening would hop into the next bay.
+  candidates = @targets(from.mode()).filter(target => {
+    if from is :opening(_) {
+      (@place(target).on(axis).end(side.other()) - @place(from).on(axis).end(side)) * sign >= 0
+    } else {
+      (@centre(target).on(axis) - start.on(axis)) * sign > 0
+    }
+  })
+
+  candidates.min_by(target => {
+    (place, across) = (@place(target), start.on(axis.other()))
+    ahead = if from is :opening(_) {
+      place.on(axis).end(side.other())
+    } else {
+      place.on(axis).middle()
+    }
+
+    aside = distance(across, place.on(axis.other()))
+    ((ahead - start.on(axis)).abs() + aside * 3, (place.on(axis.other()).middle() - across).abs())
+  })
+}

@@ -94,6 +94,7 @@ pub data Fixing {
   board: Size,
   end: Side,
   host: Size,
+  point: Point,
   // From the left or bottom end of the host, as it's cut, to the near edge of the board.
   offset: Mm,
   is_grooved: Bool,
@@ -121,12 +122,19 @@ pub fn Parts.new(design: Design) -> Parts {
       host = boards.find_where(other => other.axis == through and other.reaches(point))
         else panic("a board runs through every joint")
       offset = board.at - boards[host].extent.low
-      fixings.push(Fixing { board: index, end, host, offset, is_grooved })
+      fixings.push(Fixing { board: index, end, host, point, offset, is_grooved })
     }
   }
 
   Parts { boards, names, fixings }
 }
+
+pub fn Parts.fixings_at(self, point: Point) -> List<Fixing> {
+  @fixings.filter(fixing => fixing.point == point)
+}
+
+// The board that runs through a joint.
+pub fn Parts.host_at(self, point: Point) -> Size { @fixings_at(point)[0].host }
 
 // The grooves in a board, face by face, from its left or bottom end.
 pub fn Parts.grooves(self, host: Size) -> List<Fixing> {

@@ -1,0 +1,39 @@
+import ./design { Joint }
+import ./samples { Edit, four_square, jointed, point }
+import ./things
+
+test "the picture shows joints, locks, things and sag" {
+  var design = four_square()
+  design.set_joint(point(500, 500), Joint { through: :x, is_grooved: true })
+  design.set_joint(point(0, 500), Joint { through: :y, is_grooved: true })
+  design.set_joint(point(0, 1000), Joint { through: :x, is_grooved: true })
+  design.toggle_lock(2, :y)
+  design.drop_in(0, things.catalogue[0])
+  design.drop_in(3, things.Thing { ..things.catalogue[1], weight: 200 })
+  expect on_paper(Plan(design), Pair { x: 35, y: 11 }).lines() == [
+    " ╒═══════S3══════════════════════║",
+    " ║               ║    480×480   ✗║",
+    " U1  480×[480]   U3              U4",
+    " ║               ║▒▒▒▒▒▒▒▒▒▒▒▒▒▒▒║",
+    " ║               ║Wine case▒▒▒▒▒▒║",
+    " ╟══════S2▼══════╪═══════════════║",
+    " ║    480×480   ✓║               ║",
+    " ║               U2   480×480    ║",
+    " ║▒▒▒▒▒▒▒▒       ║               ║",
+    " ║Records▒       ║               ║",
+    " ║═══════S1══════════════════════║",
+  ]
+}
+
+test "the selection is on the screen, however small that is" (
+  steps: List<Edit>,
+  joints: [Joint; 7],
+  choice: u8,
+  size: (u8, u8),
+) {
+  plan = Plan(jointed(steps, joints))
+  targets = plan.targets(:joints)
+  var frame = Frame.new((size.0 % 90 + 1, size.1 % 40 + 1))
+  on_screen(edit frame, plan, targets[Int(choice) % targets.size])
+  expect frame.runs().any(row => row.any(run => run.style == highlight))
+}

@@ -99,3 +99,13 @@ pub fn Plan.neighbour(self, from: Target, axis: Axis, side: Side) -> Target? {
     ((ahead - start.on(axis)).abs() + aside * 3, (place.on(axis.other()).middle() - across).abs())
   })
 }
+
+// The board to the left of an opening (x) or under it (y), at its bottom left corner.
+pub fn Plan.board_before(self, opening: Size, axis: Axis) -> Size {
+  place = @place(:opening(opening))
+  @parts.boards.find_where(board => {
+    board.axis != axis
+      and board.at == place.on(axis).low
+      and board.span.overlaps(place.on(board.axis))
+  }) else panic("an opening has a board on every side")
+}

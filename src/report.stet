@@ -1,0 +1,199 @@
+// The sheets that go to the workshop, and the wording that the screen shares with them.
+import unicode { Align }
+import ./assembly { Step }
+import ./boards { Fixing, Parts }
+import ./drawing
+import ./geometry { Axis, Mm, Pair, Side, mm }
+import ./plan { Plan }
+import ./sag { Estimate }
+import ./things { Spare }
+
+pub table side_name(axis: Axis, side: Side) -> Str {
+  :x | :low  => "left"
+  :x | :high => "right"
+  :y | :low  => "bottom"
+  :y | :high => "top"
+}
+
+pub fn sheets(plan: Plan) -> Text {
+  picture = drawing.on_paper(plan, Pair { x: 76, y: 30 })
+  [
+    "{summary(plan)}\n",
+    section("CUT LIST", cut_list(plan)),
+    section("GROOVES", grooves(plan)),
+    section("ASSEMBLY ORDER", assembly_order(plan.parts)),
+    section("FIT", fit_table(plan)),
+    section("SAG", sag_table(plan)),
+    section("FRONT VIEW", "{picture.trim_end()}\n{drawing.legend}"),
+  ].join("\n")
+}
+
+pub fn summary(plan: Plan) -> Text {
+  (layout, depth) = (plan.design.layout, plan.design.stock.depth)
+  size = "{mm(layout.outside.x)} wide × {mm(layout.outside.y)} high × {mm(depth)} deep"
+  "{size}, in {mm(layout.thickness)} mm stock"
+}
+
+fn section(title: Str, body: Str) -> Text { "{title}\n{body.trim_end()}\n" }
+
+fn tabulate(columns: [(Str, Align)], rows: List<List<Text>>) -> Text {
+  titles: List<Text> = columns.map(column => "{column.0}")
+  unicode.format_table([titles] + rows, columns.map(column => column.1))
+}
+
+fn cut_list(plan: Plan) -> Text {
+  var names = Map<Mm, List<Text>>()
+  for index, board in plan.parts.boards {
+    names.get_or_insert(board.length(), []).push(plan.parts.names[index])
+  }
+
+  (width, thickness) = (mm(plan.design.stock.depth), mm(plan.design.layout.thickness))
+  var rows = List<List<Text>>()
+  for entry in names.entry_list().sorted_by(each => -each.key) {
+    rows.push(["{entry.value.size}", mm(entry.key), width, thickness, entry.value.join(" ")])
+  }
+
+  "Lengths include what sits in grooves, and nothing for the saw's kerf.\n" + tabulate(
+    [("Qty", :right), ("Length", :right), ("Width", :right), ("Thick", :right), ("Boards", :left)],
+    rows,
+  )
+}
+
+// The face of its host that a board is fixed to.
+pub fn face_name(parts: Parts, fixing: Fixing) -> Str {
+  side_name(parts.boards[fixing.board].axis, fixing.face())
+}
+
+fn grooves(plan: Plan) -> Text {
+  parts = plan.parts
+  var rows = List<List<Text>>()
+  for host, board in parts.boards {
+    for groove in parts.grooves(host) {
+      far_edge = groove.offset + plan.design.layout.thickness
+      is_at_end = groove.offset == 0 or far_edge == board.length()
+      rows.push([
+        parts.names[host],
+        face_name(parts, groove),
+        "{side_name(board.axis, :low)} end",
+        mm(groove.offset),
+        mm(far_edge),
+        mm(plan.design.stock.groove_depth),
+        parts.names[groove.board] + if is_at_end { " (a rebate)" } else { "" },
+      ])
+    }
+  }
+
+  if rows.is_empty() { return "None. Every joint is butted." }
+  "Each runs from front to back. Measure from the end of the board as it's cut.\n" + tabulate(
+    [
+      ("Board", :left),
+      ("Face", :left),
+      ("Measure from", :left),
+      ("Start", :right),
+      ("End", :right),
+      ("Depth", :right),
+      ("Takes", :left),
+    ],
+    rows,
+  )
+}
+
+fn assembly_order(parts: Parts) -> Text {
+  var text = "Build it on its back, sliding each board down into place. Each mark is for a\n"
+  text.add("board's left or bottom face.\n")
+  steps = assembly.steps(parts)
+  for index, step in steps {
+    text.add("{numbered(index)} {instructions(parts, step).join("\n     ")}\n")
+  }
+
+  text
+    + "{numbered(steps.size)} Check that the diagonals match, and slide the case into the alcove."
+}
+
+fn numbered(index: Size) -> Text { "{index + 1}.".pad_start(4) }
+
+fn instructions(parts: Parts, step: Step) -> List<Text> {
+  board = parts.boards[step.board]
+  title = "{parts.names[step.board]} ({mm(board.length())})"
+  var lines: List<Text> = [
+    if step.fixings.is_empty() { "Stand {title} on its back edge." } else { "Put in {title}." },
+  ]
+  for fixing in step.fixings {
+    end = "the {side_name(parts.boards[fixing.board].axis, fixing.end)} end of {parts.names[fixing.board]}"
+    seat = "{parts.names[fixing.host]}'s {face_name(parts, fixing)}"
+    mark = "{mm(fixing.offset)} from its {side_name(parts.boards[fixing.host].axis, :low)} end"
+    lines.push(
+      if fixing.is_grooved {
+        "Glue {end} into {seat} groove, {mark}."
+      } else {
+        "Butt {end} to {seat} face, {mark}."
+      }
+    )
+  }
+
+  for loose in parts.fixings.filter(
+    fixing => fixing.board == step.board and not step.fixings.has(fixing)
+  ) {
+    lines.push(
+      "Prop its {side_name(board.axis, loose.end)} end until {parts.names[loose.host]} is in."
+    )
+  }
+
+  lines
+}
+
+pub fn fit_verdict(spare: Spare) -> Text {
+  if spare.fits() {
+    return "fits, {mm(spare.width)} spare across, {mm(spare.height)} above"
+  }
+
+  [(spare.width, "wide"), (spare.height, "tall"), (spare.depth, "deep")]
+    .filter(((left, _)) => left < 0)
+    .map(((left, word)) => "{mm(-left)} too {word}")
+    .join(", ")
+}
+
+fn fit_table(plan: Plan) -> Text {
+  var rows = List<List<Text>>()
+  for index, opening in plan.design.layout.openings {
+    if opening.things.is_empty() { continue }
+    rows.push([
+      plan.parts.names[plan.board_before(index, :y)],
+      plan.parts.names[plan.board_before(index, :x)],
+      opening.things.map(thing => thing.title()).join(", "),
+      fit_verdict(plan.design.spare(opening)),
+    ])
+  }
+
+  if rows.is_empty() { return "Nothing is stored." }
+  tabulate([("On", :left), ("Right of", :left), ("Things", :left), ("Fit", :left)], rows)
+}
+
+pub fn sag_verdict(estimate: Estimate) -> Text {
+  sag = estimate.sag else return "NOT HELD UP at one end"
+  if estimate.is_fine() {
+    return "sags {sag.to_fixed(2)}, within {estimate.allowed.to_fixed(2)}"
+  }
+
+  "SAGS {sag.to_fixed(2)}, over {estimate.allowed.to_fixed(2)}"
+}
+
+fn sag_table(plan: Plan) -> Text {
+  var rows = List<List<Text>>()
+  for estimate in plan.sags {
+    rows.push([
+      plan.parts.names[estimate.board],
+      mm(estimate.span.low),
+      mm(estimate.span.size()),
+      estimate.kg.to_fixed(1),
+      sag_verdict(estimate),
+    ])
+  }
+
+  stock = plan.design.stock
+  "Estimated for {stock.stiffness} N/mm² and {stock.density} kg/m³, when new. Shelves creep further with age.\n"
+    + tabulate(
+      [("Shelf", :left), ("From left", :right), ("Span", :right), ("kg", :right), ("Sag", :left)],
+      rows,
+    )
+}

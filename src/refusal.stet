@@ -10,6 +10,8 @@ pub table Refusal | message: Str {
   grooves_meet    | "Grooves from both faces would cut a board in two. Make them shallower."
   joints_clash    | "A board would be cut where another meets it from the other side."
   joints_differ   | "That would line up two joints that are made differently."
+  nothing_to_undo | "There's nothing to undo."
+  nothing_to_redo | "There's nothing to redo."
   wrong_joints    | "The joints aren't where the boards meet."
   does_not_add_up | "The openings and boards don't add up to the outside size."
 }

@@ -1,0 +1,114 @@
+// The panel that describes whatever is selected.
+import extra/term_ui as ui
+import extra/tui { Style }
+import ./drawing { bad, good, size_label }
+import ./geometry { Axis, Point, Side, mm }
+import ./layout { Layout, Opening }
+import ./plan { Plan, Target }
+import ./report { side_name }
+import ./sag { Estimate }
+
+pub fn show(plan: Plan, target: Target) {
+  match target {
+    :opening(index) => show_opening(plan, index)
+    :board(index) => show_board(plan, index)
+    :joint(point) => show_joint(plan, point)
+  }
+}
+
+fn heading(text: Str) { ui.label(text, style: Style { bold: true }) }
+
+fn show_opening(plan: Plan, index: Size) {
+  layout = plan.design.layout
+  opening = layout.openings[index]
+  heading("Opening {size_label(opening, :x)} × {size_label(opening, :y)}")
+  if not opening.things.is_empty() {
+    spare = plan.design.spare(opening)
+    ui.text(opening.things.map(thing => thing.title()).join(", "))
+    ui.text(report.fit_verdict(spare), style: if spare.fits() { good } else { bad })
+  }
+
+  for estimate in plan.sags {
+    is_under = plan.parts.boards[estimate.board].at == layout.bounds(opening, :y).low
+    if is_under and estimate.span.overlaps(opening.clear.x) { show_sag(plan, estimate) }
+  }
+
+  ui.separator()
+  heading("Across")
+  ui.text(sum_through(layout, opening, :x))
+  heading("Up")
+  ui.text(sum_through(layout, opening, :y))
+}
+
+// The boards and openings that a tape crosses, laid along the bottom or left of an opening.
+fn sum_through(layout: Layout, opening: Opening, axis: Axis) -> Text {
+  at = opening.clear.on(axis.other()).low
+  crossed = layout.openings
+    .filter(
+      other => layout.bounds(other, axis.other()).low <= at < other.clear.on(axis.other()).high
+    )
+    .sorted_by(other => other.clear.on(axis).low)
+
+  board = mm(layout.thickness)
+  terms = crossed.map(other => " + {size_label(other, axis)} + {board}").join("")
+  "{board}{terms} = {mm(layout.thickness + crossed.sum(other => other.size(axis) + layout.thickness))}"
+}
+
+fn show_sag(plan: Plan, estimate: Estimate) {
+  text = "{plan.parts.names[estimate.board]} {report.sag_verdict(estimate)}"
+  ui.text(text, style: if estimate.is_fine() { good } else { bad })
+}
+
+fn show_board(plan: Plan, index: Size) {
+  parts = plan.parts
+  board = parts.boards[index]
+  heading("{parts.names[index]}, cut to {mm(board.length())}")
+  ui.text(
+    if board.axis is :x {
+      "Underside {mm(board.at)} from floor"
+    } else {
+      "Left face {mm(board.at)} from left"
+    }
+  )
+  for estimate in plan.sags.filter(each => each.board == index) { show_sag(plan, estimate) }
+
+  ui.separator()
+  for end in Side.all {
+    how = match parts.fixings.first_where(fixing => fixing.board == index and fixing.end == end) {
+      some(fixing) if fixing.is_grooved => "sits in {parts.names[fixing.host]}"
+      some(fixing) => "butts to {parts.names[fixing.host]}"
+      none => "runs through"
+    }
+
+    ui.text("Its {side_name(board.axis, end)} end {how}")
+  }
+
+  grooves = parts.grooves(index)
+  if not grooves.is_empty() { heading("Grooves, from {side_name(board.axis, :low)} end") }
+  for groove in grooves {
+    ui.label(
+      "{mm(groove.offset)} {report.face_name(parts, groove)} face, for {parts.names[groove.board]}"
+    )
+  }
+}
+
+fn show_joint(plan: Plan, point: Point) {
+  parts = plan.parts
+  host = parts.host_at(point)
+  heading("{parts.names[host]} runs through")
+  fixings = parts.fixings_at(point)
+  for fixing in fixings {
+    how = if fixing.is_grooved {
+      "sits in a groove {mm(plan.design.stock.groove_depth)} deep"
+    } else {
+      "butts against it"
+    }
+
+    ui.text("{parts.names[fixing.board]} {how}")
+  }
+
+  ui.separator()
+  for index in [host] + fixings.map(fixing => fixing.board) {
+    ui.label("{parts.names[index]} is cut to {mm(parts.boards[index].length())}")
+  }
+}

@@ -5,14 +5,19 @@ import ./app { App }
 import ./design { Design, Joint }
 import ./details
 import ./drawing
+import ./forms { Form, Purpose }
 import ./geometry { Mm, Point }
 import ./plan { Mode }
 import ./report
+import ./things { catalogue }
 
 const nudge: Mm = 10
 
+pub type Dialog = form(Form) | catalogue(opening: Size, choice: Size)
+
 pub data State {
   app: App,
+  dialog: Dialog? = none,
   // How many boards the next s or d adds.
   count: Size = 1,
   notice: Text = "",
@@ -21,6 +26,8 @@ pub data State {
 }
 
 pub fn State.new(take design: Design) -> State { State { app: App(design) } }
+
+pub fn State.ask(edit self, purpose: Purpose) { @dialog = :form(Form(purpose, @app)) }
 
 // Each hint is a key and what it does.
 table mode_hints(mode: Mode) -> Str {
@@ -59,6 +66,48 @@ pub fn show(edit state: State) {
     :key(key, :plain) = event else return false
     press(edit state, key) catch refusal { state.notice = refusal.message }
     true
+  })
+
+  match state.dialog {
+    some(:form(_)) => show_form(edit state)
+    some(:catalogue(opening, choice)) => show_catalogue(edit state, opening, choice)
+    none => {}
+  }
+}
+
+fn show_form(edit state: State) {
+  some(:form(form)) = edit state.dialog else return
+  var is_done = false
+  ui.dialog("form", copy form.title, () => {
+    var is_submitted = false
+    for edit field in form.fields {
+      ui.row(() => {
+        ui.label(field.label, width: :fixed(25))
+        if ui.text_input(field.label, edit field.typed, placeholder: field.current) {
+          is_submitted = true
+        }
+      })
+    }
+
+    if is_submitted { is_done = form.submit(edit state.app) }
+    if ui.is_pressed(:escape) { is_done = true }
+    ui.text(form.problem, style: drawing.bad)
+    show_hints("↑↓ field,Enter apply,Esc cancel")
+  })
+
+  if is_done { state.dialog = none }
+}
+
+fn show_catalogue(edit state: State, opening: Size, choice: Size) {
+  ui.dialog("catalogue", "Drop in", () => {
+    chosen = ui.list("things", catalogue.size, choice, height: :fixed(catalogue.size), index => {
+      ui.label(catalogue[index].name)
+    })
+
+    state.dialog = :catalogue(opening, chosen)
+    if ui.is_pressed(:enter) { state.ask(:thing(opening, catalogue[chosen])) }
+    if ui.is_pressed(:escape) { state.dialog = none }
+    show_hints("↑↓ choose,Enter go on,Esc cancel")
   })
 }
 
@@ -100,6 +149,8 @@ fn press(edit state: State, key: tui.Key) {
     :up => state.app.go(:y, :high)
     :char('n') => state.app.select_next()
     :tab => state.app.next_mode()
+    :char('a') => state.ask(:alcove)
+    :char('t') => state.ask(:stock)
     :char('u') => state.app.undo()
     :char('r') => state.app.redo()
     :char('p') =>
@@ -118,6 +169,9 @@ fn press_in_opening(edit state: State, key: tui.Key, index: Size, count: Size) {
     :char(digit) if digit is '2'..='9' => state.count = Int(digit) - Int('0')
     :char('s') => state.app.change(design => design.divide(index, :y, count))
     :char('d') => state.app.change(design => design.divide(index, :x, count))
+    :char('w') => state.ask(:size(index, :x))
+    :char('h') => state.ask(:size(index, :y))
+    :char('i') => state.dialog = :catalogue(index, 0)
     :char('W') => state.app.change(design => design.toggle_lock(index, :x))
     :char('H') => state.app.change(design => design.toggle_lock(index, :y))
     :char('x') | :delete => state.app.change(design => design.take_out(index))
@@ -130,6 +184,7 @@ fn press_on_board(edit state: State, key: tui.Key, index: Size) {
   match key {
     :char('+' | '=') => state.app.move_board(index, nudge)
     :char('-') => state.app.move_board(index, -nudge)
+    :char('m') => state.ask(:position(index))
     :char('<') => state.app.change(design => design.extend(board.axis, board.end(:low), :low))
     :char('>') => state.app.change(design => design.extend(board.axis, board.end(:high), :high))
     :char('x') | :delete =>

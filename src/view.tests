@@ -49,9 +49,41 @@ test "p shows the sheets, and Escape goes back" {
   expect screen_after("spd\x1b") == screen_after("s")
 }
 
+test "a new thickness changes the other openings, and not the locked one" {
+  expect screen_after("sh330\rHt25\r").contains("25 + [330] + 25 + 615 + 25 =")
+  expect screen_after("Wt25\r").contains("A locked opening would have to change")
+}
+
+test "a blank field keeps its value" {
+  expect screen_after("a\t2400\r").contains("1020 wide × 2400 high × 330 deep")
+  expect screen_after("t\ru").contains("nothing to undo")
+}
+
+test "a bad figure is refused, and Escape leaves the design alone" {
+  figure = each("0", "-5", "18.25", "wide", "100000.1", "99999999999999999999")
+  expect screen_after("a{figure}\r").contains("Width (mm) must be from 0.1")
+  expect screen_after("a{figure}\r\x1b") == screen_after("")
+}
+
+test "a board is moved to a typed position" {
+  expect screen_after("ds\tm612.5\r").contains("Underside 612.5 from floor")
+}
+
+test "things are dropped in, checked and taken out" {
+  expect screen_after("i\r\r").contains("fits, 730 spare")
+  expect screen_after("i\r200\r").contains("20 too wide")
+  expect screen_after("i\r1\t400\t990\t\t9\tAmplifier\r").contains("10 too tall")
+  expect screen_after("i\r\rx") == screen_after("")
+}
+
+test "sag follows the material's figures" {
+  expect screen_after("s{up}i\r196\r").contains("S2 SAGS 3.63, over 1.67")
+  expect screen_after("s{up}i\r196\rt\t\t16000\t\t2\r").contains("S2 sags 1.82, within 1.96")
+}
+
 test "no keys can break the screen" (choices: List<u8>, size: (u8, u8)) {
   keys = [up, right, "\x1b[B", "\x1b[D"].map(key => "{key}")
-    + "ssdd23WHx+-<>gnurp\t\t\r\r\x1b".char_list().map(key => "{key}")
+    + "ssdd230.whimatWHx+-<>gnurp\t\t\r\r\x1b".char_list().map(key => "{key}")
   var state = State(empty_case()), session = ui.Session.new((size.0 % 120, size.1 % 40))
   for choice in choices {
     session.send_keys(keys[Int(choice) % keys.size])

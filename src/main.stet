@@ -1,25 +1,47 @@
-// shelves
-//
-// Shows a screen on the terminal until the user quits.
+// shelves FILE [--print]
 import cli
 import io
 import screen_io { ScreenIo }
+import system
 import terminal
 import extra/term_ui as ui
 import ./app
+import ./plan { Plan }
+import ./report
+import ./storage { Problem, Store }
 import ./view { State }
 
-// Designs built-in shelves.
-data Options is cli.Cli {}
+// Designs built-in shelves. The design is kept in FILE, which is saved as it changes.
+data Options {
+  file: cli.File,
+  print: Bool,  // print the cut list, the grooves and the assembly order, and exit
+}
+
+Options is cli.Cli { file as "FILE" }
 
 // How long the program has to finish after a signal such as SIGTERM.
 const time_to_stop = 5s
+const save_interval = 250ms
+
+data Editor { state: State, store: Store }
+
+// After a failure the user can go on drawing, and the save is tried again.
+fn Editor.autosave(edit self, path: Path) {
+  if @store.design != @state.app.plan.design and ui.every("save", save_interval) {
+    @state.save_problem = none
+    @store.save(path, @state.app.plan.design) catch problem {
+      @state.save_problem = problem.message
+    }
+  }
+}
 
 // Takes over the terminal, runs the view until it ends, and then puts the terminal back.
-fn run_on_screen(edit state: State) -> ui.Ending {
+fn run_on_screen(path: Path, edit editor: Editor) -> ui.Ending {
+  options = ui.Options { uses_mouse: false, uses_alt: false }
   (ending, received) = terminal.full_screen(time_to_stop, screen => with ScreenIo = screen.io() {
-    ui.run(edit state, (edit draft, edit provider) => with ui.View = edit provider {
-      view.show(edit draft)
+    ui.run(edit editor, options, (edit draft, edit provider) => with ui.View = edit provider {
+      view.show(edit draft.state)
+      draft.autosave(path)
     })
   })
 
@@ -28,16 +50,35 @@ fn run_on_screen(edit state: State) -> ui.Ending {
   ending
 }
 
-fn main() -> u8 {
-  _ = cli.read<Options>("shelves") catch e { return cli.report(e) }
-  var state = State(app.starting_design())
-  ending = run_on_screen(edit state) catch e {
-    return io.report(1, "shelves: can't use the terminal: {e}")
+fn edit_design(path: Path) -> u8 {
+  store = Store.open(path)
+  var editor = Editor { state: State(store.design else app.starting_design()), store }
+  if editor.store.design is none { editor.state.ask(:alcove) }
+  ending = run_on_screen(path, edit editor) catch e {
+    fail Problem { message: "can't use the terminal: {e}" }
   }
 
-  // Save the user's work however it ended, but act on what they chose only after a quit.
+  editor.store.save(path, editor.state.app.plan.design) catch problem {
+    Console.print(storage.encode(editor.state.app.plan.design))
+    fail Problem { message: "can't save the design, so it's printed above: {problem.message}" }
+  }
+
   match ending {
     :quit => 0
     :interrupted => 130  // as a shell reports Ctrl-C
+  }
+}
+
+fn print_sheets(path: Path) -> u8 {
+  design = Store.open(path).design else fail Problem { message: "there's no such file" }
+  Console.print(report.sheets(Plan(design)).trim_end())
+  0
+}
+
+pub fn main() -> u8 {
+  options = cli.read<Options>("shelves") catch e { return cli.report(e) }
+  path = options.file.path()
+  (if options.print { print_sheets(path) } else { edit_design(path) }) catch problem {
+    io.report(1, "shelves: {system.unquoted_line(problem.message)}")
   }
 }

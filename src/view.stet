@@ -21,6 +21,7 @@ pub data State {
   // How many boards the next s or d adds.
   count: Size = 1,
   notice: Text = "",
+  save_problem: Text? = none,
   // The lines of the cut list and the other sheets, while they're shown.
   sheets: Frozen<List<Text>>? = none,
 }
@@ -112,6 +113,7 @@ fn show_catalogue(edit state: State, opening: Size, choice: Size) {
 }
 
 fn show_status(state: State) {
+  if state.save_problem is some(problem) { ui.text("Not saved: {problem}", style: drawing.bad) }
   if not state.notice.is_empty() { return ui.text(state.notice, style: drawing.bad) }
   if state.count > 1 {
     return ui.label("Add {state.count} shelves (s) or dividers (d)?")

@@ -25,13 +25,12 @@ fn main() {
     input_permit: exec.any_input(),
   }
 
-  // To pass arguments, write "{program} ARG" in place of `program`.
-  :started(child) = exec.start(program, options) else panic("it didn't start")
+  :started(child) = exec.start("{program} hall.json", options) else panic("it didn't start")
   terminal = Exec.stream(child, :input) else panic("it has no terminal")
   var screen = tui.Pane.new(80, 24, 0)
-  wait_for(terminal, edit screen, "Opening 1164 × 2064")
-  terminal.add("s".bytes)
-  wait_for(terminal, edit screen, "Opening 1164 × 1023")
+  wait_for(terminal, edit screen, "Alcove")
+  terminal.add("900\rs".bytes)
+  wait_for(terminal, edit screen, "Opening 864 × 1023")
   terminal.add("q".bytes)
 
   // Read to the end, since it can't end while the terminal's buffer is full.

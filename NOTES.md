@@ -14,3 +14,16 @@
 5. The assembly order has every board once, and never fixes one to a board that isn't there yet.
 6. Nothing is said to fit an opening that's too small for it.
 7. A saved design is never lost, and a refused change leaves the design as it was.
+
+## Other rules
+- Unlocked openings share a change of stock or alcove in proportion to their sizes. Boards that are in line stay so, unless the locks can only be kept by letting them part.
+- Sizing an opening moves the board above it or to its right, or the other one if that can't move. A moved board takes along any that locked openings tie to it.
+- A locked size can't be typed over, divided or joined to another until it's unlocked.
+- A new board butts against those that were there. A board can't be removed while another ends on it.
+- Grooves all have one depth and run from front to back. They may not cut a board in two, alone or from both faces.
+- A board can't be cut at a joint that's within a thickness of another on its far side, and two joints only line up into a crossing if they're made alike.
+- Things stand side by side, and are never turned or stacked. One that doesn't fit stays, with a warning. When an opening is divided, they go in its left or lower part.
+- Sag is for new wood on simple supports. The bottom board lies on the floor. A divider that doesn't reach the floor is a load and not a support.
+- If boards end on each other in a ring, the assembly order says which one to prop.
+- A length is at most 100 m.
+- A file that's damaged, or that another program has changed, is never written over. If the last save fails, the design is printed as JSON.

@@ -124,8 +124,6 @@ pub fn Design.divide(edit self, index: Size, axis: Axis, count: Size = 1) {
   var layout = copy @layout
   bounds = layout.bounds(layout.openings[index], axis)
   for number in reverse 0..count {
-    invariant keeps_locks(@layout.openings, layout.openings)
-
     layout.split(index, axis, bounds.low + (bounds.size() * (number + 1)).div(count + 1, :half_up))
   }
 

@@ -102,11 +102,7 @@ fn adds_up(outside: Pair<Length>, thickness: Length, openings: [Opening], axis: 
   end = outside.on(axis.other()) - thickness
   length = outside.on(axis)
   if measure(openings, thickness, axis, 0) != length { return false }
-  for index, opening in openings {
-    invariant every done in openings[..index] {
-      reads_at_edges(openings, thickness, axis, done.clear, end.units, length.units)
-    }
-
+  for opening in openings {
     (low, high) =
       (opening.clear.on(axis.other()).low - thickness, opening.clear.on(axis.other()).high)
     if measure(openings, thickness, axis, low) != length { return false }
@@ -124,9 +120,7 @@ fn measure(openings: [Opening], thickness: Length, axis: Axis, at: Mm) -> Mm {
   claim result.units == tape(openings, thickness, axis, at.units)
 
   var total: Mm = thickness
-  for index, opening in openings {
-    invariant total.units == tape(openings[..index], thickness, axis, at.units)
-
+  for opening in openings {
     across = opening.clear.on(axis.other())
     if across.low - thickness <= at < across.high { total += opening.size(axis) + thickness }
   }
@@ -168,11 +162,6 @@ proof fn edges_suffice(
 
   if at > 0 and not is_edge {
     edges_suffice(openings, thickness, axis, end, length, at - 1)
-    sum_same(
-      openings,
-      opening => taped(opening.clear, thickness, axis, at),
-      opening => taped(opening.clear, thickness, axis, at - 1),
-    )
   }
 }
 

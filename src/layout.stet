@@ -18,8 +18,15 @@ pub type Layout {
   pub readonly thickness: Length,
   pub readonly openings: List<Opening>,
 }
+  // There's an opening, and so there's room to lay the tape that's described below.
+  claim not @openings.is_empty()
+  claim every axis: Axis { @thickness.units * 2 < @outside.on(axis).units }
   // Every opening has some room in it, and is inside the four outer boards.
   claim every opening in @openings { is_inside(opening.clear, @outside, @thickness) }
+  // Any two openings have at least a board between them.
+  claim every index, opening in @openings {
+    every other in 0..index { are_apart(opening.clear, @openings[other].clear, @thickness) }
+  }
   // Wherever a tape is laid across the case or up it, the openings that it crosses and the boards
   // on either side of them add up to the outside size.
   claim every axis: Axis, at: Int {
@@ -31,6 +38,13 @@ pub type Layout {
 fn is_inside(clear: Rect, outside: Pair<Length>, thickness: Length) -> Bool {
   thickness <= clear.x.low < clear.x.high <= outside.x - thickness
     and thickness <= clear.y.low < clear.y.high <= outside.y - thickness
+}
+
+spec fn are_apart(one: Rect, other: Rect, thickness: Length) -> Bool {
+  one.x.high + thickness <= other.x.low
+    or other.x.high + thickness <= one.x.low
+    or one.y.high + thickness <= other.y.low
+    or other.y.high + thickness <= one.y.low
 }
 
 // The openings that a tape along `axis` crosses, with one more board than openings, in tenths. A
@@ -66,7 +80,8 @@ pub fn Layout.of(outside: Pair<Length>, thickness: Length, take openings: List<O
     fail Refusal.no_room
   }
 
-  if not adds_up(outside, thickness, openings, :x)
+  if openings.is_empty()
+      or not adds_up(outside, thickness, openings, :x)
       or not adds_up(outside, thickness, openings, :y)
       or has_overlap(thickness, openings) {
     fail Refusal.does_not_add_up
@@ -77,6 +92,10 @@ pub fn Layout.of(outside: Pair<Length>, thickness: Length, take openings: List<O
 
 // Whether two openings have less than a board between them.
 fn has_overlap(thickness: Length, openings: [Opening]) -> Bool {
+  claim result != every index, opening in openings {
+    every other in 0..index { are_apart(opening.clear, openings[other].clear, thickness) }
+  }
+
   for index, first in openings {
     for second in openings[..index] {
       is_close = Axis.all.all(axis => {

@@ -71,3 +71,7 @@ test "openings that add up but lie on each other are refused" {
   diagonal = [low, low, high, high].map(span => Opening { clear: Pair { x: span, y: span } })
   expect Layout.of(Pair { x: 110, y: 110 }, 10, diagonal) fails :does_not_add_up
 }
+
+test "a case that's all wood is refused" {
+  expect Layout.of(Pair { x: each(22, 44), y: each(22, 44) }, 22, []) fails :does_not_add_up
+}

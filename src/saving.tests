@@ -47,3 +47,15 @@ test "whatever fails during a save, the file holds the old design or the new one
     expect printed_width() is "900" | "800"
   })
 }
+
+test "a file with no openings is refused, and not printed" with scenarios {
+  scenarios.run(program.main, autostart: false, () => {
+    scenarios.write_file(
+      "hall.json",
+      `{"outside":{"x":22,"y":22},"thickness":22,"stock":{},"openings":[],"joints":[]}`,
+    )
+
+    ran = run_command("hall.json --print")
+    expect ran.exit_code == 1 and ran.stdout == "" and ran.stderr.contains("don't add up")
+  })
+}

@@ -1,5 +1,6 @@
-import ./geometry { Rect }
-import ./samples { Edit, empty_case, four_square, jointed, point }
+import ./design { Stock }
+import ./geometry { Length, Rect }
+import ./samples { Edit, empty_case, four_square, gallery, jointed, point }
 
 fn lengths(design: Design, axis: Axis) -> List<Mm> {
   cut_boards(design, axis).map(board => board.length())
@@ -77,4 +78,74 @@ test "boards, less their grooves, and openings cover the alcove exactly once" (
   }
 
   expect corners.all((_, count) => count == 0)
+}
+
+// What's left of a board once its grooves are cut, as rectangles in the front view.
+fn wood(design: Design, parts: Parts, index: Size) -> List<Rect> {
+  board = parts.boards[index]
+  (thickness, depth) = (design.layout.thickness, design.stock.groove_depth)
+  grooves = parts.grooves(index)
+  var cuts = Set.of([Mm.units(0), board.length()])
+  for groove in grooves { cuts.extend([groove.offset, groove.offset + thickness]) }
+
+  edges = cuts.keys().sorted()
+  List.filled_by(edges.size - 1, number => {
+    var across = Span { low: board.at, high: board.at + thickness }
+    for groove in grooves.filter(each => each.offset <= edges[number] < each.offset + thickness) {
+      if groove.face() is :low { across.low += depth } else { across.high -= depth }
+    }
+
+    start = board.extent.low
+    pair(board.axis, Span { low: start + edges[number], high: start + edges[number + 1] }, across)
+  })
+}
+
+// Unlike signed layers, this sees two grooves that take the same wood.
+fn expect_sound(design: Design) {
+  parts = Parts(design)
+  var pieces = design.layout.openings.map(opening => opening.clear)
+  for index, board in parts.boards {
+    stretches = wood(design, parts, index)
+    across = stretches.map(stretch => stretch.on(board.axis.other()))
+    expect across.all(span => span.size() > 0)
+    for number in 1..across.size { expect across[number - 1].overlaps(across[number]) }
+    pieces.append(stretches)
+  }
+
+  outside = design.layout.outside
+  for number, piece in pieces {
+    expect Axis.all.all(axis => 0 <= piece.on(axis).low and piece.on(axis).high <= outside.on(axis))
+    expect not pieces[..number].any(
+      other => other.x.overlaps(piece.x) and other.y.overlaps(piece.y)
+    )
+  }
+
+  expect pieces.sum(piece => piece.x.size().units * piece.y.size().units)
+    == outside.x.units * outside.y.units
+}
+
+test "every board is in one piece, and they go together with no gap or overlap" (seed: u32) {
+  for design in gallery(seed) { expect_sound(design) }
+}
+
+test "grooves from both faces are refused just when they'd part the board" {
+  // The stock is 20 thick, and the board that stops is on both sides of a crossing at (500, 500).
+  stagger: Mm = each(-20.1, -20, -5, 0, 0.1, 19.9, 20, 20.1)
+  groove_depth: Length = each(9.9, 10, 19.9)
+  through = each(Axis.all)
+  var design = four_square()
+  design.set_joint(point(500, 500), Joint { through })
+  design.move(through.other(), 500, Span { low: 0, high: 500 }, stagger)
+  design.refit(design.layout.outside, 20, Stock { groove_depth: 1 })
+  for along in [500, 500 + stagger] {
+    design.set_joint(pair(through, along, 500), Joint { through, is_grooved: true })
+  }
+
+  deeper = Stock { groove_depth }
+  if groove_depth >= 10 and stagger.abs() <= 20 {
+    expect design.refit(design.layout.outside, 20, deeper) fails :grooves_meet
+  } else {
+    design.refit(design.layout.outside, 20, deeper)
+    expect_sound(design)
+  }
 }

@@ -1,7 +1,9 @@
 // Designs that several modules' tests start from.
+import random { Rng }
 import ./boards { Parts }
-import ./design { Design, Joint }
+import ./design { Design, Joint, Stock }
 import ./geometry { Axis, Length, Mm, Pair, Point, Side }
+import ./things { Kg, Thing }
 
 pub fn point(x: Mm, y: Mm) -> Point { Pair { x, y } }
 
@@ -27,7 +29,15 @@ pub type Edit =
   | move(board: u8, distance: i8)
   | extend(board: u8, Side)
   | remove(board: u8)
-  | refit(growth: i8, tenths_thick: u8)
+  | refit(growth: Pair<i8>, tenths_thick: u8)
+  | restock(Stock)
+  | drop_in(opening: u8, Thing)
+
+pub fn alcove_for(growth: Pair<i8>) -> Pair<Length> {
+  Pair { x: Mm.units(10_200 + Int(growth.x) * 50), y: Mm.units(10_200 + Int(growth.y) * 50) }
+}
+
+pub fn thickness_for(tenths: u8) -> Length { Mm.units(100 + Int(tenths)) }
 
 pub fn apply(edit design: Design, step: Edit) {
   count = design.layout.openings.size
@@ -51,10 +61,9 @@ pub fn apply(edit design: Design, step: Edit) {
       board = boards[Int(number) % boards.size]
       design.remove(board.axis, board.at, board.span)
     }
-    :refit(growth, tenths) => {
-      size: Length = Mm.units(10_200 + Int(growth) * 50)
-      design.refit(Pair { x: size, y: size }, Mm.units(100 + Int(tenths)), design.stock)
-    }
+    :refit(growth, tenths) => design.refit(alcove_for(growth), thickness_for(tenths), design.stock)
+    :restock(stock) => design.refit(design.layout.outside, design.layout.thickness, stock)
+    :drop_in(opening, thing) => design.drop_in(Int(opening) % count, thing)
   }
 }
 
@@ -76,4 +85,74 @@ pub fn jointed(steps: [Edit], joints: [Joint; 7]) -> Design {
   }
 
   design
+}
+
+fn any_byte(edit rng: Rng) -> u8 { u8(rng.below(256)) }
+
+fn any_axis(edit rng: Rng) -> Axis { Axis.all[rng.below(2)] }
+
+fn any_length(edit rng: Rng, most: Int) -> Length { Mm.units(1 + rng.below(most * 10)) }
+
+fn any_stock(edit rng: Rng) -> Stock {
+  Stock {
+    depth: any_length(edit rng, 600),
+    groove_depth: any_length(edit rng, 20),
+    stiffness: 1000 + rng.below(20_000),
+    density: 300 + rng.below(900),
+    allowed_sag: any_length(edit rng, 5),
+  }
+}
+
+fn any_thing(edit rng: Rng) -> Thing {
+  Thing {
+    name: "Box",
+    count: 1 + rng.below(4),
+    width: any_length(edit rng, 200),
+    height: any_length(edit rng, 300),
+    depth: any_length(edit rng, 400),
+    weight: Kg.units(rng.below(30_000)),
+  }
+}
+
+// Most moves are short, so that shelves are often staggered by about a thickness.
+fn any_edit(edit rng: Rng) -> Edit {
+  target = any_byte(edit rng)
+  match rng.below(20) {
+    0..=2 => :divide(target, any_axis(edit rng), u8(rng.below(2)))
+    3..=7 => :set_joint(target, Joint { through: any_axis(edit rng), is_grooved: rng.chance(0.6) })
+    8 | 9 => :lock(target, any_axis(edit rng))
+    10 => :set_size(target, any_axis(edit rng), u8(rng.below(100)))
+    11..=13 => :move(target, i8(rng.below(13) - 6))
+    14 => :extend(target, Side.all[rng.below(2)])
+    15 => :remove(target)
+    16 => {
+      growth = Pair { x: i8(rng.below(121) - 60), y: i8(rng.below(121) - 60) }
+      :refit(growth, any_byte(edit rng))
+    }
+    17 => :restock(any_stock(edit rng))
+    else => :drop_in(target, any_thing(edit rng))
+  }
+}
+
+// A long sitting at the drawing board. Generated lists of edits are mostly short, and a quick test
+// run tries very few of them, so they seldom bring locks, grooves and staggered shelves together.
+pub fn sitting(seed: Int) -> List<Edit> {
+  var rng = random.new(seed)
+  List.filled_by(50, _ => any_edit(edit rng))
+}
+
+// Several crowded designs, each with its own alcove, stock and things.
+pub fn gallery(seed: u32) -> List<Design> {
+  List.filled_by(6, number => drawn(sitting(Int(seed) * 6 + number)))
+}
+
+test "the gallery has crowded designs, with uncommon stock and dividers that stand on shelves" {
+  designs = gallery(0) + gallery(1)
+  expect designs.count(design => design.layout.openings.size >= 10) >= 6
+  expect designs.any(design => design.layout.outside.x != design.layout.outside.y)
+  expect designs.any(design => design.stock.groove_depth * 2 >= design.layout.thickness)
+  expect designs.any(design => design.stock.density != Stock {}.density)
+  expect designs.any(design => {
+    Parts(design).boards.any(board => board.axis is :y and board.span.low > 0)
+  })
 }

@@ -1,7 +1,6 @@
 // A whole bookcase, and the changes that can be made to it. A refused change alters nothing.
 import ./geometry { Axis, Length, Mm, Pair, Point, Side, Span, pair }
 import ./layout { Layout, Opening, keeps_locks }
-import ./lines { Line, find_lines }
 import ./refusal { Refusal }
 import ./resize
 import ./things { Spare, Thing }
@@ -32,6 +31,39 @@ pub type Design {
 }
   // No groove goes right through its board.
   claim @stock.groove_depth < @layout.thickness
+  // Where two boards meet a third within a thickness of each other, it runs through both joints,
+  // and their grooves leave some wood between them.
+  claim every axis: Axis { keeps_near_joints(@joints, axis, @layout.thickness, @stock) }
+  // So do the grooves of one joint that has a board on each face.
+  claim every point, joint in @joints {
+    if joint.is_grooved and @stock.groove_depth * 2 >= @layout.thickness {
+      not (@layout.is_met(point, joint.through, :low)
+        and @layout.is_met(point, joint.through, :high))
+    }
+  }
+
+spec fn keeps_near_joints(joints: Joints, axis: Axis, thickness: Mm, stock: Stock) -> Bool {
+  every low, _ in joints {
+    every high, _ in joints { can_coexist(joints, low, high, axis, thickness, stock) }
+  }
+}
+
+spec fn can_coexist(
+  joints: Joints,
+  low: Point,
+  high: Point,
+  axis: Axis,
+  thickness: Mm,
+  stock: Stock,
+) -> Bool {
+  is_near =
+    low.on(axis.other()) == high.on(axis.other()) and 0 < high.on(axis) - low.on(axis) <= thickness
+  (some(first), some(second)) = (joints.get(low), joints.get(high)) else return true
+  not is_near
+    or (first.through == axis
+      and second.through == axis
+      and not (first.is_grooved and second.is_grooved and stock.groove_depth * 2 >= thickness))
+}
 
 // An empty case, whose sides run from the floor to the top.
 pub fn Design.new(outside: Pair<Length>, thickness: Length, stock: Stock = Stock {}) -> Design {
@@ -44,12 +76,18 @@ pub fn Design.of(take layout: Layout, stock: Stock, take joints: Joints) -> Desi
 
   if stock.groove_depth >= layout.thickness { fail Refusal.groove_too_deep }
   if Set.of(corners(layout)) != Set.of(joints.keys()) { fail Refusal.wrong_joints }
-  design = Design { layout, stock, joints }
-  for axis in Axis.all {
-    for line in find_lines(design.layout, axis) { design.check_joints(line) }
+  check_near_joints(joints, :x, layout.thickness, stock)
+  check_near_joints(joints, :y, layout.thickness, stock)
+  for point, joint in joints {
+    if joint.is_grooved
+        and grooves_can_meet(layout.thickness, stock)
+        and layout.is_met(point, joint.through, :low)
+        and layout.is_met(point, joint.through, :high) {
+      fail Refusal.grooves_meet
+    }
   }
 
-  design
+  Design { layout, stock, joints }
 }
 
 // Four points for each opening, in the order of the openings.
@@ -65,20 +103,55 @@ fn corners(layout: Layout) -> List<Point> {
   points
 }
 
-// Boards that meet a line from opposite sides, within a thickness of each other, share its wood.
-fn Design.check_joints(self, line: Line) {
-  meetings = line.meetings(@layout)
-  for index in 1..meetings.size {
-    (low, high) = (meetings[index - 1], meetings[index])
-    if high - low > @layout.thickness { continue }
+fn grooves_can_meet(thickness: Length, stock: Stock) -> Bool { stock.groove_depth * 2 >= thickness }
 
-    both = [low, high].map(at => @joint(pair(line.axis, at, line.at)))
-    if low != high and both.any(joint => joint.through != line.axis) { fail Refusal.joints_clash }
-    if both.all(joint => joint.through == line.axis and joint.is_grooved)
-        and @stock.groove_depth * 2 >= @layout.thickness {
-      fail Refusal.grooves_meet
+// Boards that meet a line from opposite sides, within a thickness of each other, share its wood.
+// Those on one side are always further apart than that.
+fn check_near_joints(joints: Joints, axis: Axis, thickness: Length, stock: Stock) {
+  claim succeeds == keeps_near_joints(joints, axis, thickness, stock)
+
+  points = joints.keys().sorted_by(point => (point.on(axis.other()), point.on(axis)))
+  prove every i in 0..points.size {
+    every j in i..points.size {
+      points[i].on(axis.other()) < points[j].on(axis.other())
+        or (points[i].on(axis.other()) == points[j].on(axis.other())
+          and points[i].on(axis) <= points[j].on(axis))
     }
   }
+
+  prove every i in 0..points.size {
+    every j in 0..i { points[i] != points[j] }
+  }
+
+  for index, low in points {
+    invariant every done in 0..index {
+      every other in 0..points.size {
+        can_coexist(joints, points[done], points[other], axis, thickness, stock)
+      }
+    }
+
+    for next in index + 1..points.size {
+      invariant every other in 0..next {
+        can_coexist(joints, low, points[other], axis, thickness, stock)
+      }
+
+      high = points[next]
+      is_in_line = low.on(axis.other()) == high.on(axis.other())
+      if not is_in_line or high.on(axis) - low.on(axis) > thickness { break }
+
+      (first, second) = (joints[low], joints[high])
+      if first.through != axis or second.through != axis { fail Refusal.joints_clash }
+      if first.is_grooved and second.is_grooved and grooves_can_meet(thickness, stock) {
+        fail Refusal.grooves_meet
+      }
+    }
+
+    prove every other in 0..points.size {
+      can_coexist(joints, low, points[other], axis, thickness, stock)
+    }
+  }
+
+  prove every point, _ in joints { points.has(point) }
 }
 
 pub fn Design.joint(self, point: Point) -> Joint {

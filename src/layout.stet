@@ -1,6 +1,6 @@
 // How the front of the case is divided into openings. Boards aren't stored, since they're simply
 // what lies between the openings. A board's position is that of its left or lower face.
-import ./geometry { Axis, Length, Mm, Pair, Rect, Span }
+import ./geometry { Axis, Length, Mm, Pair, Point, Rect, Side, Span }
 import ./refusal { Refusal }
 import ./things { Thing }
 
@@ -196,6 +196,16 @@ pub fn Layout.last_position(self, axis: Axis) -> Mm { @outside.on(axis) - @thick
 pub fn Layout.opening_before(self, axis: Axis, at: Mm, span: Span) -> Size? {
   @openings.find_where(opening => {
     opening.clear.on(axis.other()).high == at and @bounds(opening, axis).overlaps(span)
+  })
+}
+
+// Whether a board meets this face of the one that runs along `axis` through a point. It does if an
+// opening on that face has a corner there.
+pub fn Layout.is_met(self, point: Point, axis: Axis, face: Side) -> Bool {
+  @openings.any(opening => {
+    (along, across) = (@bounds(opening, axis), @bounds(opening, axis.other()))
+    across.end(face.other()) == point.on(axis.other())
+      and (along.low == point.on(axis) or along.high == point.on(axis))
   })
 }
 

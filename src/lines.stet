@@ -47,19 +47,3 @@ pub fn Line.end(self, side: Side) -> Point { pair(@axis, @span.end(side), @at) }
 pub fn Line.has(self, point: Point) -> Bool {
   point.on(@axis.other()) == @at and @span.low <= point.on(@axis) <= @span.high
 }
-
-// The positions at which other boards meet this line, in order. A crossing is listed twice.
-pub fn Line.meetings(self, layout: Layout) -> List<Mm> {
-  var positions = List<Mm>()
-  for side in [@before, @after] {
-    var ends = Set<Mm>()
-    for index in side {
-      bounds = layout.bounds(layout.openings[index], @axis)
-      ends.extend([bounds.low, bounds.high])
-    }
-
-    positions.append(ends.keys())
-  }
-
-  positions.sorted()
-}

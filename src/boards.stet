@@ -35,9 +35,37 @@ pub spec fn respects_joints(board: Board, design: Design) -> Bool {
   }
 }
 
+// Each end is flush with the far face of the board that it runs past, or reaches the floor of its
+// groove, or touches the near face of the board that it butts against. Lengths are in tenths.
+pub spec fn is_cut_true(board: Board, design: Design) -> Bool {
+  (thickness, groove) = (design.layout.thickness.units, design.stock.groove_depth.units)
+  some(first) = design.joints.get(board.end(:low)) else return false
+  some(last) = design.joints.get(board.end(:high)) else return false
+  (left_face, right_face) = (board.span.low.units + thickness, board.span.high.units)
+  start = if first.through == board.axis {
+    left_face - thickness
+  } else if first.is_grooved {
+    left_face - groove
+  } else {
+    left_face
+  }
+
+  stop = if last.through == board.axis {
+    right_face + thickness
+  } else if last.is_grooved {
+    right_face + groove
+  } else {
+    right_face
+  }
+
+  board.span.low < board.span.high
+    and board.extent.low.units == start
+    and board.extent.high.units == stop
+}
+
 pub proof fn never_both_through(design: Design, point: Point, upright: Board, level: Board) {
-  require design.joints.has(point)
-  require cut_boards(design, :y).has(upright) and cut_boards(design, :x).has(level)
+  require design.joints.has(point) and upright.axis is :y and level.axis is :x
+  require Parts(design).boards.has(upright) and Parts(design).boards.has(level)
 
   claim not (runs_through(upright, point, design.layout.thickness)
     and runs_through(level, point, design.layout.thickness))
@@ -46,6 +74,7 @@ pub proof fn never_both_through(design: Design, point: Point, upright: Board, le
 // The uprights (y) from the left, or the level boards (x) from the bottom.
 pub fn cut_boards(design: Design, axis: Axis) -> List<Board> {
   claim every board in result { board.axis == axis and respects_joints(board, design) }
+  claim every board in result { is_cut_true(board, design) }
 
   var boards = List<Board>()
   for line in find_lines(design.layout, axis) {
@@ -62,10 +91,13 @@ pub fn cut_boards(design: Design, axis: Axis) -> List<Board> {
 
 // The first board of what's left of a line. It ends at the first joint that it doesn't run through.
 fn next_board(design: Design, axis: Axis, at: Mm, rest: Span) -> Board {
-  claim result.axis == axis and respects_joints(result, design)
+  require rest.low < rest.high
+  claim result.axis == axis and respects_joints(result, design) and is_cut_true(result, design)
+  claim result.at == at and result.span.low == rest.low and result.span.high <= rest.high
 
   var span = rest
   for point, joint in design.joints {
+    invariant span.low < span.high <= rest.high
     invariant span.low == rest.low and every seen, made in design.joints {
       if not _rest.has(seen) and seen.on(axis.other()) == at and made.through != axis {
         not span.low < seen.on(axis) < span.high
@@ -106,27 +138,80 @@ pub fn Fixing.face(self) -> Side { @end.other() }
 // A design's boards, uprights first, and how they're fixed to each other.
 pub data Parts { boards: List<Board>, names: List<Text>, fixings: List<Fixing> }
 
+// A fixing joins the two boards of its joint, as that joint was chosen. Its host has wood all
+// across the joint, and the mark on the host is just where the board has to go.
+pub spec fn is_marked_true(fixing: Fixing, boards: [Board], design: Design) -> Bool {
+  (some(board), some(host)) = (boards.get(fixing.board), boards.get(fixing.host)) else return false
+  fixing.point == board.end(fixing.end)
+    and design.joints.get(fixing.point)
+      == Joint { through: host.axis, is_grooved: fixing.is_grooved }
+    and host.axis != board.axis
+    and runs_through(host, fixing.point, design.layout.thickness)
+    and host.extent.low.units + fixing.offset.units == board.at.units
+}
+
+// An end that stops at its joint has one fixing, and one that runs through has none.
+pub spec fn is_fixed(
+  index: Int,
+  board: Board,
+  end: Side,
+  fixings: [Fixing],
+  design: Design,
+) -> Bool {
+  fixings.count(fixing => fixing.board == index and fixing.end == end)
+    == if design.joints.get(board.end(end))?.through == board.axis { 0 } else { 1 }
+}
+
 pub fn Parts.new(design: Design) -> Parts {
+  claim every board in result.boards {
+    is_cut_true(board, design) and respects_joints(board, design)
+  }
+
+  claim every fixing in result.fixings { is_marked_true(fixing, result.boards, design) }
+  claim every index, board in result.boards {
+    every end: Side { is_fixed(index, board, end, result.fixings, design) }
+  }
+
   (uprights, levels) = (cut_boards(design, :y), cut_boards(design, :x))
   names = List.filled_by(uprights.size, index => "U{index + 1}")
     + List.filled_by(levels.size, index => "S{index + 1}")
   boards = uprights + levels
 
   var fixings = List<Fixing>()
-  for index, board in boards {
-    for end in Side.all {
-      point = board.end(end)
-      Joint { through, is_grooved } = design.joint(point)
-      if through == board.axis { continue }
-
-      host = boards.find_where(other => other.axis == through and other.reaches(point))
-        else panic("a board runs through every joint")
-      offset = board.at - boards[host].extent.low
-      fixings.push(Fixing { board: index, end, host, point, offset, is_grooved })
+  for index in 0..boards.size {
+    invariant every fixing in fixings {
+      fixing.board < index and is_marked_true(fixing, boards, design)
     }
+
+    invariant every done in 0..index {
+      every end: Side { is_fixed(done, boards[done], end, fixings, design) }
+    }
+
+    if find_fixing(design, boards, index, :low) is some(fixing) { fixings.push(fixing) }
+    if find_fixing(design, boards, index, :high) is some(fixing) { fixings.push(fixing) }
   }
 
   Parts { boards, names, fixings }
+}
+
+// How one end of a board is fixed, unless it runs through its joint.
+fn find_fixing(design: Design, boards: [Board], index: Size, end: Side) -> Fixing? {
+  proved require every board in boards { is_cut_true(board, design) }
+  claim (result is none)
+    == (design.joints.get(boards[index].end(end))?.through == boards[index].axis)
+  claim if result is some(fixing) {
+    fixing.board == index and fixing.end == end and is_marked_true(fixing, boards, design)
+  }
+
+  board = boards[index]
+  point = board.end(end)
+  Joint { through, is_grooved } = design.joint(point)
+  if through == board.axis { return none }
+
+  host = boards.find_where(other => other.axis == through and other.reaches(point))
+    else panic("a board runs through every joint")
+  offset = board.at - boards[host].extent.low
+  Fixing { board: index, end, host, point, offset, is_grooved }
 }
 
 pub fn Parts.fixings_at(self, point: Point) -> List<Fixing> {

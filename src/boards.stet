@@ -1,7 +1,8 @@
 // Cuts a design into boards, with their true lengths and their grooves.
 import ./design { Design, Joint }
 import ./geometry { Axis, Mm, Point, Side, Span, pair }
-import ./lines { Line, find_lines }
+import ./layout { Layout }
+import ./lines { Line, covers, find_lines }
 
 pub data Board {
   axis: Axis,
@@ -63,6 +64,25 @@ pub spec fn is_cut_true(board: Board, design: Design) -> Bool {
     and board.extent.high.units == stop
 }
 
+// No board is left out: these run all along the two sides of every opening that lie along `axis`.
+pub spec fn encloses(boards: [Board], layout: Layout, axis: Axis) -> Bool {
+  every opening in layout.openings {
+    (along, across) = (opening.clear.on(axis), opening.clear.on(axis.other()))
+    is_boarded(boards, axis, across.low - layout.thickness, along.low, along.high)
+      and is_boarded(boards, axis, across.high, along.low, along.high)
+  }
+}
+
+spec fn is_boarded(boards: [Board], axis: Axis, at: Mm, from: Mm, to: Mm) -> Bool {
+  every tenth in from.units..to.units { has_board_at(boards, axis, at, tenth) }
+}
+
+spec fn has_board_at(boards: [Board], axis: Axis, at: Mm, tenth: Int) -> Bool {
+  any board in boards {
+    board.axis == axis and board.at == at and board.span.low.units <= tenth < board.span.high.units
+  }
+}
+
 pub proof fn never_both_through(design: Design, point: Point, upright: Board, level: Board) {
   require design.joints.has(point) and upright.axis is :y and level.axis is :x
   require Parts(design).boards.has(upright) and Parts(design).boards.has(level)
@@ -75,11 +95,23 @@ pub proof fn never_both_through(design: Design, point: Point, upright: Board, le
 pub fn cut_boards(design: Design, axis: Axis) -> List<Board> {
   claim every board in result { board.axis == axis and respects_joints(board, design) }
   claim every board in result { is_cut_true(board, design) }
+  claim encloses(result, design.layout, axis)
 
   var boards = List<Board>()
-  for line in find_lines(design.layout, axis) {
+  lines = find_lines(design.layout, axis)
+  for index, line in lines {
+    invariant every done in lines[..index] {
+      is_boarded(boards, axis, done.at, done.span.low, done.span.high)
+    }
+
     var low = line.span.low
     while low < line.span.high {
+      invariant every done in lines[..index] {
+        is_boarded(boards, axis, done.at, done.span.low, done.span.high)
+      }
+
+      invariant is_boarded(boards, axis, line.at, line.span.low, low)
+
       board = next_board(design, axis, line.at, Span { low, high: line.span.high })
       boards.push(board)
       low = board.span.high
@@ -167,6 +199,7 @@ pub fn Parts.new(design: Design) -> Parts {
     is_cut_true(board, design) and respects_joints(board, design)
   }
 
+  claim encloses(result.boards, design.layout, :x) and encloses(result.boards, design.layout, :y)
   claim every fixing in result.fixings { is_marked_true(fixing, result.boards, design) }
   claim every index, board in result.boards {
     every end: Side { is_fixed(index, board, end, result.fixings, design) }

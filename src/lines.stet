@@ -14,17 +14,40 @@ pub data Line {
 
 // The lines that run along `axis`, in order. One is broken in two at a crossing that's in `breaks`.
 pub fn find_lines(layout: Layout, axis: Axis, breaks: Set<Point> = Set()) -> List<Line> {
+  // There's a line all along both sides of every opening.
+  claim every opening in layout.openings {
+    span = layout.bounds(opening, axis)
+    across = layout.bounds(opening, axis.other())
+    covers(result, across.low, span) and covers(result, across.high, span)
+  }
+
   var edges = List<Line>()
   for index, opening in layout.openings {
+    invariant every done in layout.openings[..index] {
+      span = layout.bounds(done, axis)
+      across = layout.bounds(done, axis.other())
+      covers(edges, across.low, span) and covers(edges, across.high, span)
+    }
+
     (span, across) = (layout.bounds(opening, axis), layout.bounds(opening, axis.other()))
     edges.push(Line { axis, at: across.low, span, after: [index] })
     edges.push(Line { axis, at: across.high, span, before: [index] })
   }
 
+  spec unsorted = edges
   edges.sort_by(edge => (edge.at, edge.span.low))
+  spec sorted = edges
+  prove every edge in unsorted { sorted.has(edge) }
 
   var lines = List<Line>()
-  for edge in take edges {
+  for index, edge in take edges {
+    invariant every done in sorted[..index] { covers(lines, done.at, done.span) }
+    invariant if lines.last() is some(last) {
+      every later in sorted[index..] {
+        last.at < later.at or (last.at == later.at and last.span.low <= later.span.low)
+      }
+    }
+
     if edit lines.last() is some(line) and line.goes_on_to(edge, breaks) {
       line.span.high = max(line.span.high, edge.span.high)
       line.before.extend(edge.before)
@@ -34,7 +57,14 @@ pub fn find_lines(layout: Layout, axis: Axis, breaks: Set<Point> = Set()) -> Lis
     }
   }
 
+  prove every edge in unsorted { covers(lines, edge.at, edge.span) }
   lines
+}
+
+pub spec fn covers(lines: [Line], at: Mm, span: Span) -> Bool {
+  any line in lines {
+    line.at == at and line.span.low <= span.low and span.high <= line.span.high
+  }
 }
 
 fn Line.goes_on_to(self, edge: Line, breaks: Set<Point>) -> Bool {

@@ -1,4 +1,4 @@
-import ./design { Design, Joint }
+import ./design { Joint }
 import ./samples { Edit, four_square, jointed, point }
 
 // Each board's name, and how many joints are fixed as it goes in.

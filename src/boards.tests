@@ -1,3 +1,4 @@
+import ./bench { Groove, Piece, expect_to_fill }
 import ./design { Stock }
 import ./geometry { Length, Rect }
 import ./samples { Edit, empty_case, four_square, gallery, jointed, point }
@@ -80,48 +81,23 @@ test "boards, less their grooves, and openings cover the alcove exactly once" (
   expect corners.all((_, count) => count == 0)
 }
 
-// What's left of a board once its grooves are cut, as rectangles in the front view.
-fn wood(design: Design, parts: Parts, index: Size) -> List<Rect> {
-  board = parts.boards[index]
-  (thickness, depth) = (design.layout.thickness, design.stock.groove_depth)
-  grooves = parts.grooves(index)
-  var cuts = Set.of([Mm.units(0), board.length()])
-  for groove in grooves { cuts.extend([groove.offset, groove.offset + thickness]) }
-
-  edges = cuts.keys().sorted()
-  List.filled_by(edges.size - 1, number => {
-    var across = Span { low: board.at, high: board.at + thickness }
-    for groove in grooves.filter(each => each.offset <= edges[number] < each.offset + thickness) {
-      if groove.face() is :low { across.low += depth } else { across.high -= depth }
-    }
-
-    start = board.extent.low
-    pair(board.axis, Span { low: start + edges[number], high: start + edges[number + 1] }, across)
-  })
-}
-
 // Unlike signed layers, this sees two grooves that take the same wood.
 fn expect_sound(design: Design) {
   parts = Parts(design)
-  var pieces = design.layout.openings.map(opening => opening.clear)
-  for index, board in parts.boards {
-    stretches = wood(design, parts, index)
-    across = stretches.map(stretch => stretch.on(board.axis.other()))
-    expect across.all(span => span.size() > 0)
-    for number in 1..across.size { expect across[number - 1].overlaps(across[number]) }
-    pieces.append(stretches)
-  }
+  thickness = design.layout.thickness
+  pieces = List.filled_by(parts.boards.size, index => {
+    board = parts.boards[index]
+    grooves = parts.grooves(index).map(groove => Groove {
+      face: groove.face(),
+      span: Span { low: groove.offset, high: groove.offset + thickness },
+      depth: design.stock.groove_depth,
+    })
 
-  outside = design.layout.outside
-  for number, piece in pieces {
-    expect Axis.all.all(axis => 0 <= piece.on(axis).low and piece.on(axis).high <= outside.on(axis))
-    expect not pieces[..number].any(
-      other => other.x.overlaps(piece.x) and other.y.overlaps(piece.y)
-    )
-  }
+    across = Span { low: board.at, high: board.at + thickness }
+    Piece { axis: board.axis, outline: pair(board.axis, board.extent, across), grooves }
+  })
 
-  expect pieces.sum(piece => piece.x.size().units * piece.y.size().units)
-    == outside.x.units * outside.y.units
+  expect_to_fill(design.layout, pieces)
 }
 
 test "every board is in one piece, and they go together with no gap or overlap" (seed: u32) {

@@ -1,0 +1,38 @@
+import ./geometry { Mm }
+import ./samples { gallery }
+
+const brackets = ascii_set("[]")
+
+fn panel(plan: Plan, target: Target) -> Text {
+  var session = ui.Session.new((200, 40))
+  session.render((edit provider) => with ui.View = edit provider { show(plan, target) }).text()
+}
+
+test "a board's panel gives its cutting length and its grooves" (seed: u32) {
+  plan = Plan(gallery(seed)[0])
+  names = plan.parts.names
+  for index, board in plan.parts.boards {
+    lines = panel(plan, :board(index)).lines().map(line => "{line.trim()}")
+    expect lines[0] == "{names[index]}, cut to {mm(board.extent.high - board.extent.low)}"
+
+    grooves = plan.parts.fixings.filter(fixing => fixing.host == index and fixing.is_grooved)
+    expect lines.count(line => line.contains("face, for")) == grooves.size
+    for groove in grooves {
+      guest = plan.parts.boards[groove.board]
+      face = side_name(guest.axis, if guest.span.low < board.at { :low } else { :high })
+      expect lines.has("{mm(guest.at - board.extent.low)} {face} face, for {names[groove.board]}")
+    }
+  }
+}
+
+test "an opening's sums come to the outside size" (seed: u32, axis: Axis) {
+  for design in gallery(seed) {
+    for opening in design.layout.openings {
+      (terms, total) = sum_through(design.layout, opening, axis).cut_text(" = ")
+      sizes = terms.split_text(" + ").filter_map(term => Mm.read(term.trim_chars(brackets)))
+      expect sizes.has(opening.size(axis))
+        and sizes.sum(size => size) == design.layout.outside.on(axis)
+      expect total == mm(design.layout.outside.on(axis))
+    }
+  }
+}

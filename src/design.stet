@@ -186,6 +186,15 @@ pub fn Design.take_out(edit self, index: Size) {
 }
 
 pub fn Design.spare(self, opening: Opening) -> Spare {
+  // Things fit just when they go between the faces of the boards, and don't stick out in front.
+  claim result.fits()
+    == (opening.clear.x.low.units + opening.things.sum(thing => thing.width.units * thing.count)
+        <= opening.clear.x.high.units
+      and every thing in opening.things {
+        opening.clear.y.low.units + thing.height.units <= opening.clear.y.high.units
+          and thing.depth <= @stock.depth
+      })
+
   things.spare(opening.things, opening.size(:x), opening.size(:y), @stock.depth)
 }
 

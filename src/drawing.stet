@@ -32,6 +32,9 @@ fn draw(edit frame: Frame, plan: Plan, grid: Grid, selected: Target?) {
     )
   }
 
+  // These come after the boards, since a long name such as U10 would hide a warning.
+  for opening in plan.design.layout.openings { draw_fit_mark(edit frame, plan, grid, opening) }
+
   if selected is some(:joint(point)) {
     board = plan.parts.boards[plan.parts.host_at(point)]
     draw_joint(edit frame, plan, grid, board, point, highlight)
@@ -134,11 +137,15 @@ fn draw_opening(edit frame: Frame, plan: Plan, grid: Grid, index: Size, is_selec
     style = if is_selected { highlight } else { Style {} }
     frame.put(area.left + (area.columns - line.char_count()) / 2, top + row, line, style)
   }
+}
 
-  // A low opening may have no row for its things, so this mark is all that shows them.
-  if not opening.things.is_empty() {
-    frame.put(last.x - 1, area.top, if fits { "✓" } else { "✗" }, if fits { good } else { bad })
-  }
+// A low opening may have no row for its things, so this mark is all that shows them.
+fn draw_fit_mark(edit frame: Frame, plan: Plan, grid: Grid, opening: Opening) {
+  if opening.things.is_empty() { return }
+
+  corner = grid.cell(Pair { x: opening.clear.x.high, y: opening.clear.y.high })
+  fits = plan.design.spare(opening).fits()
+  frame.put(corner.x - 1, corner.y + 1, if fits { "✓" } else { "✗" }, if fits { good } else { bad })
 }
 
 pub fn size_label(opening: Opening, axis: Axis) -> Text {

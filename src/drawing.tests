@@ -1,5 +1,5 @@
 import ./design { Joint }
-import ./samples { Edit, four_square, jointed, point }
+import ./samples { Edit, empty_case, four_square, jointed, point }
 import ./things
 
 test "the picture shows joints, locks, things and sag" {
@@ -36,4 +36,11 @@ test "the selection is on the screen, however small that is" (
   var frame = Frame.new((size.0 % 90 + 1, size.1 % 40 + 1))
   on_screen(edit frame, plan, targets[Int(choice) % targets.size])
   expect frame.runs().any(row => row.any(run => run.style == highlight))
+}
+
+test "an upright's name doesn't hide the warning that a thing doesn't fit" {
+  var design = empty_case()
+  design.divide(0, :x, 9)
+  for index in 0..10 { design.drop_in(index, things.catalogue[0]) }
+  expect on_paper(Plan(design), Pair { x: 76, y: 1 }).count("✗") == 10
 }

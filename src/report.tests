@@ -1,5 +1,5 @@
 import ./design { Joint }
-import ./samples { empty_case, four_square, point }
+import ./samples { empty_case, four_square, gallery, point }
 import ./things { Thing, catalogue }
 
 fn grooved() -> Plan {
@@ -59,4 +59,24 @@ test "the sheets say what doesn't fit, and what sags" {
     "S3  U2        Wine case    20 too wide, 5 too deep",
   ]
   expect sag_table(grooved()).lines().has("S3           520   480  202.1  SAGS 1.62, over 0.82")
+}
+
+test "the sheets and the picture say that things fit just when they do" (seed: u32) {
+  for design in gallery(seed) {
+    stocked = design.layout.openings.filter(opening => not opening.things.is_empty())
+    verdicts = stocked.map(opening => {
+      var right = opening.clear.x.low
+      for thing in opening.things { right += thing.width * thing.count }
+      right <= opening.clear.x.high and opening.things.all(thing => {
+        opening.clear.y.low + thing.height <= opening.clear.y.high
+          and thing.depth <= design.stock.depth
+      })
+    })
+
+    plan = Plan(design)
+    expect fit_table(plan).lines()[1..].map(row => row.contains("fits")) == verdicts
+    picture = drawing.on_paper(plan, Pair { x: 76, y: 30 })
+    expect picture.count("✓") == verdicts.count(fits => fits)
+    expect picture.count("✗") == verdicts.count(fits => not fits)
+  }
 }

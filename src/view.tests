@@ -1,4 +1,6 @@
+import ./design { Stock }
 import ./samples { empty_case }
+import ./things { Thing }
 
 const up = "\x1b[A"
 const right = "\x1b[C"
@@ -90,4 +92,27 @@ test "no keys can break the screen" (choices: List<u8>, size: (u8, u8)) {
     _ = render(edit session, edit state)
     expect state.app.plan.targets(state.app.selected.mode()).has(state.app.selected)
   }
+}
+
+test "records fit an alcove that's as deep as they are, and no shallower one" {
+  fitting = screen_after("a\t\t315\ri\r\r")
+  expect fitting.contains("fits,") and fitting.contains("✓")
+
+  (depth, verdict) = each(("314.9", "0.1 too deep"), ("200", "115 too deep"))
+  screen = screen_after(each("a\t\t{depth}\ri\r\r", "i\r\ra\t\t{depth}\r"))
+  expect screen.contains(verdict) and not screen.contains("fits,") and not screen.contains("✓")
+}
+
+test "each figure that's typed goes where its label says" {
+  var state = State(empty_case()), session = ui.Session.new((80, 24))
+  keys = "a900\t1500\t250\rt19\t7\t9000\t500\t2.5\ri\r3\t40\t50\t60\t7\tJar\r"
+  session.send_keys(keys, uses_alt: false)
+  _ = render(edit session, edit state)
+
+  Design { layout, stock, .. } = state.app.plan.design
+  expect (layout.outside.x, layout.outside.y, layout.thickness) == (900, 1500, 19)
+  expect stock
+    == Stock { depth: 250, groove_depth: 7, stiffness: 9000, density: 500, allowed_sag: 2.5 }
+  expect layout.openings[0].things
+    == [Thing { name: "Jar", count: 3, width: 40, height: 50, depth: 60, weight: 7 }]
 }

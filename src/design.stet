@@ -1,6 +1,6 @@
 // A whole bookcase, and the changes that can be made to it. A refused change alters nothing.
 import ./geometry { Axis, Length, Mm, Pair, Point, Side, Span, pair }
-import ./layout { Layout, Opening, keeps_locks }
+import ./layout { Layout, Opening, keeps_locks, keeps_locks_in_place }
 import ./refusal { Refusal }
 import ./resize
 import ./things { Spare, Thing }
@@ -230,11 +230,17 @@ pub fn Design.extend(edit self, axis: Axis, end: Point, side: Side) {
 
 // Takes out the board that runs along `axis` between two joints.
 pub fn Design.remove(edit self, axis: Axis, at: Mm, span: Span) {
+  claim keeps_locks_in_place(old @layout.openings, @layout.openings)
   claim if fails { identical(self, old self) }
 
   var layout = copy @layout
   if at == 0 or at == layout.last_position(axis.other()) { fail Refusal.outer_board }
-  while layout.opening_before(axis, at, span) is some(index) { layout.join(index, axis.other()) }
+  while layout.opening_before(axis, at, span) is some(index) {
+    invariant keeps_locks_in_place(@layout.openings, layout.openings)
+
+    layout.join(index, axis.other())
+  }
+
   self = Design.of(layout, @stock, Map.of(corners(layout), point => (point, @joint(point))))
 }
 

@@ -1,4 +1,4 @@
-import ./samples { Edit, apply, empty_case, four_square, point }
+import ./samples { Edit, apply, empty_case, four_square, point, sitting }
 
 const left_bay = Span { low: 0, high: 500 }
 
@@ -89,9 +89,15 @@ test "removing a divider joins the shelves on its two sides" {
   expect design.sizes(:x) == [980, 980]
 }
 
-test "any edit keeps the locks, does what it says, and is only refused for a reason of the user's" (
-  steps: List<Edit>,
-) {
+// The opening that one has become. Only removing a board renumbers them, and that moves nothing.
+fn successor(was: Opening, index: Size, step: Edit, design: Design) -> Opening {
+  if step is not :remove(_) { return design.layout.openings[index] }
+  design.layout.openings.first_where(
+    now => now.clear.x.overlaps(was.clear.x) and now.clear.y.overlaps(was.clear.y)
+  ) else panic("removing a board only adds room")
+}
+
+fn expect_locks_kept(steps: [Edit]) {
   var design = four_square()
   for step in steps {
     before = copy design
@@ -101,11 +107,10 @@ test "any edit keeps the locks, does what it says, and is only refused for a rea
     }
 
     if step is :lock(_, _) { continue }  // This is how the user unlocks an opening.
-    for axis in Axis.all {
-      for was in before.layout.openings.filter(opening => opening.is_locked.on(axis)) {
-        expect design.layout.openings.any(
-          now => now.is_locked.on(axis) and now.size(axis) == was.size(axis)
-        )
+    for index, was in before.layout.openings {
+      now = successor(was, index, step, design)
+      for axis in Axis.all.filter(axis => was.is_locked.on(axis)) {
+        expect now.is_locked.on(axis) and now.size(axis) == was.size(axis)
       }
     }
 
@@ -114,6 +119,14 @@ test "any edit keeps the locks, does what it says, and is only refused for a rea
         == 50 * (Int(size) + 1)
     }
   }
+}
+
+test "any edit keeps the locks, does what it says, and is only refused for a reason of the user's" (
+  steps: List<Edit>,
+  seed: u32,
+) {
+  expect_locks_kept(steps)
+  expect_locks_kept(sitting(Int(seed)))
 }
 
 test "things stay under a new shelf, and are put together when it's removed" {

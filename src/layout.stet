@@ -247,8 +247,28 @@ pub spec fn keeps_locks(before: [Opening], after: [Opening]) -> Bool {
   }
 }
 
+// The same for a change that joins openings, and so renumbers them. The opening that has taken in a
+// locked one is locked too, between the same two faces.
+pub spec fn keeps_locks_in_place(before: [Opening], after: [Opening]) -> Bool {
+  every was in before { holds_lock(after, was, :x) and holds_lock(after, was, :y) }
+}
+
+spec fn holds_lock(openings: [Opening], was: Opening, axis: Axis) -> Bool {
+  not was.is_locked.on(axis) or any now in openings { inherits_lock(now, was, axis) }
+}
+
+spec fn inherits_lock(now: Opening, was: Opening, axis: Axis) -> Bool {
+  (inner, outer) = (was.clear.on(axis.other()), now.clear.on(axis.other()))
+  now.is_locked.on(axis)
+    and now.clear.on(axis) == was.clear.on(axis)
+    and outer.low <= inner.low
+    and inner.high <= outer.high
+}
+
 // Takes out the board to the right of an opening (x) or above it (y), which joins it to the next.
 pub fn Layout.join(edit self, index: Size, axis: Axis) {
+  claim keeps_locks_in_place(old @openings, @openings)
+
   first = @openings[index]
   next = @openings.find_where(opening => {
     opening.clear.on(axis).low == first.clear.on(axis).high + @thickness

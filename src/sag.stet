@@ -120,8 +120,8 @@ fn pass_loads_on(design: Design, edit beams: List<Beam>, uprights: [Line], carri
   loop {
     var borne = uprights.map(upright => weight(design, upright.span))
     for beam in beams {
-      borne[beam.left] += beam.reaction(:low)
-      borne[beam.right] += beam.reaction(:high)
+      borne[beam.left] += beam.reaction(:low) + beam.on_top_of(:low, design.layout.thickness)
+      borne[beam.right] += beam.reaction(:high) + beam.on_top_of(:high, design.layout.thickness)
     }
 
     var is_settled = true
@@ -169,6 +169,17 @@ fn Beam.reaction(self, side: Side) -> F64 {
   @integrate(x => {
     on_right = x * x / (2 * @length())
     if side is :high { on_right } else { x - on_right }
+  })
+}
+
+// The force that stands right on top of one support. This only counts the nearer half of it, since
+// the next beam counts the other.
+fn Beam.on_top_of(self, side: Side, thickness: Mm) -> F64 {
+  half = real(thickness) / 2
+  from = if side is :low { real(@clear.low) - half } else { real(@clear.high) }
+  @loads.sum(load => {
+    covered = min(real(load.over.high), from + half) - max(real(load.over.low), from)
+    load.force * max(covered, 0) / real(load.over.size())
   })
 }
 

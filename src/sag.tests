@@ -43,6 +43,13 @@ test "stiffer stock sags less" {
   expect is_near(sags(design)[0].sag, spread_sag(own_kg) / 2)
 }
 
+test "a shelf's own weight follows the stock's density and depth" {
+  var design = one_shelf()
+  design.refit(design.layout.outside, 20, Stock { density: 975, depth: 660 })
+  expect is_near(sags(design)[0].kg, own_kg * 3)
+  expect is_near(sags(design)[0].sag, spread_sag(own_kg) * 1.5)
+}
+
 test "a divider under a shelf halves its span, and a load may be on either half" {
   var design = one_shelf()
   design.divide(0, :x)

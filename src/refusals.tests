@@ -1,10 +1,13 @@
 // A program that refused every change would keep every claim, so these tests say, from the rules in
 // NOTES.md, which changes have to be accepted.
+import random
+import ./boards { Board, Parts }
 import ./design { Design, Joint, Joints, Stock }
-import ./geometry { Axis, pair }
-import ./layout { Layout }
+import ./geometry { Axis, Length, Mm, Pair, Point, Side, pair }
+import ./layout { Layout, Opening }
 import ./refusal { Refusal }
-import ./samples { gallery }
+import ./resize
+import ./samples { alcove_for, gallery, point, thickness_for }
 
 // The rules that these joints break, found by comparing the corners of openings that face each
 // other across a board.
@@ -55,5 +58,143 @@ test "a joint is only refused if it would spoil a board" (seed: u32, joint: Join
       faults = joint_faults(design.layout, design.stock, joints)
       expect_verdict(design, faults, changed => changed.set_joint(point, joint))
     }
+  }
+}
+
+fn corner(layout: Layout, opening: Opening, across: Side, up: Side) -> Point {
+  point(layout.bounds(opening, :x).end(across), layout.bounds(opening, :y).end(up))
+}
+
+// The same, once each joint has gone with its opening to another layout.
+fn faults_when_moved(design: Design, layout: Layout, stock: Stock) -> List<Refusal> {
+  var joints = Joints(), faults = List<Refusal>()
+  for index, was in design.layout.openings {
+    for across in Side.all {
+      for up in Side.all {
+        joint = design.joints[corner(design.layout, was, across, up)]
+        now = corner(layout, layout.openings[index], across, up)
+        if joints.get_or_insert(now, joint) != joint { faults.push(:joints_differ) }
+      }
+    }
+  }
+
+  faults + joint_faults(layout, stock, joints)
+}
+
+// The indexes of the boards that make up one side of an opening.
+fn wall(layout: Layout, boards: [Board], opening: Opening, axis: Axis, side: Side) -> List<Int> {
+  List.filled_by(boards.size, index => index).filter(index => {
+    board = boards[index]
+    board.axis != axis
+      and board.at == layout.bounds(opening, axis).end(side)
+      and board.span.overlaps(layout.bounds(opening, board.axis))
+  })
+}
+
+// Whether the boards can be placed along an axis at all. This finds the most that each can be past
+// each other, in tenths, by the Floyd-Warshall algorithm, and looks for a contradiction.
+fn can_fit(design: Design, axis: Axis, outside: Length, thickness: Length) -> Bool {
+  layout = design.layout
+  boards = Parts(design).boards.filter(board => board.axis != axis)
+  var most = List.filled(boards.size, List.filled(boards.size, outside.units))
+  for one, first in boards {
+    for other, second in boards {
+      if first.at == 0 and second.at == layout.last_position(axis) {
+        limit(edit most, one, other, (outside - thickness).units, (outside - thickness).units)
+      }
+    }
+  }
+
+  for opening in layout.openings {
+    size = opening.size(axis).units
+    (least, largest) = if opening.is_locked.on(axis) { (size, size) } else { (1, outside.units) }
+    walls = Side.all.map(side => wall(layout, boards, opening, axis, side))
+    limit(edit most, walls[0][0], walls[1][0], least + thickness.units, largest + thickness.units)
+    for straight in walls {
+      for board in straight { limit(edit most, straight[0], board, 0, 0) }
+    }
+  }
+
+  for by in 0..boards.size {
+    for from in 0..boards.size {
+      for to in 0..boards.size {
+        most[from][to] = min(most[from][to], most[from][by] + most[by][to])
+        if from == to and most[from][to] < 0 { return false }
+      }
+    }
+  }
+
+  true
+}
+
+fn limit(edit most: List<List<Int>>, from: Size, to: Size, least: Int, largest: Int) {
+  most[from][to] = min(most[from][to], largest)
+  most[to][from] = min(most[to][from], -least)
+}
+
+fn expect_refit(design: Design, outside: Pair<Length>, thickness: Length) {
+  var reasons = List<Refusal>()
+  for axis in Axis.all.filter(axis => not can_fit(design, axis, outside.on(axis), thickness)) {
+    has_locks = design.layout.openings.any(opening => opening.is_locked.on(axis))
+    reasons.push(if has_locks { :locked } else { :no_room })
+  }
+
+  stock = Stock { ..design.stock, groove_depth: 0.1 }
+  if reasons.is_empty() {
+    breaks = Pair { x: design.stops(:x), y: design.stops(:y) }
+    layout = resize.refit(design.layout, outside, thickness, breaks)
+    reasons = faults_when_moved(design, layout, stock)
+  }
+
+  expect_verdict(design, reasons, changed => changed.refit(outside, thickness, stock))
+}
+
+// The gallery, with up to half of the sizes locked besides.
+fn locked_gallery(seed: u32) -> List<Design> {
+  var designs = gallery(seed), rng = random.new(seed)
+  for number, edit design in designs {
+    for index in 0..design.layout.openings.size {
+      for axis in Axis.all {
+        if rng.below(10) < number { design.toggle_lock(index, axis) }
+      }
+    }
+  }
+
+  designs
+}
+
+test "an alcove and a thickness are accepted if the locks and the joints allow them" (
+  seed: u32,
+  growth: Pair<i8>,
+  tenths: u8,
+) {
+  for design in locked_gallery(seed) {
+    expect_refit(design, alcove_for(growth), thickness_for(tenths))
+    expect_refit(design, design.layout.outside, thickness_for(tenths))
+  }
+}
+
+test "the thickest stock that fits is accepted, and a tenth more is refused" (seed: u32) {
+  for design in locked_gallery(seed) {
+    outside = design.layout.outside
+    var fits: Mm = design.layout.thickness, too_thick: Mm = outside.x
+    while too_thick - fits > 0.1 {
+      middle = (fits + too_thick).div(2, :down)
+      if Axis.all.all(axis => can_fit(design, axis, outside.on(axis), middle)) {
+        fits = middle
+      } else {
+        too_thick = middle
+      }
+    }
+
+    for thickness in [fits, too_thick] { expect_refit(design, outside, thickness) }
+  }
+}
+
+test "the alcove and the stock that a design already has change nothing" (seed: u32) {
+  for design in locked_gallery(seed) {
+    var changed = copy design
+    changed.refit(design.layout.outside, design.layout.thickness, design.stock)
+    expect changed == design
   }
 }

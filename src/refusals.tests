@@ -93,12 +93,23 @@ fn wall(layout: Layout, boards: [Board], opening: Opening, axis: Axis, side: Sid
 
 // Whether the boards can be placed along an axis at all. This finds the most that each can be past
 // each other, in tenths, by the Floyd-Warshall algorithm, and looks for a contradiction.
-fn can_fit(design: Design, axis: Axis, outside: Length, thickness: Length) -> Bool {
+// Two boards that end at a joint in `held` have to stay in line.
+fn can_fit(
+  design: Design,
+  axis: Axis,
+  outside: Length,
+  thickness: Length,
+  held: Set<Point> = Set(),
+) -> Bool {
   layout = design.layout
   boards = Parts(design).boards.filter(board => board.axis != axis)
   var most = List.filled(boards.size, List.filled(boards.size, outside.units))
   for one, first in boards {
     for other, second in boards {
+      if first.end(:high) == second.end(:low) and held.has(first.end(:high)) {
+        limit(edit most, one, other, 0, 0)
+      }
+
       if first.at == 0 and second.at == layout.last_position(axis) {
         limit(edit most, one, other, (outside - thickness).units, (outside - thickness).units)
       }
@@ -196,5 +207,40 @@ test "the alcove and the stock that a design already has change nothing" (seed: 
     var changed = copy design
     changed.refit(design.layout.outside, design.layout.thickness, design.stock)
     expect changed == design
+  }
+}
+
+// The joints at which two boards that were in line no longer are, along this axis.
+fn partings(before: Layout, after: Layout, axis: Axis) -> Set<Point> {
+  var positions = Map<Point, Mm>(), parted = Set<Point>()
+  for index, was in before.openings {
+    for across in Side.all {
+      for up in Side.all {
+        joint = corner(before, was, across, up)
+        at = corner(after, after.openings[index], across, up).on(axis)
+        if positions.get_or_insert(joint, at) != at { parted.add(joint) }
+      }
+    }
+  }
+
+  parted
+}
+
+test "boards only part where the locks can't be kept otherwise" (seed: u32, tenths: u8) {
+  thickness = thickness_for(tenths)
+  for design in locked_gallery(seed) {
+    outside = design.layout.outside
+    if not Axis.all.all(axis => can_fit(design, axis, outside.on(axis), thickness)) { continue }
+
+    breaks = Pair { x: design.stops(:x), y: design.stops(:y) }
+    layout = resize.refit(design.layout, outside, thickness, breaks)
+    for axis in Axis.all {
+      parted = partings(design.layout, layout, axis)
+      for joint in parted {
+        var held = Set.of(design.joints.keys()).difference(parted)
+        held.add(joint)
+        expect not can_fit(design, axis, outside.on(axis), thickness, held)
+      }
+    }
   }
 }

@@ -35,8 +35,37 @@ fn refit_axis(
 
   has_locks = layout.openings.any(opening => opening.is_locked.on(axis))
   share_out(layout, axis, outside, thickness, Set())
-    else share_out(layout, axis, outside, thickness, breaks)
+    else share_out_apart(layout, axis, outside, thickness, breaks)
     else fail if has_locks { Refusal.locked } else { Refusal.no_room }
+}
+
+// Lets boards part, but only at breaks that can't be done without. Most can, so it tries to close
+// them in groups, and halves a group that won't close.
+fn share_out_apart(
+  layout: Layout,
+  axis: Axis,
+  outside: Length,
+  thickness: Length,
+  breaks: Set<Point>,
+) -> List<Span>? {
+  claim if result is some(spans) { suits_locks(layout, axis, spans) }
+
+  var best = try share_out(layout, axis, outside, thickness, breaks)
+  var open = copy breaks, groups: List<List<Point>> = [breaks.keys()]
+  while groups.pop() is some(group) {
+    invariant suits_locks(layout, axis, best)
+
+    fewer = open.difference(Set.of(group))
+    if share_out(layout, axis, outside, thickness, fewer) is some(closer) {
+      best = closer
+      open = fewer
+    } else if group.size > 1 {
+      groups.push(copy group[..group.size / 2])
+      groups.push(copy group[group.size / 2..])
+    }
+  }
+
+  best
 }
 
 // Puts each board as far through its new leeway as it was through its old one.

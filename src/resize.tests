@@ -46,6 +46,20 @@ test "shelves stay in line, and part only if the locks need that" {
   expect restocked(layout, 25) fails :locked
 }
 
+test "shelves that have to part don't take others out of line" {
+  // Both bays have shelves at 540 and 800. The left one has another at 220.
+  var layout = Layout.new(alcove, 20)
+  layout.split(0, :x, 400)
+  for bay in [0, 1] { layout.split(bay, :y, 800) }
+  for bay in [0, 1] { layout.split(bay, :y, 540) }
+  layout.split(0, :y, 220)
+  for index in [0, 6, 1] { layout.toggle_lock(index, :y) }
+  crossings: List<Point> = [Pair { x: 400, y: 540 }, Pair { x: 400, y: 800 }]
+  fitted = refit(layout, alcove, 25, Pair { x: Set.of(crossings), y: Set() })
+  expect fitted.openings[2].clear.y == fitted.openings[3].clear.y
+  expect heights(fitted) == [200, 520, 227.5, 227.5, 227.5, 232.5, 300]
+}
+
 test "a moved shelf takes a locked opening with it" {
   expect heights(shift(tower([]), 0, :y, :high, 50, Set())) == [250, 250, 500]
   expect heights(shift(tower([1]), 0, :y, :high, 50, Set())) == [250, 300, 450]

@@ -3,11 +3,11 @@
 import random
 import ./boards { Board, Parts }
 import ./design { Design, Joint, Joints, Stock }
-import ./geometry { Axis, Length, Mm, Pair, Point, Side, pair }
+import ./geometry { Axis, Length, Mm, Pair, Point, Side, Span, pair }
 import ./layout { Layout, Opening }
 import ./refusal { Refusal }
 import ./resize
-import ./samples { alcove_for, gallery, point, thickness_for }
+import ./samples { Edit, alcove_for, apply, four_square, gallery, point, sitting, thickness_for }
 
 // The rules that these joints break, found by comparing the corners of openings that face each
 // other across a board.
@@ -242,5 +242,154 @@ test "boards only part where the locks can't be kept otherwise" (seed: u32, tent
         expect not can_fit(design, axis, outside.on(axis), thickness, held)
       }
     }
+  }
+}
+
+// Why an opening can't be divided by boards at these positions, which are in order.
+fn faults_when_split(design: Design, index: Size, axis: Axis, positions: [Mm]) -> List<Refusal> {
+  var layout = copy design.layout
+  opening = design.layout.openings[index]
+  if opening.is_locked.on(axis) { return [:locked] }
+
+  bounds = layout.bounds(opening, axis)
+  walls = [bounds.low] + positions + [bounds.high]
+  for number in 1..walls.size {
+    if walls[number] - walls[number - 1] <= layout.thickness { return [:no_room] }
+  }
+
+  var joints = copy design.joints
+  for at in reverse positions {
+    layout.split(index, axis, at)
+    for side in Side.all {
+      end = pair(axis, at, layout.bounds(opening, axis.other()).end(side))
+      _ = joints.get_or_insert(end, Joint { through: axis })
+    }
+  }
+
+  joint_faults(layout, design.stock, joints)
+}
+
+fn faults_when_extended(design: Design, board: Board, side: Side) -> List<Refusal> {
+  layout = design.layout
+  beyond = layout.openings.find_where(opening => {
+    across = opening.clear.on(board.axis.other())
+    layout.bounds(opening, board.axis).end(side.other()) == board.span.end(side)
+      and across.overlaps(Span { low: board.at, high: board.at + layout.thickness })
+  }) else return [:nothing_beyond]
+
+  faults_when_split(design, beyond, board.axis.other(), [board.at])
+}
+
+// A board can go if the openings on its two faces pair off, and none is locked against it.
+fn faults_when_removed(design: Design, board: Board) -> List<Refusal> {
+  layout = design.layout
+  faces = Side.all.map(side => layout.openings.filter(opening => {
+    layout.bounds(opening, board.axis.other()).end(side) == board.at
+      and layout.bounds(opening, board.axis).overlaps(board.span)
+  }))
+
+  if faces.any(face => face.is_empty()) { return [:outer_board] }
+
+  var faults = List<Refusal>()
+  spans = faces.map(face => Set.of(face.map(opening => opening.clear.on(board.axis))))
+  if spans[0] != spans[1] { faults.push(:carries_boards) }
+  if faces.any(face => face.any(opening => opening.is_locked.on(board.axis.other()))) {
+    faults.push(:locked)
+  }
+
+  faults
+}
+
+// The boards that have to move with one: the rest of each wall, and the far wall of a locked
+// opening.
+fn tied_to(design: Design, boards: [Board], first: Int) -> Set<Int> {
+  axis = boards[first].axis.other()
+  var groups = List<List<Int>>()
+  for opening in design.layout.openings {
+    walls = Side.all.map(side => wall(design.layout, boards, opening, axis, side))
+    if opening.is_locked.on(axis) { groups.push(walls[0] + walls[1]) } else { groups.append(walls) }
+  }
+
+  var tied = Set.of([first])
+  while groups.find_where(group => group.any(board => tied.has(board))) is some(index) {
+    tied.extend(groups.remove(index))
+  }
+
+  tied
+}
+
+fn faults_when_pushed(design: Design, boards: [Board], index: Int, distance: Mm) -> List<Refusal> {
+  (layout, axis) = (design.layout, boards[index].axis.other())
+  outer = [Mm.units(0), layout.last_position(axis)]
+  if outer.has(boards[index].at) { return [:outer_board] }
+  if distance == 0 { return [] }
+
+  tied = tied_to(design, boards, index)
+  var faults = List<Refusal>(), openings = copy layout.openings
+  if tied.any(
+    board => not outer[0] < boards[board].at + distance < outer[1] or outer.has(boards[board].at)
+  ) {
+    faults.push(:no_room)
+    if tied.any(board => boards[board].at != boards[index].at) { faults.push(:locked) }
+  }
+
+  for number, was in layout.openings {
+    edit span = openings[number].clear.on(axis)
+    if tied.has(wall(layout, boards, was, axis, :low)[0]) { span.low += distance }
+    if tied.has(wall(layout, boards, was, axis, :high)[0]) { span.high += distance }
+    if span.size() <= 0 { faults.push(:no_room) }
+  }
+
+  if not faults.is_empty() { return faults }
+  faults_when_moved(design, Layout.of(layout.outside, layout.thickness, openings), design.stock)
+}
+
+// An opening can be sized if either of its walls can move without the other.
+fn faults_when_sized(design: Design, index: Size, axis: Axis, size: Mm) -> List<Refusal> {
+  (boards, opening) = (Parts(design).boards, design.layout.openings[index])
+  growth = size - opening.size(axis)
+  if growth == 0 { return [] }
+
+  walls = Side.all.map(side => wall(design.layout, boards, opening, axis, side)[0])
+  low = faults_when_pushed(design, boards, walls[0], -growth)
+  high = faults_when_pushed(design, boards, walls[1], growth)
+  if tied_to(design, boards, walls[0]).has(walls[1]) { return low + high + [:locked] }
+  if low.is_empty() or high.is_empty() { [] } else { low + high }
+}
+
+// The reasons against a change to the boards. Other edits have their own tests, above.
+fn faults_of(design: Design, step: Edit) -> List<Refusal>? {
+  (boards, openings) = (Parts(design).boards, design.layout.openings)
+  match step {
+    :divide(opening, axis, number) => {
+      (index, count) = (Int(opening) % openings.size, Int(number) % 3 + 1)
+      bounds = design.layout.bounds(openings[index], axis)
+      positions = List.filled_by(
+        count,
+        at => bounds.low + (bounds.size() * (at + 1)).div(count + 1, :half_up),
+      )
+      faults_when_split(design, index, axis, positions)
+    }
+    :set_size(opening, axis, size) =>
+      faults_when_sized(design, Int(opening) % openings.size, axis, Mm.units(50) * (Int(size) + 1))
+    :move(number, distance) =>
+      faults_when_pushed(design, boards, Int(number) % boards.size, Mm.units(50) * Int(distance))
+    :extend(number, side) => faults_when_extended(design, boards[Int(number) % boards.size], side)
+    :remove(number) => faults_when_removed(design, boards[Int(number) % boards.size])
+    :set_joint(_, _) | :lock(_, _) | :refit(_, _) | :restock(_) | :drop_in(_, _) => none
+  }
+}
+
+test "adding, sizing, moving and removing are accepted unless a rule is against them" (
+  seed: u32,
+  last_steps: List<Edit>,
+) {
+  var design = four_square()
+  for step in sitting(Int(seed)) + last_steps {
+    if faults_of(design, step) is some(faults) {
+      expect_verdict(design, faults, changed => apply(edit changed, step))
+    }
+
+    apply(edit design, step) catch _ {}
   }
 }

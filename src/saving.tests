@@ -2,6 +2,10 @@
 import tasks
 import server/scenarios { HostProcess, becomes_true, run_command, start_command }
 import ./main as program
+import ./plan { Plan }
+import ./report
+import ./samples { drawn, sitting }
+import ./storage
 
 fn open_editor(keys: Str) -> HostProcess {
   editor = start_command("hall.json", has_terminal: true)
@@ -57,5 +61,15 @@ test "a file with no openings is refused, and not printed" with scenarios {
 
     ran = run_command("hall.json --print")
     expect ran.exit_code == 1 and ran.stdout == "" and ran.stderr.contains("don't add up")
+  })
+}
+
+// A thorough run also damages this file, and looks for a panic.
+test "--print gives the sheets of the design that's in the file" with scenarios {
+  design = drawn(sitting(0)[..15])
+  scenarios.run(program.main, autostart: false, () => {
+    scenarios.write_file("hall.json", storage.encode(design))
+    ran = run_command("hall.json --print")
+    expect ran.exit_code == 0 and ran.stdout == report.sheets(Plan(design))
   })
 }

@@ -1,6 +1,9 @@
+import system { FakeDisk }
 import ./design { Joint }
-import ./samples { Edit, four_square, jointed }
+import ./samples { Edit, empty_case, four_square, jointed }
 import ./things { Thing }
+
+with Fs, Disk, FileInfo, FileControl = FakeDisk.new()
 
 test "a design reads back as it was" (steps: List<Edit>, joints: [Joint; 7], thing: Thing) {
   var design = jointed(steps, joints)
@@ -15,4 +18,37 @@ test "a file that breaks a rule is refused" {
   expect edited(`"groove_depth":6.0`, `"groove_depth":20.0`) fails Refusal.groove_too_deep
   expect edited(`{"x":500.0,"y":500.0}`, `{"x":500.0,"y":501.0}`) fails Refusal.wrong_joints
   expect edited(`"low":20.0`, `"low":-922337203685477580.0`) fails Refusal.no_room
+}
+
+test "after a save fails at any point, the next one is written, even if it undoes the change" {
+  run_as_written()
+  var store = Store.open("hall.json")
+  store.save("hall.json", empty_case())
+  Fs.failing_changes = [each(0..8)]
+  store.save("hall.json", four_square()) catch _ {}
+
+  Fs.failing_changes = []
+  latest = each(empty_case(), four_square())
+  store.save("hall.json", latest)
+  expect Store.open("hall.json").design == latest
+}
+
+test "an older version that someone has put back isn't written over" {
+  run_as_written()
+  var store = Store.open("hall.json")
+  store.save("hall.json", empty_case())
+  store.save("hall.json", four_square())
+  io.save("hall.json", encode(empty_case()))
+
+  var latest = four_square()
+  latest.toggle_lock(0, :x)
+  expect store.save("hall.json", latest) fails Problem { .. }
+  expect Store.open("hall.json").design == empty_case()
+}
+
+test "a file that can't be read isn't taken for a new design" {
+  run_as_written()
+  io.save("hall.json", encode(four_square()))
+  Fs.denied = ["hall.json"]
+  expect Store.open("hall.json") fails Problem { .. }
 }

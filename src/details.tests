@@ -1,5 +1,7 @@
 import ./geometry { Mm }
-import ./samples { gallery }
+import ./design { Joint, Stock }
+import ./samples { four_square, gallery, point }
+import ./things { Thing, catalogue }
 
 const brackets = ascii_set("[]")
 
@@ -35,4 +37,20 @@ test "an opening's sums come to the outside size" (seed: u32, axis: Axis) {
       expect total == mm(design.layout.outside.on(axis))
     }
   }
+}
+
+test "a joint's panel gives the depth of its groove" {
+  var design = four_square()
+  design.refit(design.layout.outside, 20, Stock { groove_depth: 7.5 })
+  design.set_joint(point(0, 500), Joint { through: :y, is_grooved: true })
+  text = panel(Plan(design), :joint(point(0, 500)))
+  expect text.contains("S2 sits in a groove 7.5 deep") and text.contains("S2 is cut to 487.5")
+}
+
+test "an opening's panel gives the sag of its own shelf alone" {
+  var design = four_square()
+  design.drop_in(3, Thing { ..catalogue[1], weight: 200 })
+  (left, right) = (panel(Plan(design), :opening(2)), panel(Plan(design), :opening(3)))
+  expect left.contains("S2 sags") and not left.contains("S3")
+  expect right.contains("S3 SAGS") and not right.contains("S2")
 }

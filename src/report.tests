@@ -80,3 +80,13 @@ test "the sheets and the picture say that things fit just when they do" (seed: u
     expect picture.count("✗") == verdicts.count(fits => not fits)
   }
 }
+
+test "the sag table quotes the user's figures, and warns of any sag over his limit" (seed: u32) {
+  for design in gallery(seed) {
+    plan = Plan(design)
+    lines = sag_table(plan).lines()
+    expect lines[0].contains("{design.stock.stiffness} N/mm² and {design.stock.density} kg/m³")
+    expect lines[2..].map(row => row.contains("within"))
+      == plan.sags.map(estimate => (estimate.sag else F64.infinity()) <= estimate.allowed)
+  }
+}

@@ -87,3 +87,8 @@ test "adding a load never lessens any sag" (steps: List<Edit>, joints: [Joint; 7
     }
   }
 }
+
+test "a sag is fine up to the limit, and no further" {
+  at_limit = Estimate { board: 0, span: Span { low: 0, high: 1000 }, kg: 1, sag: 1.7, allowed: 1.7 }
+  expect at_limit.is_fine() and not Estimate { ..at_limit, sag: 1.701 }.is_fine()
+}

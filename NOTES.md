@@ -5,6 +5,7 @@
 - **Is the outside size the alcove's size?** It's taken to be, so the carpenter takes off his own fitting gap. The case always has two sides, a top and a bottom, and has no back.
 - **Is there one stock?** The spec says "the stock thickness", so every board has the same thickness, depth and material.
 - **What if the locks leave nothing to take up a new thickness?** The sizes couldn't both add up and stay fixed, so the change is refused until something is unlocked.
+- **Should a new thickness move boards just to keep a joint possible?** It doesn't. If the proportional spacing would break a rule about joints or grooves, the change is refused, though other spacing might work. The carpenter moves the shelf or changes the joint first.
 
 ## Rules that must always hold
 1. Openings and board thicknesses add up exactly to the outside size, in both directions.
@@ -16,14 +17,14 @@
 7. A saved design is never lost, and a refused change leaves the design as it was.
 
 ## Other rules
-- Unlocked openings share a change of stock or alcove in proportion to their sizes. Boards that are in line stay so, unless the locks can only be kept by letting them part.
+- Unlocked openings share a change of stock or alcove in proportion to their sizes. Boards that are in line stay so, unless the locks can only be kept by letting them part, and then the others still stay in line.
 - Sizing an opening moves the board above it or to its right, or the other one if that can't move. A moved board takes along any that locked openings tie to it.
 - A locked size can't be typed over, divided or joined to another until it's unlocked.
-- A new board butts against those that were there. A board can't be removed while another ends on it.
+- A new board butts against those that were there. A board can't be removed while another ends on it, unless that one is in line with a board on the far face, and then the two become one.
 - Grooves all have one depth and run from front to back. They may not cut a board in two, alone or from both faces.
 - A board can't be cut at a joint that's within a thickness of another on its far side, and two joints only line up into a crossing if they're made alike.
 - Things stand side by side, and are never turned or stacked. One that doesn't fit stays, with a warning. When an opening is divided, they go in its left or lower part.
-- Sag is for new wood on simple supports. The bottom board lies on the floor. A divider that doesn't reach the floor is a load and not a support.
+- Sag is for new wood on simple supports. The bottom board lies on the floor. A divider that doesn't reach the floor is a load and not a support, and so is whatever stands on top of it. Each row of things is taken to be as near the middle of a span as it can get, so one that could be on either of two spans is counted on both.
 - If boards end on each other in a ring, the assembly order says which one to prop.
 - A length is at most 100 m.
 - A file that's damaged, or that another program has changed, is never written over. If the last save fails, the design is printed as JSON.

@@ -21,17 +21,24 @@ Tab switches between openings, boards and joints. The arrows select one, and `n`
 In a form, a field that's left blank keeps the value that it shows.
 
 ## What's proved and what's tested
-Proved:
-- Along any line across or up a design, the openings and board thicknesses add up exactly to the outside size. Adding and removing a board are proved to keep this. After a move, a resize or loading a file, it's checked on every call.
-- Changing the stock or the alcove, sizing an opening, and adding or moving a board leave every locked size as it was. That removing a board does too is only tested.
-- An upright and a level board are never both cut to run through one joint. That every meeting has a joint is checked on every change.
-- The assembly order has every board once, and fixes no joint before both of its boards are in. That it fixes every joint is only tested.
-- Things fit a given space exactly when their widths together, and each one's height and depth, are within it. Measuring that space from the opening is only tested.
+Proved, for calls that return. That the program never stops with an error is only tested.
+- A design has at least one opening, and a board's thickness between any two. Along any line across or up it, the openings and board thicknesses add up exactly to the outside size. Adding and removing a board are proved to keep this. After a move, a resize or loading a file, it's checked on every call.
+- Changing the stock or the alcove, sizing an opening, and adding, moving or removing a board leave every locked size as it was.
+- An upright and a level board are never both cut to run through one joint.
+- There are boards all along every side of every opening. Each end of a board is cut to touch the board that it butts against, to reach the floor of its groove, or to be flush with the board that it runs past.
+- Each end that doesn't run through is fixed to one board, which has wood all across that joint, and its mark or groove on that board is just where it has to go. This and the lengths stop at the parts that the sheets and the screen are written from.
+- The assembly order has every board once, fixes each such end in just one step, and fixes none before both of its boards are in.
+- Things fit just when their widths together and each one's height are within the opening, and none is deeper than the alcove. This stops at the verdict, before it's worded or drawn.
 - A refused change leaves the design and its undo history as they were.
 
+Checked on every change, and on loading a file:
+- Every meeting has a joint.
+- No groove goes through its board, grooves from both faces leave wood between them, and no board is cut within a thickness of another joint. It's proved that no design gets past these checks. Finding which faces of a joint have a board on them is only tested.
+
 Only tested:
-- Cutting lengths and grooves: on generated designs, the boards, less their grooves, and the openings cover the alcove exactly once.
-- That changes which can be made are accepted, and how unlocked openings share a difference.
-- Sag, against the textbook formulas for a beam. It's an estimate.
+- The case as a whole. On generated designs, a test builds it from nothing but the printed cut list, grooves and assembly order. Each board has to be in one piece, and with the openings they have to fill the alcove exactly once.
+- That a change is accepted unless a rule is against it. A separate model says which, on generated designs, up to the thickest stock that the locks allow.
+- How unlocked openings share a difference, and that boards only part where the locks need it.
+- Sag, against the textbook formulas and a model that follows every load down, for generated designs and stock. It's an estimate, and hasn't been compared with real shelves.
 - Saving, through power cuts, a failing disk and two copies at once.
-- The screen, the keys and the wording of the sheets.
+- The screen, the keys, the forms and the wording of the sheets.

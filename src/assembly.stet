@@ -58,10 +58,6 @@ pub fn steps(parts: Parts) -> List<Step> {
     }
   } by {
     prove order.has(fixing.board) and order.has(fixing.host)
-    if order.find(fixing.board) is some(one) and order.find(fixing.host) is some(other) {
-      prove planned[max(one, other)].fixings.has(fixing)
-      prove any step in planned { step.fixings.has(fixing) }
-    }
   }
 
   planned

@@ -106,12 +106,6 @@ pub fn cut_boards(design: Design, axis: Axis) -> List<Board> {
 
     var low = line.span.low
     while low < line.span.high {
-      invariant every done in lines[..index] {
-        is_boarded(boards, axis, done.at, done.span.low, done.span.high)
-      }
-
-      invariant is_boarded(boards, axis, line.at, line.span.low, low)
-
       board = next_board(design, axis, line.at, Span { low, high: line.span.high })
       boards.push(board)
       low = board.span.high

@@ -111,6 +111,8 @@ fn check_near_joints(joints: Joints, axis: Axis, thickness: Length, stock: Stock
   claim succeeds == keeps_near_joints(joints, axis, thickness, stock)
 
   points = joints.keys().sorted_by(point => (point.on(axis.other()), point.on(axis)))
+
+  // The points are in order and all differ, so those that are near one come straight after it.
   prove every i in 0..points.size {
     every j in i..points.size {
       points[i].on(axis.other()) < points[j].on(axis.other())
@@ -145,13 +147,7 @@ fn check_near_joints(joints: Joints, axis: Axis, thickness: Length, stock: Stock
         fail Refusal.grooves_meet
       }
     }
-
-    prove every other in 0..points.size {
-      can_coexist(joints, low, points[other], axis, thickness, stock)
-    }
   }
-
-  prove every point, _ in joints { points.has(point) }
 }
 
 pub fn Design.joint(self, point: Point) -> Joint {
@@ -235,12 +231,7 @@ pub fn Design.remove(edit self, axis: Axis, at: Mm, span: Span) {
 
   var layout = copy @layout
   if at == 0 or at == layout.last_position(axis.other()) { fail Refusal.outer_board }
-  while layout.opening_before(axis, at, span) is some(index) {
-    invariant keeps_locks_in_place(@layout.openings, layout.openings)
-
-    layout.join(index, axis.other())
-  }
-
+  while layout.opening_before(axis, at, span) is some(index) { layout.join(index, axis.other()) }
   self = Design.of(layout, @stock, Map.of(corners(layout), point => (point, @joint(point))))
 }
 

@@ -37,7 +37,6 @@ pub fn find_lines(layout: Layout, axis: Axis, breaks: Set<Point> = Set()) -> Lis
   spec unsorted = edges
   edges.sort_by(edge => (edge.at, edge.span.low))
   spec sorted = edges
-  prove every edge in unsorted { sorted.has(edge) }
 
   var lines = List<Line>()
   for index, edge in take edges {

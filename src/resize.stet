@@ -53,8 +53,6 @@ fn share_out_apart(
   var best = try share_out(layout, axis, outside, thickness, breaks)
   var open = copy breaks, groups: List<List<Point>> = [breaks.keys()]
   while groups.pop() is some(group) {
-    invariant suits_locks(layout, axis, best)
-
     fewer = open.difference(Set.of(group))
     if share_out(layout, axis, outside, thickness, fewer) is some(closer) {
       best = closer

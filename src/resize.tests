@@ -71,3 +71,26 @@ test "a shelf isn't moved against a lock, into another or away from the alcove" 
   expect shift(tower([]), 0, :y, :high, each(300, 500, -200, 9000), Set()) fails :no_room
   expect shift(tower([]), 0, :y, :low, 1, Set()) fails :outer_board
 }
+
+// Two bays under a shelf at 720. The left one has four openings of 160, and the right one has 600
+// and 80.
+fn two_bays() -> Layout {
+  var layout = Layout.new(alcove, 20)
+  layout.split(0, :y, 720)
+  layout.split(0, :x, 400)
+  layout.split(2, :y, 620)
+  for at in [540, 360, 180] { layout.split(0, :y, Mm(at)) }
+  layout
+}
+
+test "equal openings all grow with the alcove, beside a bay that's mostly locked" {
+  var layout = two_bays()
+  layout.toggle_lock(2, :y)
+  taller = refit(layout, Pair { x: 900, y: 1480 }, 20, Pair { x: Set(), y: Set() })
+  expect [0, 4, 5, 6].all(index => 179.9 <= heights(taller)[index] <= 180)
+}
+
+test "openings keep their proportions in thicker stock, beside a bay with more shelves" {
+  thicker = heights(restocked(two_bays(), 30))
+  expect (thicker[2] * 80 - thicker[3] * 600).abs() <= 68  // A tenth, over the 680 that they share.
+}

@@ -93,13 +93,15 @@ fn wall(layout: Layout, boards: [Board], opening: Opening, axis: Axis, side: Sid
 
 // Whether the boards can be placed along an axis at all. This finds the most that each can be past
 // each other, in tenths, by the Floyd-Warshall algorithm, and looks for a contradiction.
-// Two boards that end at a joint in `held` have to stay in line.
+// Two boards that end at a joint in `held` have to stay in line, and each unlocked opening has to
+// keep the percentage of its size that's in `kept`.
 fn can_fit(
   design: Design,
   axis: Axis,
   outside: Length,
   thickness: Length,
   held: Set<Point> = Set(),
+  kept: Int = 0,
 ) -> Bool {
   layout = design.layout
   boards = Parts(design).boards.filter(board => board.axis != axis)
@@ -118,7 +120,12 @@ fn can_fit(
 
   for opening in layout.openings {
     size = opening.size(axis).units
-    (least, largest) = if opening.is_locked.on(axis) { (size, size) } else { (1, outside.units) }
+    (least, largest) = if opening.is_locked.on(axis) {
+      (size, size)
+    } else {
+      (max(1, (size * kept).ceil_div(100)), outside.units)
+    }
+
     walls = Side.all.map(side => wall(layout, boards, opening, axis, side))
     limit(edit most, walls[0][0], walls[1][0], least + thickness.units, largest + thickness.units)
     for straight in walls {
@@ -241,6 +248,35 @@ test "boards only part where the locks can't be kept otherwise" (seed: u32, tent
         held.add(joint)
         expect not can_fit(design, axis, outside.on(axis), thickness, held)
       }
+    }
+  }
+}
+
+// The percentage of its size that the hardest-hit opening has kept, or would with a tenth more.
+fn least_kept(before: Layout, after: Layout, axis: Axis) -> Int {
+  List
+      .filled_by(before.openings.size, index => {
+        (after.openings[index].size(axis).units + 1) * 100 / before.openings[index].size(axis).units
+      })
+      .min()
+    else panic("there's an opening")
+}
+
+test "no opening is squeezed harder than the locks and the alcove need" (
+  seed: u32,
+  growth: Pair<i8>,
+  tenths: u8,
+) {
+  (outside, thickness) = (alcove_for(growth), thickness_for(tenths))
+  for design in locked_gallery(seed) {
+    if not Axis.all.all(axis => can_fit(design, axis, outside.on(axis), thickness)) { continue }
+
+    breaks = Pair { x: design.stops(:x), y: design.stops(:y) }
+    layout = resize.refit(design.layout, outside, thickness, breaks)
+    for axis in Axis.all {
+      held = Set.of(design.joints.keys()).difference(partings(design.layout, layout, axis))
+      kept = least_kept(design.layout, layout, axis)
+      expect kept >= 100 or not can_fit(design, axis, outside.on(axis), thickness, held, kept + 1)
     }
   }
 }

@@ -1,3 +1,5 @@
+import ./samples { alcove_for, gallery, thickness_for }
+
 const alcove: Pair<Length> = Pair { x: 900, y: 1080 }
 
 // Openings of 200, 300 and 500, from the bottom up.
@@ -93,4 +95,62 @@ test "equal openings all grow with the alcove, beside a bay that's mostly locked
 test "openings keep their proportions in thicker stock, beside a bay with more shelves" {
   thicker = heights(restocked(two_bays(), 30))
   expect (thicker[2] * 80 - thicker[3] * 600).abs() <= 68  // A tenth, over the 680 that they share.
+}
+
+// The openings on the two faces of a line, if they all lie between the same two other lines and
+// none is locked. Then nothing but their own sizes has a say in where the line goes.
+fn free_pair(layout: Layout, lines: [Line], line: Line) -> (Size, Size)? {
+  (first, second) = (try line.before.first(), try line.after.first())
+  is_free = lines.any(other => line.before.all(index => other.after.has(index)))
+    and lines.any(other => line.after.all(index => other.before.has(index)))
+    and not (line.before + line.after).any(
+      index => layout.openings[index].is_locked.on(line.axis.other())
+    )
+
+  if is_free { (first, second) } else { none }
+}
+
+// In tenths. Every opening keeps its last tenth, so only the rest is shared.
+fn share(layout: Layout, index: Size, axis: Axis) -> Int {
+  layout.openings[index].size(axis).units - 1
+}
+
+test "a board that's free to move keeps its place between its neighbours, to two tenths" (
+  seed: u32,
+  growth: Pair<i8>,
+  tenths: u8,
+) {
+  for design in gallery(seed) {
+    (was, outside, thickness) = (design.layout, alcove_for(growth), thickness_for(tenths))
+    now = refit(was, outside, thickness, Pair { x: Set(), y: Set() }) catch _ { continue }
+    for axis in Axis.all {
+      lines = find_lines(was, axis.other())
+      for (first, second) in lines.filter_map(line => free_pair(was, lines, line)) {
+        had = share(was, first, axis) + share(was, second, axis)
+        has = share(now, first, axis) + share(now, second, axis)
+        expect (share(now, first, axis) * had - share(was, first, axis) * has).abs() <= had * 2
+      }
+    }
+  }
+}
+
+test "with nothing locked, a larger alcove makes no opening smaller" (seed: u32, growth: Pair<u8>) {
+  for design in gallery(seed) {
+    var was = copy design.layout
+    for index in 0..was.openings.size {
+      for axis in Axis.all {
+        if was.openings[index].is_locked.on(axis) { was.toggle_lock(index, axis) }
+      }
+    }
+
+    outside: Pair<Length> = Pair {
+      x: was.outside.x + Mm(growth.x) * 10,
+      y: was.outside.y + Mm(growth.y) * 10,
+    }
+
+    now = refit(was, outside, was.thickness, Pair { x: Set(), y: Set() })
+    for index, opening in was.openings {
+      expect Axis.all.all(axis => now.openings[index].size(axis) >= opening.size(axis))
+    }
+  }
 }

@@ -17,7 +17,7 @@
 7. A saved design is never lost, and a refused change leaves the design as it was.
 
 ## Other rules
-- Unlocked openings share a change of stock or alcove in proportion to their sizes. Boards that are in line stay so, unless the locks can only be kept by letting them part, and then the others still stay in line.
+- Unlocked openings share a change of stock or alcove in proportion to their sizes. Where bays side by side can't all do that, the opening that's hardest hit loses as little as it can, and each bay shares out what it's left with. Boards that are in line at a joint stay so, unless the locks can only be kept by letting them part, and then the others still stay in line.
 - Sizing an opening moves the board above it or to its right, or the other one if that can't move. A moved board takes along any that locked openings tie to it.
 - A locked size can't be typed over, divided or joined to another until it's unlocked.
 - A new board butts against those that were there. A board can't be removed while another ends on it, unless that one is in line with a board on the far face, and then the two become one.

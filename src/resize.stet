@@ -3,13 +3,17 @@ import ./geometry { Axis, Length, Mm, Pair, Point, Side, Span, pair }
 import ./layout { Layout, Opening, keeps_locks }
 import ./lines { Line, find_lines }
 import ./refusal { Refusal }
-import ./spacing { Gap }
+import ./spacing { Gap, Rules }
 
 const smallest_opening: Mm = 0.1
 
+// How much of its size an opening keeps, beyond the smallest, in thousandths.
+const whole = 1000
+
 // Fits the layout to another alcove or stock. The unlocked openings share the difference in
-// proportion to their sizes. Boards that are in line stay so, unless the locks can only be kept by
-// letting them part at the crossings in `breaks`.
+// proportion to their sizes, and where they can't all, the hardest hit loses as little as it can.
+// Boards that are in line stay so, unless the locks can only be kept by letting them part at the
+// crossings in `breaks`.
 pub fn refit(
   layout: Layout,
   outside: Pair<Length>,
@@ -34,28 +38,34 @@ fn refit_axis(
   claim if succeeds { suits_locks(layout, axis, result) }
 
   has_locks = layout.openings.any(opening => opening.is_locked.on(axis))
-  share_out(layout, axis, outside, thickness, Set())
-    else share_out_apart(layout, axis, outside, thickness, breaks)
+  partings = needed_breaks(layout, axis, outside, thickness, breaks)
     else fail if has_locks { Refusal.locked } else { Refusal.no_room }
+
+  lines = find_lines(layout, axis.other(), partings)
+  before = find_rules(layout, axis, lines, layout.outside.on(axis), layout.thickness)
+  kept = most_kept(layout, axis, lines, outside, thickness)
+  after = find_rules(layout, axis, lines, outside, thickness, kept)
+  wanted = spacing.rescale(lines.map(line => line.at), before, after)
+  positions = spacing.place(wanted, after.limits, after.gaps) else panic("the boards have room")
+  clear_spans(after.gaps, positions, thickness)
 }
 
-// Lets boards part, but only at breaks that can't be done without. Most can, so it tries to close
-// them in groups, and halves a group that won't close.
-fn share_out_apart(
+// The breaks at which boards have to part, or none if there's no room even then. Most breaks can be
+// done without, so it tries to close them in groups, and halves a group that won't close.
+fn needed_breaks(
   layout: Layout,
   axis: Axis,
   outside: Length,
   thickness: Length,
   breaks: Set<Point>,
-) -> List<Span>? {
-  claim if result is some(spans) { suits_locks(layout, axis, spans) }
+) -> Set<Point>? {
+  if has_room(layout, axis, outside, thickness, Set()) { return Set<Point>() }
+  if not has_room(layout, axis, outside, thickness, breaks) { return none }
 
-  var best = try share_out(layout, axis, outside, thickness, breaks)
   var open = copy breaks, groups: List<List<Point>> = [breaks.keys()]
   while groups.pop() is some(group) {
     fewer = open.difference(Set.of(group))
-    if share_out(layout, axis, outside, thickness, fewer) is some(closer) {
-      best = closer
+    if has_room(layout, axis, outside, thickness, fewer) {
       open = fewer
     } else if group.size > 1 {
       groups.push(copy group[..group.size / 2])
@@ -63,31 +73,48 @@ fn share_out_apart(
     }
   }
 
-  best
+  open
 }
 
-// Puts each board as far through its new leeway as it was through its old one.
-fn share_out(
+fn has_room(
   layout: Layout,
   axis: Axis,
   outside: Length,
   thickness: Length,
   breaks: Set<Point>,
-) -> List<Span>? {
-  claim if result is some(spans) { suits_locks(layout, axis, spans) }
-
+) -> Bool {
   lines = find_lines(layout, axis.other(), breaks)
-  last = layout.last_position(axis)
-  old_gaps = find_gaps(layout, axis, lines, layout.thickness)
-  before = spacing.leeway(lines.map(line => limit(line, last, last)), old_gaps)
-    else panic("a layout meets its own gaps")
+  find_rules(layout, axis, lines, outside, thickness).can_be_met()
+}
 
-  gaps = find_gaps(layout, axis, lines, thickness)
-  limits = lines.map(line => limit(line, last, outside - thickness))
-  after = try spacing.leeway(limits, gaps)
-  wanted =
-    List.filled_by(lines.size, index => rescale(lines[index].at, before[index], after[index]))
-  clear_spans(gaps, try spacing.place(wanted, limits, gaps), thickness)
+// The most of its size that every opening can keep.
+fn most_kept(layout: Layout, axis: Axis, lines: [Line], outside: Length, thickness: Length) -> Int {
+  var enough = 0, too_much = whole + 1
+  while too_much - enough > 1 {
+    kept = (enough + too_much) / 2
+    if find_rules(layout, axis, lines, outside, thickness, kept).can_be_met() {
+      enough = kept
+    } else {
+      too_much = kept
+    }
+  }
+
+  enough
+}
+
+// What an alcove and a thickness ask of the layout's lines.
+fn find_rules(
+  layout: Layout,
+  axis: Axis,
+  lines: [Line],
+  outside: Length,
+  thickness: Length,
+  kept: Int = 0,
+) -> Rules {
+  Rules {
+    limits: lines.map(line => limit(line, layout.last_position(axis), outside - thickness)),
+    gaps: find_gaps(layout, axis, lines, thickness, kept),
+  }
 }
 
 // The outer boards stay against the alcove, and the others stay between them.
@@ -96,13 +123,6 @@ fn limit(line: Line, old_last: Mm, last: Mm) -> Span {
     low: if line.at == old_last { last } else { 0 },
     high: if line.at == 0 { 0 } else { last },
   }
-}
-
-fn rescale(at: Mm, from: Span, to: Span) -> Mm {
-  if from.size() == 0 { return to.middle() }
-  offset = to.size().mul_div_decimal(at - from.low, from.size(), :half_up)
-    else panic("the offset is within its span")
-  to.low + offset
 }
 
 // Moves the board on one side of an opening, along with any that locked openings tie to it. It
@@ -146,7 +166,13 @@ pub fn shift(
 }
 
 // What each opening asks of the two lines that it lies between.
-fn find_gaps(layout: Layout, axis: Axis, lines: [Line], thickness: Length) -> List<Gap> {
+fn find_gaps(
+  layout: Layout,
+  axis: Axis,
+  lines: [Line],
+  thickness: Length,
+  kept: Int = 0,
+) -> List<Gap> {
   claim result.size == layout.openings.size
   claim every index, opening in layout.openings {
     if opening.is_locked.on(axis) {
@@ -162,7 +188,13 @@ fn find_gaps(layout: Layout, axis: Axis, lines: [Line], thickness: Length) -> Li
 
   List.filled_by(layout.openings.size, index => {
     is_exact = layout.openings[index].is_locked.on(axis)
-    clear = if is_exact { layout.openings[index].size(axis) } else { smallest_opening }
+    size = layout.openings[index].size(axis)
+    clear = if is_exact {
+      size
+    } else {
+      smallest_opening + ((size - smallest_opening) * kept).div(whole, :down)
+    }
+
     Gap { low: low[index], high: high[index], size: clear + thickness, is_exact }
   })
 }

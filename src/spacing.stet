@@ -47,3 +47,41 @@ pub fn place(wanted: [Mm], limits: [Span], gaps: [Gap]) -> List<Mm>? {
 
   push_up(nearest, gaps)
 }
+
+// Each position's own limits, and the gaps between positions.
+pub data Rules { limits: List<Span>, gaps: List<Gap> }
+
+pub fn Rules.can_be_met(self) -> Bool { leeway(@limits, @gaps) is not none }
+
+// Carries positions that meet the rules `before` over to the rules `after`, which have to leave
+// room for them. Each goes as far through its new leeway as it was through its old one. They're
+// settled one at a time, since each narrows the leeway of the rest. Those with the least leeway go
+// first, and one that's simply between two others goes last, so that it keeps its proportion.
+pub fn rescale(positions: [Mm], before: Rules, after: Rules) -> List<Mm> {
+  is_simple = List.filled_by(positions.size, index => has_two_neighbours(after.gaps, index))
+  var from = copy before.limits, to = copy after.limits
+  var waiting: List<Size> = List.filled_by(positions.size, index => index)
+  loop {
+    from = leeway(from, before.gaps) else panic("the old positions meet the old rules")
+    to = leeway(to, after.gaps) else panic("a position within its leeway leaves room for the rest")
+    waiting.retain(index => from[index].size() + to[index].size() > 0)
+    next = waiting.min_by(index => (is_simple[index], from[index].size() + to[index].size()))
+      else return to.map(span => span.low)
+
+    at = in_proportion(positions[next], from[next], to[next])
+    from[next] = Span { low: positions[next], high: positions[next] }
+    to[next] = Span { low: at, high: at }
+  }
+}
+
+fn has_two_neighbours(gaps: [Gap], index: Int) -> Bool {
+  Set.of(gaps.filter(gap => gap.high == index).map(gap => gap.low)).size == 1
+    and Set.of(gaps.filter(gap => gap.low == index).map(gap => gap.high)).size == 1
+}
+
+fn in_proportion(at: Mm, from: Span, to: Span) -> Mm {
+  if from.size() == 0 { return to.middle() }
+  offset = to.size().mul_div_decimal(at - from.low, from.size(), :half_up)
+    else panic("the offset is within its span")
+  to.low + offset
+}

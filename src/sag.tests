@@ -92,3 +92,29 @@ test "a sag is fine up to the limit, and no further" {
   at_limit = Estimate { board: 0, span: Span { low: 0, high: 1000 }, kg: 1, sag: 1.7, allowed: 1.7 }
   expect at_limit.is_fine() and not Estimate { ..at_limit, sag: 1.701 }.is_fine()
 }
+
+// The shelf at 500 is cut by a short divider in mid-air at 750, as is the one above it. A tall
+// divider at 370 stands on it, and carries 50 kg on a small shelf to its left.
+fn on_unheld_shelf() -> Design {
+  var design = one_shelf()
+  design.divide(1, :x)
+  design.set_size(1, :x, 350)
+  design.divide(2, :y)
+  design.divide(2, :x)
+  design.set_size(2, :x, 360)
+  design.divide(1, :y)
+  design.drop_in(5, fifty_kg(100))
+  for y in [500, 750] { design.set_joint(point(750, Mm(y)), Joint { through: :y }) }
+  design
+}
+
+test "a shelf isn't held up by a divider that only stands on one which isn't" {
+  var design = on_unheld_shelf()
+  design.set_joint(point(370, 1000), Joint { through: :y })
+  expect sags(design).all(estimate => estimate.sag is none)
+}
+
+test "such a divider hangs from the top, if that runs past it" {
+  top = sags(on_unheld_shelf()).last() else panic("there's a top")
+  expect top.span.size() == 980 and top.kg > 25 + own_kg and not top.is_fine()
+}

@@ -1,23 +1,25 @@
 // Checks the sag estimates against a plain model, which follows every load down to the floor.
+import random
 import ./boards { Parts }
 import ./design { Design, Joint, Stock }
-import ./geometry { Length, Mm, Span }
+import ./geometry { Axis, Length, Mm, Span }
 import ./lines { Line, find_lines }
 import ./sag { Estimate }
 import ./samples { Edit, empty_case, gallery, jointed, point }
 import ./things { Thing }
 
 // A shelf between two supports, with the kilograms on it and its sag times EI / g.
-data Stretch { level: Mm, clear: Span, kg: F64 = 0, bending: F64 = 0 }
+data Stretch { level: Mm, clear: Span, kg: F64 = 0, bending: F64 = 0, is_held: Bool = true }
 
-// `waiting` is what each upright has yet to pass on, and `landed` is what has nowhere further to
-// go.
+// `waiting` is what each upright has yet to pass on, `landed` is what has reached the floor, and
+// `fallen` is what was left in mid-air.
 data Model {
   thickness: Mm,
   uprights: List<Line>,
   stretches: List<Stretch>,
   waiting: List<F64>,
   landed: F64 = 0,
+  fallen: F64 = 0,
 }
 
 fn real(length: Mm) -> F64 { F64(length.units) / 10 }
@@ -84,31 +86,43 @@ fn Model.spread(edit self, level: Mm, over: Span, kg: F64) {
   }
 }
 
-// The level of the lowest shelf that runs past an upright that's off the floor.
-fn Model.carrier(self, upright: Line) -> Mm? {
+// The lowest shelf that runs past an upright that's off the floor. One that's held up comes first.
+fn Model.carrier(self, upright: Line) -> Stretch? {
   if upright.span.low == 0 { return none }
   @stretches
     .filter(stretch => {
       upright.has(point(upright.at, stretch.level))
         and stretch.clear.low - @thickness < upright.at < stretch.clear.high
     })
-    .map(stretch => stretch.level)
-    .min()
+    .min_by(stretch => (not stretch.is_held, stretch.level))
 }
 
 fn Model.is_held(self, at: Mm, level: Mm) -> Bool {
   @uprights.any(
-    line => line.has(point(at, level)) and (line.span.low == 0 or @carrier(line) is not none)
+    line => line.has(point(at, level)) and (line.span.low == 0 or @carrier(line)?.is_held == true)
   )
+}
+
+// Lets each shelf with a loose end give way, and then those that relied on it.
+fn Model.give_way(edit self) {
+  for _ in 0..@stretches.size {
+    for index in 0..@stretches.size {
+      Stretch { level, clear, .. } = @stretches[index]
+      is_held = @is_held(clear.low - @thickness, level) and @is_held(clear.high, level)
+      @stretches[index].is_held = is_held
+    }
+  }
 }
 
 fn Model.settle(edit self) {
   while @waiting.find_max_by(kg => kg) is some(index) and @waiting[index] > 1e-18 {
     (upright, kg) = (copy @uprights[index], replace(edit @waiting[index], 0))
-    if @carrier(upright) is some(level) {
-      @spread(level, Span { low: upright.at, high: upright.at + @thickness }, kg)
-    } else {
+    if @carrier(upright) is some(carrier) {
+      @spread(carrier.level, Span { low: upright.at, high: upright.at + @thickness }, kg)
+    } else if upright.span.low == 0 {
       @landed += kg
+    } else {
+      @fallen += kg
     }
   }
 }
@@ -159,18 +173,18 @@ fn expect_to_match(take design: Design) {
     design.drop_in(index, row(opening.size(:x)))
   }
 
+  model.give_way()
   total = model.load(design)
   model.settle()
-  expect is_near(model.landed, total)
+  expect is_near(model.landed + model.fallen, total)
 
   (stock, found) = (design.stock, sags(design))
   rigidity = F64(stock.stiffness) * real(stock.depth) * real(model.thickness).powi(3) / 12
   expect found.map(estimate => estimate.span) == model.stretches.map(stretch => stretch.clear)
   for index, estimate in found {
-    Stretch { level, clear, kg, bending } = model.stretches[index]
+    Stretch { clear, kg, bending, is_held, .. } = model.stretches[index]
     expect is_near(estimate.kg, kg)
     expect is_near(estimate.allowed, real(stock.allowed_sag) * real(clear.size()) / 1000)
-    is_held = model.is_held(clear.low - model.thickness, level) and model.is_held(clear.high, level)
     expect (estimate.sag is not none) == is_held
     if estimate.sag is some(sag) { expect is_near(sag, bending * 9.81 / rigidity) }
   }
@@ -185,6 +199,44 @@ test "they match for any stock" (steps: List<Edit>, joints: [Joint; 7], stock: S
   groove_depth = design.stock.groove_depth
   design.refit(design.layout.outside, design.layout.thickness, Stock { ..stock, groove_depth })
   expect_to_match(design)
+}
+
+// Dividers that stand on a shelf across the case, with most of the level boards cut at them.
+fn stacked(seed: Int) -> Design {
+  var design = empty_case(), rng = random.new(seed)
+  design.divide(0, :y)
+  for _ in 0..8 {
+    design.divide(1 + rng.below(design.layout.openings.size - 1), Axis.all[rng.below(2)]) catch _ {}
+  }
+
+  for at in design.joints.keys() {
+    if rng.chance(0.7) {
+      design.set_joint(at, Joint { through: :y }) catch _ {}
+    }
+  }
+
+  design
+}
+
+test "whatever is put on a shelf that has an estimate reaches the floor" (seed: u32) {
+  for number in 0..20 {
+    design = stacked(Int(seed) * 20 + number)
+    var model = Model(design)
+    for index, estimate in sags(design) {
+      model.stretches[index].is_held = estimate.sag is not none
+    }
+
+    for stretch in model.stretches.filter(each => each.is_held) {
+      model.spread(stretch.level, stretch.clear, 1)
+    }
+
+    model.settle()
+    expect model.fallen == 0
+  }
+}
+
+test "loads and sag match the model's where dividers stand on shelves" (seed: u32) {
+  for number in 0..20 { expect_to_match(stacked(Int(seed) * 20 + number)) }
 }
 
 test "all of a load reaches the shelf that its dividers stand on" {

@@ -24,7 +24,7 @@
 - Grooves all have one depth and run from front to back. They may not cut a board in two, alone or from both faces.
 - A board can't be cut at a joint that's within a thickness of another on its far side, and two joints only line up into a crossing if they're made alike.
 - Things stand side by side, and are never turned or stacked. One that doesn't fit stays, with a warning. When an opening is divided, they go in its left or lower part.
-- Sag is for new wood on simple supports. The bottom board lies on the floor. A divider that doesn't reach the floor is a load and not a support, and so is whatever stands on top of it. Each row of things is taken to be as near the middle of a span as it can get, so one that could be on either of two spans is counted on both.
+- Sag is for new wood on simple supports. The bottom board lies on the floor. A divider that doesn't reach the floor is a load and not a support, and so is whatever stands on top of it. It rests on the lowest shelf that runs past it and is held up. If there's none, the shelves that end on it aren't held up, and get a warning in place of an estimate. Each row of things is taken to be as near the middle of a span as it can get, so one that could be on either of two spans is counted on both.
 - If boards end on each other in a ring, the assembly order says which one to prop.
 - A length is at most 100 m.
 - A file that's damaged, or that another program has changed, is never written over. If the last save fails, the design is printed as JSON.

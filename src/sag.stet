@@ -2,7 +2,7 @@
 // supports, which errs on the safe side. Forces are in newtons, and lengths in millimetres.
 //
 // An upright that doesn't reach the floor is no support. It's a load on the lowest shelf that runs
-// past it, along with its share of every shelf that ends on it.
+// past it and is held up, along with its share of every shelf that ends on it.
 import ./boards { Board }
 import ./design { Design }
 import ./geometry { Mm, Pair, Side, Span }
@@ -32,6 +32,7 @@ data Beam {
   between: Span,
   clear: Span,
   loads: List<Load> = [],
+  is_held: Bool = true,
 }
 
 pub fn estimates(design: Design, boards: [Board]) -> List<Estimate> {
@@ -39,19 +40,24 @@ pub fn estimates(design: Design, boards: [Board]) -> List<Estimate> {
   var beams = find_beams(design, boards, uprights)
   for edit beam in beams { beam.loads = direct_loads(design, beam) }
 
-  carriers: List<Size?> = uprights.map(upright => beams.find_where(beam => beam.passes(upright)))
+  mark_unheld(edit beams, uprights)
+
+  // An upright that nothing holds up still weighs on the shelf that it stands on.
+  carriers: List<Size?> = uprights.map(upright => {
+    beams.find_where(beam => beam.holds(upright))
+      else beams.find_where(beam => beam.passes(upright))
+  })
+
   pass_loads_on(design, edit beams, uprights, carriers)
 
   rigidity = F64(design.stock.stiffness) * real(design.stock.depth)
     * real(design.layout.thickness).powi(3) / 12
   beams.map(beam => {
-    is_held =
-      [beam.left, beam.right].all(end => is_on_floor(uprights[end]) or carriers[end] is not none)
     Estimate {
       board: beam.board,
       span: beam.clear,
       kg: (beam.reaction(:low) + beam.reaction(:high)) / gravity,
-      sag: if is_held { beam.bending() / rigidity } else { none },
+      sag: if beam.is_held { beam.bending() / rigidity } else { none },
       allowed: real(design.stock.allowed_sag) * beam.length() / 1000,
     }
   })
@@ -92,6 +98,24 @@ fn find_beams(design: Design, boards: [Board], uprights: [Line]) -> List<Beam> {
   }
 
   beams
+}
+
+// A beam isn't held up if an end is on an upright that isn't, and then it holds nothing up itself.
+// Those that are left may rest on each other in a ring, but their loads all reach the floor.
+fn mark_unheld(edit beams: List<Beam>, uprights: [Line]) {
+  loop {
+    is_firm =
+      uprights.map(upright => is_on_floor(upright) or beams.any(beam => beam.holds(upright)))
+    var is_settled = true
+    for edit beam in beams {
+      if beam.is_held and not (is_firm[beam.left] and is_firm[beam.right]) {
+        beam.is_held = false
+        is_settled = false
+      }
+    }
+
+    if is_settled { return }
+  }
 }
 
 // A beam's own weight and what stands on it. Things can be slid along their opening, so each row is
@@ -151,6 +175,8 @@ fn Beam.add(edit self, load: Load) {
 fn Beam.passes(self, upright: Line) -> Bool {
   upright.has(Pair { x: upright.at, y: @at }) and @between.low < upright.at < @between.high
 }
+
+fn Beam.holds(self, upright: Line) -> Bool { @is_held and @passes(upright) }
 
 fn Beam.length(self) -> F64 { real(@clear.size()) }
 

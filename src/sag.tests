@@ -118,3 +118,11 @@ test "such a divider hangs from the top, if that runs past it" {
   top = sags(on_unheld_shelf()).last() else panic("there's a top")
   expect top.span.size() == 980 and top.kg > 25 + own_kg and not top.is_fine()
 }
+
+test "two shelves that each carry the divider that the other ends on are held up" {
+  var design = one_shelf()
+  design.divide(1, :y)
+  design.divide(1, :x, 2)
+  for at in [point(333.3, 500), point(666.7, 750)] { design.set_joint(at, Joint { through: :y }) }
+  expect sags(design).size == 5 and sags(design).all(estimate => estimate.sag is not none)
+}

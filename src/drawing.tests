@@ -1,4 +1,5 @@
-import ./design { Joint }
+import ./design { Design, Joint }
+import ./geometry { Mm }
 import ./samples { Edit, empty_case, four_square, jointed, point }
 import ./things
 
@@ -43,4 +44,23 @@ test "an upright's name doesn't hide the warning that a thing doesn't fit" {
   design.divide(0, :x, 9)
   for index in 0..10 { design.drop_in(index, things.catalogue[0]) }
   expect on_paper(Plan(design), Pair { x: 76, y: 1 }).count("✗") == 10
+}
+
+// A wine rack, whose shelves run through and cut each divider into many uprights.
+fn rack(bays: Size, rows: Size) -> Design {
+  var design = Design.new(Pair { x: Mm.units(1182 * bays + 180), y: Mm(122 * rows + 18) }, 18)
+  design.divide(0, :y, rows - 1)
+  for row in 0..rows { design.divide(row, :x, bays - 1) }
+  design
+}
+
+test "an upright's name isn't cut short, and doesn't spoil the size beside it" {
+  picture = on_paper(Plan(rack(10, 12)), Pair { x: 76, y: 30 })
+  expect (picture.count("U110"), picture.count(" 100.2")) == (1, 120)
+}
+
+test "the mark that says whether things fit doesn't hide part of a name" {
+  var design = rack(4, 4)
+  for index in 0..16 { design.drop_in(index, things.catalogue[0]) }
+  expect on_paper(Plan(design), Pair { x: 76, y: 1 }).count("U") == 14
 }

@@ -1,6 +1,6 @@
 import ./design { Design, Joint }
 import ./geometry { Mm }
-import ./samples { Edit, empty_case, four_square, jointed, point }
+import ./samples { Edit, empty_case, four_square, gallery, jointed, point }
 import ./things
 
 test "the picture shows joints, locks, things and sag" {
@@ -63,4 +63,29 @@ test "the mark that says whether things fit doesn't hide part of a name" {
   var design = rack(4, 4)
   for index in 0..16 { design.drop_in(index, things.catalogue[0]) }
   expect on_paper(Plan(design), Pair { x: 76, y: 1 }).count("U") == 14
+}
+
+// The names and the numbers in a picture, as a reader would pick them out.
+fn read_words(picture: Str) -> List<Text> {
+  var spaced = ""
+  for char in picture.chars {
+    if char is 'U' | 'S' { spaced.push(' ') }
+    spaced.push_char(if char is 'U' | 'S' | '.' | '0'..='9' { char } else { ' ' })
+  }
+
+  spaced.words().map(word => "{word}").sorted()
+}
+
+test "the printed picture has every name and every size, and each can be read" (
+  seed: u32,
+  bays: u8,
+  rows: u8,
+) {
+  var wine = rack(Int(bays) % 14 + 1, Int(rows) % 14 + 1)
+  for index in 0..wine.layout.openings.size { wine.drop_in(index, things.catalogue[1]) }
+  for design in gallery(seed) + [wine] {
+    plan = Plan(design)
+    sizes = design.layout.openings.flat_map(each => [mm(each.size(:x)), mm(each.size(:y))])
+    expect read_words(on_paper(plan, Pair { x: 76, y: 30 })) == (plan.parts.names + sizes).sorted()
+  }
 }

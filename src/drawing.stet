@@ -14,12 +14,35 @@ pub const bad = Style { color: :red, bold: true }
 
 pub const legend = "═║═ butts  ═╫═ in grooves  [300] locked  ▼ sags  ✗ doesn't fit"
 
-const for_screen = Density { per_opening: Pair { x: 6, y: 2 }, per_board: 1 }
-const for_paper = Density { per_opening: Pair { x: 12, y: 3 }, per_board: 2 }
+// The columns that the longest name of an upright covers, to the left and right of its board.
+data Overhang { left: Int, right: Int }
+
+fn Overhang.new(plan: Plan) -> Overhang {
+  longest = "U{plan.parts.boards.count(board => board.axis is :y)}".size
+  Overhang { left: (longest - 1) / 2, right: longest / 2 }
+}
+
+// The columns of an opening that its size can't use: the names on either side, a blank after the
+// first, and the fit mark before the second.
+fn Overhang.taken(self) -> Int { @right + 1 + 1 + @left }
+
+fn for_screen(overhang: Overhang) -> Density {
+  Density { per_opening: Pair { x: 6, y: 2 }, per_board: 1, margin: overhang.right }
+}
+
+// On paper there's always room for a size such as ×[1234.5].
+fn for_paper(overhang: Overhang) -> Density {
+  Density {
+    per_opening: Pair { x: 10 + overhang.taken(), y: 3 },
+    per_board: 2,
+    margin: overhang.right,
+  }
+}
 
 fn draw(edit frame: Frame, plan: Plan, grid: Grid, selected: Target?) {
+  overhang = Overhang(plan)
   for index in 0..plan.design.layout.openings.size {
-    draw_opening(edit frame, plan, grid, index, selected == :opening(index))
+    draw_opening(edit frame, plan, grid, overhang, index, selected == :opening(index))
   }
 
   for index in 0..plan.parts.boards.size {
@@ -31,9 +54,6 @@ fn draw(edit frame: Frame, plan: Plan, grid: Grid, selected: Target?) {
       if selected == :board(index) { highlight } else { wood },
     )
   }
-
-  // These come after the boards, since a long name such as U10 would hide a warning.
-  for opening in plan.design.layout.openings { draw_fit_mark(edit frame, plan, grid, opening) }
 
   if selected is some(:joint(point)) {
     board = plan.parts.boards[plan.parts.host_at(point)]
@@ -113,7 +133,14 @@ table grooved_glyph(through: Axis, end: Side?, face: Side?) -> Str {
 // The cells inside an opening.
 data Area { left: Int, top: Int, columns: Int, rows: Int }
 
-fn draw_opening(edit frame: Frame, plan: Plan, grid: Grid, index: Size, is_selected: Bool) {
+fn draw_opening(
+  edit frame: Frame,
+  plan: Plan,
+  grid: Grid,
+  overhang: Overhang,
+  index: Size,
+  is_selected: Bool,
+) {
   opening = plan.design.layout.openings[index]
   place = plan.place(:opening(index))
   first = grid.cell(Pair { x: place.x.low, y: place.y.high })
@@ -127,25 +154,28 @@ fn draw_opening(edit frame: Frame, plan: Plan, grid: Grid, index: Size, is_selec
 
   if is_selected { fill(edit frame, area, "·", Style { color: :cyan }) }
 
-  fits = plan.design.spare(opening).fits()
-  lines = size_lines(opening, area)
-  below = Area { ..area, top: area.top + lines.size, rows: area.rows - lines.size }
-  draw_things(edit frame, opening, below, if fits { good } else { bad })
+  for_size = Area {
+    ..area,
+    left: area.left + overhang.right + 1,
+    columns: area.columns - overhang.taken(),
+  }
+
+  lines = size_lines(opening, for_size)
+  if not opening.things.is_empty() {
+    (mark, style) = if plan.design.spare(opening).fits() { ("✓", good) } else { ("✗", bad) }
+    below = Area { ..area, top: area.top + lines.size, rows: area.rows - lines.size }
+    draw_things(edit frame, opening, below, style)
+
+    // A low opening may have no row for its things, so this mark is all that shows them.
+    frame.put(for_size.left + for_size.columns, area.top, mark, style)
+  }
 
   top = if opening.things.is_empty() { area.top + (area.rows - lines.size) / 2 } else { area.top }
   for row, line in lines {
     style = if is_selected { highlight } else { Style {} }
-    frame.put(area.left + (area.columns - line.char_count()) / 2, top + row, line, style)
+    left = max(area.left + (area.columns - line.char_count()) / 2, for_size.left)
+    frame.put(left, top + row, line, style)
   }
-}
-
-// A low opening may have no row for its things, so this mark is all that shows them.
-fn draw_fit_mark(edit frame: Frame, plan: Plan, grid: Grid, opening: Opening) {
-  if opening.things.is_empty() { return }
-
-  corner = grid.cell(Pair { x: opening.clear.x.high, y: opening.clear.y.high })
-  fits = plan.design.spare(opening).fits()
-  frame.put(corner.x - 1, corner.y + 1, if fits { "✓" } else { "✗" }, if fits { good } else { bad })
 }
 
 pub fn size_label(opening: Opening, axis: Axis) -> Text {
@@ -155,7 +185,7 @@ pub fn size_label(opening: Opening, axis: Axis) -> Text {
 // An opening's size on one line or two. It's left out sooner than have a number cut short.
 fn size_lines(opening: Opening, area: Area) -> List<Text> {
   (width, height) = (size_label(opening, :x), "×{size_label(opening, :y)}")
-  room = area.columns - 2
+  room = area.columns
   if width.size + height.char_count() <= room { return [width + height] }
   if area.rows >= 2 and max(width.size, height.char_count()) <= room { [width, height] } else { [] }
 }
@@ -184,7 +214,7 @@ fn fill(edit frame: Frame, area: Area, glyph: Str, style: Style) {
 
 // The whole picture as text, at about this size.
 pub fn on_paper(plan: Plan, room: Pair<Int>) -> Text {
-  grid = Grid(plan.design.layout, room, for_paper)
+  grid = Grid(plan.design.layout, plan.parts.boards, room, for_paper(Overhang(plan)))
   var frame = Frame.new((grid.size.x, grid.size.y))
   draw(edit frame, plan, grid, none)
   frame.text()
@@ -192,7 +222,7 @@ pub fn on_paper(plan: Plan, room: Pair<Int>) -> Text {
 
 pub fn on_screen(edit frame: Frame, plan: Plan, selected: Target) {
   room: Pair<Int> = Pair { x: frame.columns, y: frame.rows }
-  var grid = Grid(plan.design.layout, room, for_screen)
+  var grid = Grid(plan.design.layout, plan.parts.boards, room, for_screen(Overhang(plan)))
   grid.aim(plan.place(selected), room)
   draw(edit frame, plan, grid, selected)
 }

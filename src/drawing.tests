@@ -89,3 +89,11 @@ test "the printed picture has every name and every size, and each can be read" (
     expect read_words(on_paper(plan, Pair { x: 76, y: 30 })) == (plan.parts.names + sizes).sorted()
   }
 }
+
+test "a short shelf between two staggered dividers has room for its name" {
+  var design = four_square()
+  design.set_joint(point(500, 500), Joint { through: :x })
+  design.set_size(0, :x, 455)
+  for x in [475, 500] { design.set_joint(point(Mm(x), 500), Joint { through: :y }) }
+  expect on_paper(Plan(design), Pair { x: 76, y: 30 }).contains("S3")
+}

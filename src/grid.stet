@@ -1,24 +1,27 @@
 // Fits a layout to character cells. It's roughly to scale, but every board gets a row or a column
 // of its own, so that staggered shelves never look like a crossing.
+import ./boards { Board }
 import ./geometry { Axis, Mm, Pair, Point, Rect }
 import ./layout { Layout }
 
-// The fewest cells from one side of an opening to the other, and between any two boards.
-pub data Density { per_opening: Pair<Int>, per_board: Int }
+// The fewest cells from one side of an opening to the other, and between any two boards. The margin
+// is the columns to spare on each side of the case, for the names of the outer uprights.
+pub data Density { per_opening: Pair<Int>, per_board: Int, margin: Int }
 
 // The column (x) or row (y) of each position at which there's a board.
 pub type Grid { cells: Pair<Map<Mm, Int>>, pub readonly size: Pair<Int> }
 
 // The grid is larger than `room` if the layout needs that.
-pub fn Grid.new(layout: Layout, room: Pair<Int>, density: Density) -> Grid {
+pub fn Grid.new(layout: Layout, boards: [Board], room: Pair<Int>, density: Density) -> Grid {
   // A cell is twice as tall as it's wide. The picture may be stretched a good deal, to fit text.
   (width, height) = (layout.outside.x.units, layout.outside.y.units)
-  var columns = spread(layout, :x, min(room.x - 2, room.y * 5 * width / height), density)
-  var rows = spread(layout, :y, min(room.y, room.x * height / width), density)
+  margins = density.margin * 2
+  var columns =
+    spread(layout, boards, :x, min(room.x - margins, room.y * 5 * width / height), density)
+  var rows = spread(layout, boards, :y, min(room.y, room.x * height / width), density)
 
-  // There's a column to spare on each side, for the names of the outer uprights.
-  size = Pair { x: last_cell(columns) + 3, y: last_cell(rows) + 1 }
-  for _, edit column in columns { column += 1 }
+  size = Pair { x: last_cell(columns) + 1 + margins, y: last_cell(rows) + 1 }
+  for _, edit column in columns { column += density.margin }
   for _, edit row in rows { row = size.y - 1 - row }
   Grid { cells: Pair { x: columns, y: rows }, size }
 }
@@ -28,8 +31,16 @@ fn last_cell(cells: Map<Mm, Int>) -> Int { cells.values().max() else panic("a ca
 fn cell_at(cells: Map<Mm, Int>, at: Mm) -> Int { cells.get(at) else panic("a board is there") }
 
 // Spreads the boards' positions over `count` cells, or as many more as it takes to keep them apart.
-fn spread(layout: Layout, axis: Axis, count: Int, density: Density) -> Map<Mm, Int> {
+fn spread(
+  layout: Layout,
+  boards: [Board],
+  axis: Axis,
+  count: Int,
+  density: Density,
+) -> Map<Mm, Int> {
+  // A board is drawn no shorter than an opening, so that it has room for its name.
   spans = layout.openings.map(opening => layout.bounds(opening, axis))
+    + boards.filter(board => board.axis == axis).map(board => board.span)
   last = layout.last_position(axis)
   positions = Set.of(spans.map(span => span.low) + [last]).keys().sorted()
 

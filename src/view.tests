@@ -116,3 +116,9 @@ test "each figure that's typed goes where its label says" {
   expect layout.openings[0].things
     == [Thing { name: "Jar", count: 3, width: 40, height: 50, depth: 60, weight: 7 }]
 }
+
+test "the front view of a wide case isn't wrapped on the sheets" {
+  expect screen_after("7dp\x1b[F")
+    .lines()[..20]
+    .all(line => line.starts_with(" ║") or line.starts_with(" U1"))
+}

@@ -1,9 +1,11 @@
+import unicode
 import ./design { Stock }
-import ./samples { empty_case }
+import ./samples { empty_case, gallery }
 import ./things { Thing }
 
 const up = "\x1b[A"
 const right = "\x1b[C"
+const end = "\x1b[F"
 
 fn render(edit session: ui.Session, edit state: State) -> Text {
   session.render((edit provider) => with ui.View = edit provider { show(edit state) }).text()
@@ -118,7 +120,21 @@ test "each figure that's typed goes where its label says" {
 }
 
 test "the front view of a wide case isn't wrapped on the sheets" {
-  expect screen_after("7dp\x1b[F")
+  expect screen_after("7dp{end}")
     .lines()[..20]
     .all(line => line.starts_with(" ║") or line.starts_with(" U1"))
+}
+
+fn left_edge(text: Str) -> Text {
+  text.lines().map(line => "{unicode.truncate(line.pad_end(20), 12)}").join("\n")
+}
+
+test "on a screen of any width, the sheets' picture keeps its rows" (seed: u32, width: u8) {
+  (design, columns) = (gallery(seed)[0], Int(width) % 100 + 20)
+  var state = State(design), session = ui.Session.new((columns, 16))
+  session.send_keys("p{end}", uses_alt: false)
+  shown = left_edge(render(edit session, edit state))
+
+  // The picture ends with the case's bottom and the legend.
+  expect shown.contains(left_edge(report.sheets(state.app.plan).lines().last_items(6).join("\n")))
 }

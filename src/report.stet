@@ -15,6 +15,8 @@ pub table side_name(axis: Axis, side: Side) -> Str {
   :y | :high => "top"
 }
 
+pub const picture_title = "FRONT VIEW"
+
 pub fn sheets(plan: Plan) -> Text {
   picture = drawing.on_paper(plan, Pair { x: 76, y: 30 })
   [
@@ -24,7 +26,7 @@ pub fn sheets(plan: Plan) -> Text {
     section("ASSEMBLY ORDER", assembly_order(plan.parts)),
     section("FIT", fit_table(plan)),
     section("SAG", sag_table(plan)),
-    section("FRONT VIEW", "{picture.trim_end()}\n{drawing.legend}"),
+    section(picture_title, "{picture.trim_end()}\n{drawing.legend}"),
   ].join("\n")
 }
 

@@ -134,7 +134,12 @@ fn show_hints(hints: Str) {
 }
 
 fn show_sheets(edit state: State, lines: Frozen<List<Text>>) {
-  ui.scroll_list("sheets", lines.size, index => ui.text(lines[index]))
+  // Words and tables wrap, so that no figure is lost. The picture is cut off at the edge instead.
+  picture = lines.find(report.picture_title) else panic("the sheets end with a picture")
+  ui.scroll_list("sheets", lines.size, index => {
+    if index < picture { ui.text(lines[index]) } else { ui.label(lines[index]) }
+  })
+
   show_hints("↑↓/PgUp/PgDn scroll,Esc back,--print on the command line prints this")
   if ui.is_pressed(:escape) or ui.is_pressed(:char('p')) or ui.is_pressed(:char('q')) {
     state.sheets = none

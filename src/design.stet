@@ -72,7 +72,9 @@ pub fn Design.new(outside: Pair<Length>, thickness: Length, stock: Stock = Stock
 }
 
 pub fn Design.of(take layout: Layout, stock: Stock, take joints: Joints) -> Design {
-  claim if succeeds { result.layout == layout and result.stock == stock }
+  claim if succeeds {
+    result.layout == layout and result.stock == stock and result.joints == joints
+  }
 
   if stock.groove_depth >= layout.thickness { fail Refusal.groove_too_deep }
   if Set.of(corners(layout)) != Set.of(joints.keys()) { fail Refusal.wrong_joints }
@@ -194,8 +196,14 @@ pub fn Design.spare(self, opening: Opening) -> Spare {
   things.spare(opening.things, opening.size(:x), opening.size(:y), @stock.depth)
 }
 
+// Every joint that's still there is made as it was.
+spec fn keeps_joints(before: Joints, after: Joints) -> Bool {
+  every point, joint in after { not before.has(point) or before.get(point) == joint }
+}
+
 // Divides an opening's width or height into equal parts, to the nearest tenth, with `count` boards.
 pub fn Design.divide(edit self, index: Size, axis: Axis, count: Size = 1) {
+  claim keeps_joints(old @joints, @joints)
   claim keeps_locks(old @layout.openings, @layout.openings)
   claim if fails { identical(self, old self) }
 
@@ -210,6 +218,7 @@ pub fn Design.divide(edit self, index: Size, axis: Axis, count: Size = 1) {
 
 // Adds a board in line with one that runs along `axis`, across the opening past its end.
 pub fn Design.extend(edit self, axis: Axis, end: Point, side: Side) {
+  claim keeps_joints(old @joints, @joints)
   claim keeps_locks(old @layout.openings, @layout.openings)
   claim if fails { identical(self, old self) }
 
@@ -226,6 +235,7 @@ pub fn Design.extend(edit self, axis: Axis, end: Point, side: Side) {
 
 // Takes out the board that runs along `axis` between two joints.
 pub fn Design.remove(edit self, axis: Axis, at: Mm, span: Span) {
+  claim keeps_joints(old @joints, @joints)
   claim keeps_locks_in_place(old @layout.openings, @layout.openings)
   claim if fails { identical(self, old self) }
 

@@ -142,3 +142,13 @@ test "things stay under a new shelf, and are put together when it's removed" {
   for _ in 0..2 { design.take_out(0) }
   expect design.take_out(0) fails :empty_opening
 }
+
+test "adding or removing a board leaves the other joints as they were chosen" (seed: u32) {
+  var design = four_square()
+  for step in sitting(Int(seed)) {
+    before = copy design.joints
+    apply(edit design, step) catch _ {}
+    if step is not :divide(_, _, _) | :extend(_, _) | :remove(_) { continue }
+    expect before.all((point, joint) => (design.joints.get(point) else joint) == joint)
+  }
+}

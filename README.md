@@ -24,6 +24,7 @@ In a form, a field that's left blank keeps the value that it shows.
 Proved, for calls that return. That the program never stops with an error is only tested.
 - A design has at least one opening, and a board's thickness between any two. Along any line across or up it, the openings and board thicknesses add up exactly to the outside size. Adding and removing a board are proved to keep this. After a move, a resize or loading a file, it's checked on every call.
 - Changing the stock or the alcove, sizing an opening, and adding, moving or removing a board leave every locked size as it was.
+- Adding or removing a board leaves the other joints as they were chosen. That they go along with a board that moves is only tested.
 - An upright and a level board are never both cut to run through one joint.
 - There are boards all along every side of every opening. Each end of a board is cut to touch the board that it butts against, to reach the floor of its groove, or to be flush with the board that it runs past.
 - Each end that doesn't run through is fixed to one board, which has wood all across that joint, and its mark or groove on that board is just where it has to go. This and the lengths stop at the parts that the sheets and the screen are written from.
@@ -38,7 +39,7 @@ Checked on every change, and on loading a file:
 Only tested:
 - The case as a whole. On generated designs, a test builds it from nothing but the printed cut list, grooves and assembly order. Each board has to be in one piece, and with the openings they have to fill the alcove exactly once.
 - That a change is accepted unless a rule is against it. A separate model says which, on generated designs, up to the thickest stock that the locks allow.
-- How unlocked openings share a difference, and that boards only part where the locks need it.
-- Sag, against the textbook formulas and a model that follows every load down, for generated designs and stock. It's an estimate, and hasn't been compared with real shelves.
+- That unlocked openings share a difference in proportion, that the hardest hit loses no more than it must, and that boards only part where the locks need it. The proofs would let an unlocked opening be any size.
+- Sag, and which shelves are held up, against the textbook formulas and a model that follows every load down, for generated designs and stock. It's an estimate, and hasn't been compared with real shelves. It can be too low for a shelf that a divider stands on (see NOTES.md).
 - Saving, through power cuts, a failing disk and two copies at once.
-- The screen, the keys, the forms and the wording of the sheets.
+- The screen, the keys, the forms, the wording of the sheets, and that each name and size in their picture can be read.

@@ -1,8 +1,9 @@
 import ./boards { Parts }
 import ./design { Joint, Stock }
 import ./geometry { Length }
-import ./samples { Edit, empty_case, four_square, jointed, point }
-import ./things { Thing }
+import ./report
+import ./samples { Edit, empty_case, four_square, jointed, new_file, point }
+import ./things { Thing, catalogue }
 
 // The figures for the samples' 980 mm shelf, for the formulas in any table of beams.
 const rigidity = 8000.0 * 330 * 20 * 20 * 20 / 12
@@ -125,4 +126,27 @@ test "two shelves that each carry the divider that the other ends on are held up
   design.divide(1, :x, 2)
   for at in [point(333.3, 500), point(666.7, 750)] { design.set_joint(at, Joint { through: :y }) }
   expect sags(design).size == 5 and sags(design).all(estimate => estimate.sag is not none)
+}
+
+fn verdicts(design: Design) -> List<Text> {
+  sags(design).map(estimate => "{estimate.kg.to_fixed(1)} kg, {report.sag_verdict(estimate)}")
+}
+
+test "records that are pushed against a divider bend the shelf that it stands on" {
+  var design = new_file(940, 1500)
+  design.divide(0, :y)
+  design.divide(1, :x)
+  design.divide(1, :y)
+  design.drop_in(3, catalogue[0])
+  expect verdicts(design)[0] == "16.2 kg, SAGS 1.75, over 1.54"
+  expect verdicts(design)[1].ends_with("sags 0.16, within 0.75")
+}
+
+test "a row between two dividers isn't counted against both" {
+  var design = new_file(940, 1500)
+  design.divide(0, :y)
+  design.divide(1, :x, 2)
+  design.divide(3, :y)
+  design.drop_in(4, Thing { ..catalogue[5], weight: 5 })
+  expect verdicts(design)[0] == "15.3 kg, sags 1.44, within 1.54"
 }

@@ -10,6 +10,11 @@ pub fn point(x: Mm, y: Mm) -> Point { Pair { x, y } }
 // The outer boards are at 0 and 1,000 in both directions.
 pub fn empty_case() -> Design { Design.new(Pair { x: 1020, y: 1020 }, 20) }
 
+// What a new file holds once its alcove has been measured.
+pub fn new_file(width: Length, height: Length) -> Design {
+  Design.new(Pair { x: width, y: height }, 18)
+}
+
 // A divider runs through two shelves at (500, 500). The openings are the bottom left, bottom right,
 // top left and top right.
 pub fn four_square() -> Design {

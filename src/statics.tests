@@ -22,6 +22,9 @@ data Model {
   fallen: F64 = 0,
 }
 
+// A row of things on a level, which may stand anywhere in its room.
+data Row { level: Mm, room: Span, width: Mm, kg: F64 }
+
 fn real(length: Mm) -> F64 { F64(length.units) / 10 }
 
 fn is_near(found: F64, wanted: F64) -> Bool { (found - wanted).abs() <= wanted * 1e-6 }
@@ -44,18 +47,26 @@ fn Model.new(design: Design) -> Model {
   Model { thickness, uprights, stretches, waiting: List.filled(uprights.size, 0.0) }
 }
 
-fn Model.load_upright(edit self, at: Mm, level: Mm, kg: F64) {
-  index = @uprights.find_where(line => line.has(point(at, level))) else panic("a span has supports")
-  @waiting[index] += kg
+fn Model.upright_at(self, at: Mm, level: Mm) -> Size {
+  @uprights.find_where(line => line.has(point(at, level))) else panic("a span has supports")
 }
 
-// The textbook's point load, and the law of the lever.
+fn Model.load_upright(edit self, at: Mm, level: Mm, kg: F64) {
+  @waiting[@upright_at(at, level)] += kg
+}
+
+// The textbook's point load.
+fn point_bending(length: F64, from_left: F64) -> F64 {
+  near = min(from_left, length - from_left)
+  near * (3 * length * length - 4 * near * near) / 48
+}
+
+// The supports share a load by the law of the lever.
 fn Model.load_point(edit self, index: Size, from_left: F64, kg: F64) {
   Stretch { level, clear, .. } = @stretches[index]
   length = real(clear.size())
-  near = min(from_left, length - from_left)
   @stretches[index].kg += kg
-  @stretches[index].bending += kg * near * (3 * length * length - 4 * near * near) / 48
+  @stretches[index].bending += kg * point_bending(length, from_left)
   @load_upright(clear.low - @thickness, level, kg * (length - from_left) / length)
   @load_upright(clear.high, level, kg * from_left / length)
 }
@@ -127,78 +138,153 @@ fn Model.settle(edit self) {
   }
 }
 
-// Puts a design's own wood and its things on the model, and returns what they weigh.
-fn Model.load(edit self, design: Design) -> F64 {
-  kg_per_mm = real(design.stock.depth) * real(@thickness) * F64(design.stock.density) / 1e9
-  @waiting = @uprights.map(upright => real(upright.span.size()) * kg_per_mm)
-  var total = @waiting.sum(kg => kg)
-  var loads = @stretches.map(each => (each.level, each.clear, real(each.clear.size()) * kg_per_mm))
-  for opening in design.layout.openings {
-    (level, room) = (opening.clear.y.low - @thickness, opening.clear.x)
-    under = @under(level, room).first() else continue
-    for thing in opening.things {
-      width = min(thing.width * thing.count, room.size())
-      low = (under.middle() - width.div(2, :down)).clamp(room.low, room.high - width)
-      loads.push(
-        (level, Span { low, high: low + width }, F64(thing.weight.units * thing.count) / 1000)
-      )
+// The model of a design with nothing in it, which bears its own wood.
+fn unstocked(design: Design) -> Model {
+  var model = Model(design)
+  model.give_way()
+  kg_per_mm = real(design.stock.depth) * real(model.thickness) * F64(design.stock.density) / 1e9
+  model.waiting = model.uprights.map(upright => real(upright.span.size()) * kg_per_mm)
+  var total = model.waiting.sum(kg => kg)
+  for stretch in copy model.stretches {
+    model.spread(stretch.level, stretch.clear, real(stretch.clear.size()) * kg_per_mm)
+    total += real(stretch.clear.size()) * kg_per_mm
+  }
+
+  model.settle()
+  expect is_near(model.landed + model.fallen, total)
+  model
+}
+
+// The rows that aren't on the bottom board.
+fn rows(design: Design) -> List<Row> {
+  design.layout.openings
+    .flat_map(opening => opening.things.map(thing => Row {
+      level: opening.clear.y.low - design.layout.thickness,
+      room: opening.clear.x,
+      width: min(thing.width * thing.count, opening.size(:x)),
+      kg: F64(thing.weight.units * thing.count) / 1000,
+    }))
+    .filter(row => row.level > 0)
+}
+
+// This model with more rows on it, each with its left end at a position.
+fn Model.bearing(self, placed: [(Row, Mm)]) -> Model {
+  var model = copy self
+  for (row, low) in placed {
+    model.spread(row.level, Span { low, high: low + row.width }, row.kg)
+  }
+
+  model.settle()
+  expect is_near(model.landed + model.fallen, @landed + @fallen + placed.sum(((row, _)) => row.kg))
+  model
+}
+
+// How much a kilogram on each upright bends each stretch.
+fn bending_by_upright(design: Design) -> List<List<F64>> {
+  var weightless = Model(design)
+  weightless.give_way()
+  List.filled_by(weightless.uprights.size, index => {
+    var model = copy weightless
+    model.waiting[index] = 1
+    model.settle()
+    model.stretches.map(stretch => stretch.bending)
+  })
+}
+
+// How much a kilogram on each tenth of a row's room bends the target. It's empty if none does.
+fn Model.bending_by_tenth(self, row: Row, target: Size, by_upright: [List<F64>]) -> List<F64> {
+  var tenths = List<F64>()
+  for index, stretch in @stretches {
+    clear = stretch.clear
+    if stretch.level != row.level or not clear.overlaps(row.room) { continue }
+    left = by_upright[@upright_at(clear.low - @thickness, row.level)][target]
+    right = by_upright[@upright_at(clear.high, row.level)][target]
+    if index != target and left == 0 and right == 0 { continue }
+
+    tenths.grow_to(row.room.size().units, 0)
+    (length, start, size) = (real(clear.size()), clear.low.units, clear.size().units)
+    first = max(row.room.low, clear.low - @thickness).units
+    for tenth in first..min(row.room.high, clear.high + @thickness).units {
+      middle = (F64(tenth - start) + 0.5) / 10
+      var bending = left + (right - left) * middle.clamp(0, length) / length
+      if index == target and 0 <= tenth - start < size {
+        edges = point_bending(length, middle - 0.05) + point_bending(length, middle + 0.05)
+        bending += (edges + 4 * point_bending(length, middle)) / 6
+      }
+
+      tenths[tenth - row.room.low.units] = bending
     }
   }
 
-  for (level, over, kg) in loads {
-    @spread(level, over, kg)
-    total += kg
+  tenths
+}
+
+// Slides a row all the way across its room, a tenth at a time, to see where it does most harm.
+fn Row.worst_place(self, tenths: [F64]) -> Mm {
+  width = @width.units
+  var gain = 0.0, most = 0.0, worst = 0
+  for head in width..tenths.size {
+    gain += tenths[head] - tenths[head - width]
+    if gain > most {
+      most = gain
+      worst = head - width + 1
+    }
   }
 
-  total
+  @room.low + Mm.units(worst)
 }
 
-fn Model.under(self, level: Mm, room: Span) -> List<Span> {
-  @stretches
-    .filter(each => each.level == level and each.clear.overlaps(room))
-    .map(each => each.clear)
-}
-
-fn row(width: Length) -> Thing {
+fn fifty_kg(width: Length) -> Thing {
   Thing { name: "Load", count: 1, width, height: 100, depth: 100, weight: 50 }
 }
 
-fn expect_to_match(take design: Design) {
-  // A short row that could be on either of two spans is counted on both, which no real load is. So
-  // such an opening is filled from side to side here, and the last test has the short rows.
-  var model = Model(design)
-  for index, opening in copy design.layout.openings {
-    if model.under(opening.clear.y.low - model.thickness, opening.clear.x).size < 2 { continue }
-    for _ in opening.things { design.take_out(index) }
-    design.drop_in(index, row(opening.size(:x)))
-  }
+fn rigidity(design: Design) -> F64 {
+  F64(design.stock.stiffness) * real(design.stock.depth) * real(design.layout.thickness).powi(3)
+    / 12
+}
 
-  model.give_way()
-  total = model.load(design)
-  model.settle()
-  expect is_near(model.landed + model.fallen, total)
-
-  (stock, found) = (design.stock, sags(design))
-  rigidity = F64(stock.stiffness) * real(stock.depth) * real(model.thickness).powi(3) / 12
+fn expect_to_match(design: Design) {
+  (model, by_upright, found) = (unstocked(design), bending_by_upright(design), sags(design))
   expect found.map(estimate => estimate.span) == model.stretches.map(stretch => stretch.clear)
   for index, estimate in found {
-    Stretch { clear, kg, bending, is_held, .. } = model.stretches[index]
+    placed = rows(design)
+      .map(row => (row, row.worst_place(model.bending_by_tenth(row, index, by_upright))))
+    Stretch { clear, kg, bending, is_held, .. } = model.bearing(placed).stretches[index]
     expect is_near(estimate.kg, kg)
-    expect is_near(estimate.allowed, real(stock.allowed_sag) * real(clear.size()) / 1000)
+    expect is_near(estimate.allowed, real(design.stock.allowed_sag) * real(clear.size()) / 1000)
     expect (estimate.sag is not none) == is_held
-    if estimate.sag is some(sag) { expect is_near(sag, bending * 9.81 / rigidity) }
+    if estimate.sag is some(sag) { expect is_near(sag, bending * 9.81 / rigidity(design)) }
   }
 }
 
+// A design with more rows in it, from a sliver to one that's too wide. An opening over several
+// spans also gets a row that fills it.
+fn stocked(take design: Design, seed: Int) -> Design {
+  var rng = random.new(seed)
+  stretches = Model(design).stretches
+  for index, opening in copy design.layout.openings {
+    room = opening.clear.x
+    level = opening.clear.y.low - design.layout.thickness
+    if stretches.count(each => each.level == level and each.clear.overlaps(room)) > 1 {
+      design.drop_in(index, fifty_kg(room.size()))
+      design.drop_in(index, fifty_kg(Mm.units(1 + rng.below(room.size().units))))
+    } else if rng.chance(0.4) {
+      design.drop_in(index, fifty_kg(Mm.units(1 + rng.below(room.size().units * 5 / 4))))
+    }
+  }
+
+  design
+}
+
 test "every span's load and sag match the model's, on crowded designs" (seed: u32) {
-  for design in gallery(seed) { expect_to_match(design) }
+  for design in gallery(seed) { expect_to_match(stocked(design, seed)) }
 }
 
 test "they match for any stock" (steps: List<Edit>, joints: [Joint; 7], stock: Stock) {
   var design = jointed(steps, joints)
   groove_depth = design.stock.groove_depth
   design.refit(design.layout.outside, design.layout.thickness, Stock { ..stock, groove_depth })
-  expect_to_match(design)
+  expect_to_match(stocked(design, 0))
 }
 
 // Dividers that stand on a shelf across the case, with most of the level boards cut at them.
@@ -236,10 +322,33 @@ test "whatever is put on a shelf that has an estimate reaches the floor" (seed: 
 }
 
 test "loads and sag match the model's where dividers stand on shelves" (seed: u32) {
-  for number in 0..20 { expect_to_match(stacked(Int(seed) * 20 + number)) }
+  for number in 0..20 {
+    expect_to_match(stocked(stacked(Int(seed) * 20 + number), number))
+  }
 }
 
-test "all of a load reaches the shelf that its dividers stand on" {
+// Things are often pushed to one end.
+fn Row.any_place(self, edit rng: random.Rng) -> Mm {
+  play = @room.size() - @width
+  @room.low + [0, play, Mm.units(rng.below(play.units + 1))][rng.below(3)]
+}
+
+test "wherever the rows are slid, no span sags more than its estimate" (seed: u32) {
+  var rng = random.new(seed)
+  for drawn in gallery(seed) + List.filled_by(10, number => stacked(Int(seed) * 10 + number)) {
+    design = stocked(drawn, seed)
+    (model, found) = (unstocked(design), sags(design))
+    for _ in 0..8 {
+      loaded = model.bearing(rows(design).map(row => (row, row.any_place(edit rng))))
+      for index, estimate in found {
+        sag = estimate.sag else continue
+        expect loaded.stretches[index].bending * 9.81 / rigidity(design) <= sag * (1 + 1e-6)
+      }
+    }
+  }
+}
+
+test "all of a load reaches the shelf that its dividers stand on, and only once" {
   // Two dividers stand on a shelf, and a second shelf between them is cut in two by a third.
   var design = empty_case()
   design.divide(0, :y)
@@ -250,7 +359,6 @@ test "all of a load reaches the shelf that its dividers stand on" {
   before = sags(design)[0].kg
 
   width: Length = each(0.1, 20, 100, 150, 160, 200, 300, 313.4, 1000)
-  design.drop_in(4, row(width))
-  added = sags(design)[0].kg - before
-  expect added > 50 - 1e-6 and (width < 313.4 or is_near(added, 50))
+  design.drop_in(4, fifty_kg(width))
+  expect is_near(sags(design)[0].kg - before, 50)
 }

@@ -6,7 +6,6 @@
 - **Is there one stock?** The spec says "the stock thickness", so every board has the same thickness, depth and material.
 - **What if the locks leave nothing to take up a new thickness?** The sizes couldn't both add up and stay fixed, so the change is refused until something is unlocked.
 - **Should a new thickness move boards just to keep a joint possible?** It doesn't. If the proportional spacing would break a rule about joints or grooves, the change is refused, though other spacing might work. The carpenter moves the shelf or changes the joint first.
-- **Should sag allow for a row being pushed against a divider?** It doesn't, so the shelf under that divider can be passed when it shouldn't be. With 12.5 kg on a small shelf that ends on a divider, the 980 mm shelf beneath is said to sag 1.64, within 1.67, but with the load against the divider it's about 2.2. Allowing for it would count most of each row at both ends, and fail more shelves.
 - **Should a shelf share its load with the one below, through a divider between them?** It doesn't, if both run past the divider. The upper one is then said to sag more than it will, and the lower one less.
 - **Should shelves at one height stay level if they don't meet?** They don't. Two on either side of an open bay each follow their own bay, and came 3.1 mm apart on going from 20 to 25 mm stock.
 - **How much wood must grooves leave?** Any at all, so 8.9 mm grooves in both faces of 18 mm stock are accepted without a warning. Sag ignores grooves.
@@ -19,6 +18,7 @@
 5. The assembly order has every board once, and never fixes one to a board that isn't there yet.
 6. Nothing is said to fit an opening that's too small for it.
 7. A saved design is never lost, and a refused change leaves the design as it was.
+8. Wherever the rows of things are slid within their openings, no span sags more than its estimate.
 
 ## Other rules
 - Unlocked openings share a change of stock or alcove in proportion to their sizes. Where bays side by side can't all do that, the opening that's hardest hit loses as little as it can, and each bay shares out what it's left with. Boards that are in line at a joint stay so, unless the locks can only be kept by letting them part, and then the others still stay in line.
@@ -28,7 +28,8 @@
 - Grooves all have one depth and run from front to back. They may not cut a board in two, alone or from both faces.
 - A board can't be cut at a joint that's within a thickness of another on its far side, and two joints only line up into a crossing if they're made alike.
 - Things stand side by side, and are never turned or stacked. One that doesn't fit stays, with a warning. When an opening is divided, they go in its left or lower part.
-- Sag is for new wood on simple supports. The bottom board lies on the floor. A divider that doesn't reach the floor is a load and not a support, and so is whatever stands on top of it. It rests on the lowest shelf that runs past it and is held up. If there's none, the shelves that end on it aren't held up, and get a warning in place of an estimate. Each row of things is taken to be as near the middle of a span as it can get, so one that could be on either of two spans is counted on both.
+- Sag is for new wood on simple supports. The bottom board lies on the floor. A divider that doesn't reach the floor is a load and not a support, and so is whatever stands on top of it. It rests on the lowest shelf that runs past it and is held up. If there's none, the shelves that end on it aren't held up, and get a warning in place of an estimate.
+- For each span, each row of things is taken wherever in its opening it bends that span most, whether it stands on the span or its weight comes down through dividers. It counts once on a span, and is placed without regard to the other rows. The span's kg is its load with the rows placed so, and one row may count in full on several spans.
 - If boards end on each other in a ring, the assembly order says which one to prop.
 - Only the last digit from 2 to 9 counts before `s` or `d`, so `12s` adds two shelves.
 - A length is at most 100 m.

@@ -3,12 +3,16 @@
 //
 // An upright that doesn't reach the floor is no support. It's a load on the lowest shelf that runs
 // past it and is held up, along with its share of every shelf that ends on it.
+//
+// Nobody knows where things will stand, so each span is worked out by itself, with every row of
+// things wherever it bends that span most.
 import ./boards { Board }
 import ./design { Design }
 import ./geometry { Mm, Pair, Side, Span }
 import ./lines { Line, find_lines }
 
 const gravity = 9.81
+const tenth: Mm = 0.1
 
 // Loads can go round a ring of shelves and dividers, less each time. They're followed until
 // they change by less than this share.
@@ -19,8 +23,12 @@ pub data Estimate { board: Size, span: Span, kg: F64, sag: F64?, allowed: F64 }
 
 pub fn Estimate.is_fine(self) -> Bool { @sag is some(sag) and sag <= @allowed }
 
-// A force that's spread evenly over a span.
-data Load { over: Span, force: F64 }
+// A force that's spread evenly over `width`, anywhere in its room. `under` has the indexes of the
+// beams that it may be on.
+data Load { force: F64, width: Mm, room: Span, under: List<Size> }
+
+// An upright that rests on a beam, and the part of the beam that it covers. Both are indexes.
+data Footing { upright: Size, beam: Size, over: Span }
 
 // The part of a shelf between two supports.
 data Beam {
@@ -31,33 +39,32 @@ data Beam {
   right: Size,
   between: Span,
   clear: Span,
-  loads: List<Load> = [],
   is_held: Bool = true,
 }
 
 pub fn estimates(design: Design, boards: [Board]) -> List<Estimate> {
   uprights = find_lines(design.layout, :y)
   var beams = find_beams(design, boards, uprights)
-  for edit beam in beams { beam.loads = direct_loads(design, beam) }
-
   mark_unheld(edit beams, uprights)
-
-  // An upright that nothing holds up still weighs on the shelf that it stands on.
-  carriers: List<Size?> = uprights.map(upright => {
-    beams.find_where(beam => beam.holds(upright))
-      else beams.find_where(beam => beam.passes(upright))
-  })
-
-  pass_loads_on(design, edit beams, uprights, carriers)
+  footings = find_footings(design, beams, uprights)
+  loads = wood_loads(design, beams, uprights, footings) + row_loads(design, beams)
 
   rigidity = F64(design.stock.stiffness) * real(design.stock.depth)
     * real(design.layout.thickness).powi(3) / 12
-  beams.map(beam => {
+  List.filled_by(beams.size, index => {
+    (beam, influence) = (beams[index], Influence(beams, index, uprights.size, footings))
+    var total = Effect {}
+    for load in loads {
+      if load.under.any(under => influence.feels(under)) {
+        total.add(influence.worst_effect(load), load.force)
+      }
+    }
+
     Estimate {
       board: beam.board,
       span: beam.clear,
-      kg: (beam.reaction(:low) + beam.reaction(:high)) / gravity,
-      sag: if beam.is_held { beam.bending() / rigidity } else { none },
+      kg: total.force / gravity,
+      sag: if beam.is_held { total.bending / rigidity } else { none },
       allowed: real(design.stock.allowed_sag) * beam.length() / 1000,
     }
   })
@@ -118,58 +125,155 @@ fn mark_unheld(edit beams: List<Beam>, uprights: [Line]) {
   }
 }
 
-// A beam's own weight and what stands on it. Things can be slid along their opening, so each row is
-// taken to be as near the middle of this beam as it can get.
-fn direct_loads(design: Design, beam: Beam) -> List<Load> {
-  var loads: List<Load> = [Load { over: beam.clear, force: weight(design, beam.clear) }]
+// From the bottom up, since that's mostly the order in which they rest on each other.
+fn find_footings(design: Design, beams: [Beam], uprights: [Line]) -> List<Footing> {
+  var footings = List<Footing>()
+  for index, upright in uprights {
+    // An upright that nothing holds up still weighs on the shelf that it stands on.
+    carrier = beams.find_where(beam => beam.holds(upright))
+      else beams.find_where(beam => beam.passes(upright))
+    beam = carrier else continue
+    over = Span { low: upright.at, high: upright.at + design.layout.thickness }
+    footings.push(Footing { upright: index, beam, over })
+  }
+
+  footings.sorted_by(footing => footing.beam)
+}
+
+// The weight of each beam, and of each upright that rests on one.
+fn wood_loads(design: Design, beams: [Beam], uprights: [Line], footings: [Footing]) -> List<Load> {
+  List.filled_by(beams.size, index => {
+    fixed_load(weight(design, beams[index].clear), index, beams[index].clear)
+  })
+    + footings.map(footing => {
+      fixed_load(weight(design, uprights[footing.upright].span), footing.beam, footing.over)
+    })
+}
+
+fn fixed_load(force: F64, beam: Size, over: Span) -> Load {
+  Load { force, width: over.size(), room: over, under: [beam] }
+}
+
+fn row_loads(design: Design, beams: [Beam]) -> List<Load> {
+  var loads = List<Load>()
   for opening in design.layout.openings {
-    if opening.clear.y.low != beam.at + design.layout.thickness { continue }
-    if not opening.clear.x.overlaps(beam.clear) { continue }
+    if opening.things.is_empty() { continue }
+
+    (level, room) = (design.layout.bounds(opening, :y).low, opening.clear.x)
+    var under = List<Size>()
+    for index, beam in beams {
+      if beam.at == level and beam.clear.overlaps(room) { under.push(index) }
+    }
 
     for thing in opening.things {
-      width = min(thing.row_width(), opening.size(:x))
-      centred = beam.clear.middle() - width.div(2, :down)
-      low = centred.clamp(opening.clear.x.low, opening.clear.x.high - width)
       force = F64((thing.weight * thing.count).units) / 1000 * gravity
-      loads.push(Load { over: Span { low, high: low + width }, force })
+      loads.push(Load { force, width: min(thing.row_width(), room.size()), room, under })
     }
   }
 
   loads
 }
 
-// Adds what each upright bears to the beam that carries it, if one does.
-fn pass_loads_on(design: Design, edit beams: List<Beam>, uprights: [Line], carriers: [Size?]) {
-  var passed = List.filled(uprights.size, 0.0)
+// What a load does to a beam: the deflection at its middle, times EI, and the force that it bears.
+data Effect { bending: F64 = 0, force: F64 = 0 }
+
+fn Effect.add(edit self, other: Effect, times: F64) {
+  @bending += other.bending * times
+  @force += other.force * times
+}
+
+// What a unit load, anywhere in the case, does to the beam whose index is `target`.
+data Influence { beams: [Beam], target: Size, of_uprights: List<Effect> }
+
+fn Influence.new(beams: [Beam], target: Size, uprights: Size, footings: [Footing]) -> Influence {
+  var influence = Influence { beams, target, of_uprights: List.filled(uprights, Effect {}) }
   loop {
-    var borne = uprights.map(upright => weight(design, upright.span))
-    for beam in beams {
-      borne[beam.left] += beam.reaction(:low) + beam.on_top_of(:low, design.layout.thickness)
-      borne[beam.right] += beam.reaction(:high) + beam.on_top_of(:high, design.layout.thickness)
-    }
-
     var is_settled = true
-    for index, upright in uprights {
-      carrier = carriers[index] else continue
-      force = borne[index] - passed[index]
-      if force <= borne[index] * negligible_share { continue }
+    for footing in footings {
+      if not influence.feels(footing.beam) { continue }
 
-      over = Span { low: upright.at, high: upright.at + design.layout.thickness }
-      beams[carrier].add(Load { over, force })
-      passed[index] = borne[index]
-      is_settled = false
+      now = influence.effect([footing.beam], footing.over)
+      was = replace(edit influence.of_uprights[footing.upright], now)
+      if now.bending - was.bending > now.bending * negligible_share { is_settled = false }
     }
 
-    if is_settled { return }
+    if is_settled { return influence }
   }
 }
 
-fn Beam.add(edit self, load: Load) {
-  if edit @loads.first_where(other => other.over == load.over) is some(same) {
-    same.force += load.force
-  } else {
-    @loads.push(load)
+// Whether any of the load on a beam gets to the target.
+fn Influence.feels(self, index: Size) -> Bool {
+  beam = @beams[index]
+  index == @target or @of_uprights[beam.left].force > 0 or @of_uprights[beam.right].force > 0
+}
+
+// The effect of a unit load that's spread over part of these beams.
+fn Influence.effect(self, under: [Size], over: Span) -> Effect {
+  var effect = Effect {}
+  for index in under {
+    beam = @beams[index]
+    if index == @target {
+      effect.add(Effect { bending: beam.bending(over), force: beam.integrate(over, x => x) }, 1)
+    }
+
+    effect.add(@of_uprights[beam.left], beam.reaction(over, :low) + beam.on_top_of(over, :low))
+    effect.add(@of_uprights[beam.right], beam.reaction(over, :high) + beam.on_top_of(over, :high))
   }
+
+  effect
+}
+
+// The effect of a unit load in the place of this one, wherever in its room it bends the target
+// most.
+fn Influence.worst_effect(self, load: Load) -> Effect {
+  under = load.under.filter(index => @feels(index))
+  (first, last) = (load.room.low, load.room.high - load.width)
+
+  // The positions of the load's left end at which either of its ends is at the end of a beam.
+  edges = under
+    .flat_map(index => [@beams[index].clear.low, @beams[index].clear.high])
+    .flat_map(edge => [edge, edge - load.width])
+  stops = Set.of(edges.filter(at => first < at < last) + [first, last]).keys().sorted()
+
+  // A point load's effect is concave along the target, and straight along any other beam. So
+  // between two stops the gain turns once at most, and on either side of that it changes sign once
+  // at most. The worst place is at a stop, or at one of those changes.
+  var places = copy stops
+  for number in 1..stops.size {
+    (from, to) = (stops[number - 1], stops[number])
+    turn = first_change(from, to - tenth, at => {
+      @gain(under, at + tenth, load.width) > @gain(under, at, load.width)
+    })
+
+    places.push(first_change(from, turn, at => @gain(under, at, load.width) > 0))
+    places.push(first_change(turn, to, at => @gain(under, at, load.width) > 0))
+  }
+
+  effects = places.map(low => @effect(under, Span { low, high: low + load.width }))
+  effects.max_by(effect => effect.bending) else panic("a load has a place")
+}
+
+// In proportion to the bending that's added by sliding a load a tenth to the right, which takes a
+// sliver from its left end and puts it past its right end.
+fn Influence.gain(self, under: [Size], low: Mm, width: Mm) -> F64 {
+  @effect(under, Span { low: low + width, high: low + width + tenth }).bending
+    - @effect(under, Span { low, high: low + tenth }).bending
+}
+
+// The first position before `to` at which a test's answer isn't what it was at `from`, or else
+// `to`. The answer may only change once.
+fn first_change(from: Mm, to: Mm, answer: fn(Mm) -> Bool) -> Mm {
+  if from == to { return to }
+
+  at_first = answer(from)
+  var same = from, changed = to - tenth
+  if answer(changed) == at_first { return to }
+  while changed - same > tenth {
+    middle = Span { low: same, high: changed }.middle()
+    if answer(middle) == at_first { same = middle } else { changed = middle }
+  }
+
+  changed
 }
 
 fn Beam.passes(self, upright: Line) -> Bool {
@@ -180,40 +284,36 @@ fn Beam.holds(self, upright: Line) -> Bool { @is_held and @passes(upright) }
 
 fn Beam.length(self) -> F64 { real(@clear.size()) }
 
-// Integrates over the loads, given the integral of a unit load's effect from the left support to a
-// point. Any part of a load that's past a support has no effect on this beam.
-fn Beam.integrate(self, effect_up_to: fn(F64) -> F64) -> F64 {
-  @loads.sum(load => {
-    from = real(load.over.low.clamp(@clear.low, @clear.high) - @clear.low)
-    to = real(load.over.high.clamp(@clear.low, @clear.high) - @clear.low)
-    load.force / real(load.over.size()) * (effect_up_to(to) - effect_up_to(from))
-  })
+// Integrates over a unit load, given the integral of a point load's effect from the left support to
+// a point. Any part of the load that's past a support has no effect on this beam.
+fn Beam.integrate(self, over: Span, effect_up_to: fn(F64) -> F64) -> F64 {
+  from = real(over.low.clamp(@clear.low, @clear.high) - @clear.low)
+  to = real(over.high.clamp(@clear.low, @clear.high) - @clear.low)
+  (effect_up_to(to) - effect_up_to(from)) / real(over.size())
 }
 
-// The force on one support.
-fn Beam.reaction(self, side: Side) -> F64 {
-  @integrate(x => {
+// The share of a load that the beam puts on one support.
+fn Beam.reaction(self, over: Span, side: Side) -> F64 {
+  @integrate(over, x => {
     on_right = x * x / (2 * @length())
     if side is :high { on_right } else { x - on_right }
   })
 }
 
-// The force that stands right on top of one support. This only counts the nearer half of it, since
+// The share that stands right on top of one support. This only counts the nearer half of it, since
 // the next beam counts the other.
-fn Beam.on_top_of(self, side: Side, thickness: Mm) -> F64 {
-  half = real(thickness) / 2
+fn Beam.on_top_of(self, over: Span, side: Side) -> F64 {
+  half = real(@clear.low - @between.low) / 2
   from = if side is :low { real(@clear.low) - half } else { real(@clear.high) }
-  @loads.sum(load => {
-    covered = min(real(load.over.high), from + half) - max(real(load.over.low), from)
-    load.force * max(covered, 0) / real(load.over.size())
-  })
+  covered = min(real(over.high), from + half) - max(real(over.low), from)
+  max(covered, 0) / real(over.size())
 }
 
 // The deflection at the middle, times EI. For a unit load at a distance a from the nearer support,
 // that's a(3L² - 4a²) / 48.
-fn Beam.bending(self) -> F64 {
+fn Beam.bending(self, over: Span) -> F64 {
   half = @length() / 2
-  @integrate(x => {
+  @integrate(over, x => {
     if x <= half {
       @bending_up_to(x)
     } else {

@@ -1,3 +1,4 @@
+import random
 import ./boards { Parts }
 import ./design { Joint, Stock }
 import ./geometry { Length }
@@ -64,7 +65,9 @@ test "a divider that stands on a shelf loads it with what the divider carries" {
   design.divide(1, :x)
   design.divide(1, :y)
   design.drop_in(3, fifty_kg(100))
-  on_divider = own_kg * 500 / 980 + (50 + own_kg * 480 / 980) / 2
+
+  // Against the divider, the middle of the load is 430 along its span of 480.
+  on_divider = own_kg * 500 / 980 + own_kg * 480 / 980 / 2 + 50.0 * 430 / 480
   expect is_near(sags(design)[0].sag, point_sag(on_divider) + spread_sag(own_kg))
 }
 
@@ -149,4 +152,40 @@ test "a row between two dividers isn't counted against both" {
   design.divide(3, :y)
   design.drop_in(4, Thing { ..catalogue[5], weight: 5 })
   expect verdicts(design)[0] == "15.3 kg, sags 1.44, within 1.54"
+}
+
+// Spans in a row, on supports that are 1 mm thick.
+fn in_a_row(tenths: [Int]) -> List<Beam> {
+  var beams = List<Beam>(), at: Mm = 0
+  for left, length in tenths {
+    between = Span { low: at, high: at + 1 + Mm.units(length) }
+    clear = Span { ..between, low: at + 1 }
+    beams.push(Beam { board: 0, at: 100, left, right: left + 1, between, clear })
+    at = between.high
+  }
+
+  beams
+}
+
+// Drawn designs seldom have a row that bends a span both by standing on it and through dividers.
+test "a row's worst place is found, whatever the supports pass back to the span" (seed: u32) {
+  var rng = random.new(seed)
+  for _ in 0..20 {
+    beams = in_a_row(List.filled_by(3, _ => 1 + rng.below(250)))
+    target = rng.below(3)
+    most = beams[target].length().powi(3) / 48
+    of_uprights = List.filled_by(4, _ => Effect { bending: most * rng.float().powi(3), force: 1 })
+    influence = Influence { beams, target, of_uprights }
+
+    room = Span { low: beams[0].clear.low, high: beams[2].clear.high }
+    width = Mm.units(1 + rng.below(room.size().units))
+    load = Load { force: 1, width, room, under: [0, 1, 2] }
+    everywhere = List.filled_by((room.size() - width).units + 1, step => {
+      low = room.low + Mm.units(step)
+      influence.effect(load.under, Span { low, high: low + width }).bending
+    })
+
+    worst = influence.worst_effect(load).bending
+    expect everywhere.has(worst) and everywhere.all(bending => bending <= worst * (1 + 1e-9))
+  }
 }

@@ -7,7 +7,9 @@ import ./geometry { Axis, Length, Mm, Pair, Point, Side, Span, pair }
 import ./layout { Layout, Opening }
 import ./refusal { Refusal }
 import ./resize
-import ./samples { Edit, alcove_for, apply, four_square, gallery, point, sitting, thickness_for }
+import ./samples {
+  Edit, alcove_for, apply, four_square, gallery, in_bays, point, sitting, thickness_for,
+}
 
 // The rules that these joints break, found by comparing the corners of openings that face each
 // other across a board.
@@ -91,27 +93,32 @@ fn wall(layout: Layout, boards: [Board], opening: Opening, axis: Axis, side: Sid
   })
 }
 
+// The boards that are placed along an axis, and so run across it.
+fn boards_across(design: Design, axis: Axis) -> List<Board> {
+  Parts(design).boards.filter(board => board.axis != axis)
+}
+
+// Two of those boards that were in line, and whether they still are after a change.
+data Alignment { one: Size, other: Size, meets: Bool, is_kept: Bool }
+
 // Whether the boards can be placed along an axis at all. This finds the most that each can be past
 // each other, in tenths, by the Floyd-Warshall algorithm, and looks for a contradiction.
-// Two boards that end at a joint in `held` have to stay in line, and each unlocked opening has to
-// keep the percentage of its size that's in `kept`.
+// The boards in `held` have to stay in line, and each unlocked opening has to keep the percentage
+// of its size that's in `kept`.
 fn can_fit(
   design: Design,
   axis: Axis,
   outside: Length,
   thickness: Length,
-  held: Set<Point> = Set(),
+  held: [Alignment] = [],
   kept: Int = 0,
 ) -> Bool {
   layout = design.layout
-  boards = Parts(design).boards.filter(board => board.axis != axis)
+  boards = boards_across(design, axis)
   var most = List.filled(boards.size, List.filled(boards.size, outside.units))
+  for alignment in held { limit(edit most, alignment.one, alignment.other, 0, 0) }
   for one, first in boards {
     for other, second in boards {
-      if first.end(:high) == second.end(:low) and held.has(first.end(:high)) {
-        limit(edit most, one, other, 0, 0)
-      }
-
       if first.at == 0 and second.at == layout.last_position(axis) {
         limit(edit most, one, other, (outside - thickness).units, (outside - thickness).units)
       }
@@ -167,13 +174,14 @@ fn expect_refit(design: Design, outside: Pair<Length>, thickness: Length) {
   expect_verdict(design, reasons, changed => changed.refit(outside, thickness, stock))
 }
 
-// The gallery, with up to half of the sizes locked besides.
+// The gallery and some designs in bays, with up to half of the sizes locked besides.
 fn locked_gallery(seed: u32) -> List<Design> {
-  var designs = gallery(seed), rng = random.new(seed)
+  var designs = gallery(seed) + List.filled_by(6, number => in_bays(Int(seed) * 6 + number))
+  var rng = random.new(seed)
   for number, edit design in designs {
     for index in 0..design.layout.openings.size {
       for axis in Axis.all {
-        if rng.below(10) < number { design.toggle_lock(index, axis) }
+        if rng.below(10) < number % 6 { design.toggle_lock(index, axis) }
       }
     }
   }
@@ -192,20 +200,25 @@ test "an alcove and a thickness are accepted if the locks and the joints allow t
   }
 }
 
+fn thickest_stock(design: Design) -> Mm {
+  outside = design.layout.outside
+  var fits: Mm = design.layout.thickness, too_thick: Mm = outside.x
+  while too_thick - fits > 0.1 {
+    middle = (fits + too_thick).div(2, :down)
+    if Axis.all.all(axis => can_fit(design, axis, outside.on(axis), middle)) {
+      fits = middle
+    } else {
+      too_thick = middle
+    }
+  }
+
+  fits
+}
+
 test "the thickest stock that fits is accepted, and a tenth more is refused" (seed: u32) {
   for design in locked_gallery(seed) {
-    outside = design.layout.outside
-    var fits: Mm = design.layout.thickness, too_thick: Mm = outside.x
-    while too_thick - fits > 0.1 {
-      middle = (fits + too_thick).div(2, :down)
-      if Axis.all.all(axis => can_fit(design, axis, outside.on(axis), middle)) {
-        fits = middle
-      } else {
-        too_thick = middle
-      }
-    }
-
-    for thickness in [fits, too_thick] { expect_refit(design, outside, thickness) }
+    fits = thickest_stock(design)
+    for thickness in [fits, fits + 0.1] { expect_refit(design, design.layout.outside, thickness) }
   }
 }
 
@@ -217,38 +230,55 @@ test "the alcove and the stock that a design already has change nothing" (seed: 
   }
 }
 
-// The joints at which two boards that were in line no longer are, along this axis.
-fn partings(before: Layout, after: Layout, axis: Axis) -> Set<Point> {
-  var positions = Map<Point, Mm>(), parted = Set<Point>()
-  for index, was in before.openings {
-    for across in Side.all {
-      for up in Side.all {
-        joint = corner(before, was, across, up)
-        at = corner(after, after.openings[index], across, up).on(axis)
-        if positions.get_or_insert(joint, at) != at { parted.add(joint) }
+// Every two boards that are in line in a design, and what has become of them in another layout.
+fn alignments(design: Design, after: Layout, axis: Axis) -> List<Alignment> {
+  boards = boards_across(design, axis)
+  var moved_to = Map<Int, Mm>(), found = List<Alignment>()
+  for index, was in design.layout.openings {
+    for side in Side.all {
+      at = after.bounds(after.openings[index], axis).end(side)
+      for board in wall(design.layout, boards, was, axis, side) {
+        expect moved_to.get_or_insert(board, at) == at
       }
     }
   }
 
-  parted
+  for other, second in boards {
+    for one, first in boards[..other] {
+      if first.at != second.at { continue }
+      meets = first.end(:high) == second.end(:low)
+      found.push(Alignment { one, other, meets, is_kept: moved_to[one] == moved_to[other] })
+    }
+  }
+
+  found
 }
 
-test "boards only part where the locks can't be kept otherwise" (seed: u32, tenths: u8) {
-  thickness = thickness_for(tenths)
-  for design in locked_gallery(seed) {
-    outside = design.layout.outside
-    if not Axis.all.all(axis => can_fit(design, axis, outside.on(axis), thickness)) { continue }
+// Two boards may only part if they can't be in line along with all that still are. Two that meet
+// aren't parted for the sake of any that don't.
+fn expect_in_line(design: Design, outside: Pair<Length>, thickness: Length) {
+  if not Axis.all.all(axis => can_fit(design, axis, outside.on(axis), thickness)) { return }
 
-    breaks = Pair { x: design.stops(:x), y: design.stops(:y) }
-    layout = resize.refit(design.layout, outside, thickness, breaks)
-    for axis in Axis.all {
-      parted = partings(design.layout, layout, axis)
-      for joint in parted {
-        var held = Set.of(design.joints.keys()).difference(parted)
-        held.add(joint)
-        expect not can_fit(design, axis, outside.on(axis), thickness, held)
-      }
+  breaks = Pair { x: design.stops(:x), y: design.stops(:y) }
+  layout = resize.refit(design.layout, outside, thickness, breaks)
+  for axis in Axis.all {
+    pairs = alignments(design, layout, axis)
+    for parted in pairs.filter(each => not each.is_kept) {
+      held = pairs.filter(each => each.is_kept and (each.meets or not parted.meets)) + [parted]
+      expect not can_fit(design, axis, outside.on(axis), thickness, held)
     }
+  }
+}
+
+test "boards that were in line only part where the locks or the room force it" (
+  seed: u32,
+  growth: Pair<i8>,
+  tenths: u8,
+) {
+  for design in locked_gallery(seed) {
+    expect_in_line(design, alcove_for(growth), thickness_for(tenths))
+    expect_in_line(design, design.layout.outside, thickness_for(tenths))
+    expect_in_line(design, design.layout.outside, thickest_stock(design))
   }
 }
 
@@ -274,7 +304,7 @@ test "no opening is squeezed harder than the locks and the alcove need" (
     breaks = Pair { x: design.stops(:x), y: design.stops(:y) }
     layout = resize.refit(design.layout, outside, thickness, breaks)
     for axis in Axis.all {
-      held = Set.of(design.joints.keys()).difference(partings(design.layout, layout, axis))
+      held = alignments(design, layout, axis).filter(each => each.is_kept)
       kept = least_kept(design.layout, layout, axis)
       expect kept >= 100 or not can_fit(design, axis, outside.on(axis), thickness, held, kept + 1)
     }

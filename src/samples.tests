@@ -151,6 +151,23 @@ pub fn gallery(seed: u32) -> List<Design> {
   List.filled_by(6, number => drawn(sitting(Int(seed) * 6 + number)))
 }
 
+// Five bays, with boards across them at a few positions. Many are in line, and only some of those
+// meet. The bays lie side by side or one above the other.
+pub fn in_bays(seed: Int) -> Design {
+  var design = empty_case(), rng = random.new(seed)
+  axis = any_axis(edit rng)
+  design.divide(0, axis.other(), 4)
+  for bay in 0..5 {
+    for step in reverse 1..7 {
+      if rng.chance(0.6) { continue }
+      design.divide(bay, axis)
+      design.set_size(bay, axis, Mm(step * 140))
+    }
+  }
+
+  design
+}
+
 test "the gallery has crowded designs, with uncommon stock and dividers that stand on shelves" {
   designs = gallery(0) + gallery(1)
   expect designs.count(design => design.layout.openings.size >= 10) >= 6

@@ -7,7 +7,6 @@
 - **What if the locks leave nothing to take up a new thickness?** The sizes couldn't both add up and stay fixed, so the change is refused until something is unlocked.
 - **Should a new thickness move boards just to keep a joint possible?** It doesn't. If the proportional spacing would break a rule about joints or grooves, the change is refused, though other spacing might work. The carpenter moves the shelf or changes the joint first.
 - **Should a shelf share its load with the one below, through a divider between them?** It doesn't, if both run past the divider. The upper one is then said to sag more than it will, and the lower one less.
-- **Should shelves at one height stay level if they don't meet?** They don't. Two on either side of an open bay each follow their own bay, and came 3.1 mm apart on going from 20 to 25 mm stock.
 - **How much wood must grooves leave?** Any at all, so 8.9 mm grooves in both faces of 18 mm stock are accepted without a warning. Sag ignores grooves.
 
 ## Rules that must always hold
@@ -19,9 +18,11 @@
 6. Nothing is said to fit an opening that's too small for it.
 7. A saved design is never lost, and a refused change leaves the design as it was.
 8. Wherever the rows of things are slid within their openings, no span sags more than its estimate.
+9. A new stock or alcove never parts boards that were in line, unless the locks or the room force it.
 
 ## Other rules
-- Unlocked openings share a change of stock or alcove in proportion to their sizes. Where bays side by side can't all do that, the opening that's hardest hit loses as little as it can, and each bay shares out what it's left with. Boards that are in line at a joint stay so, unless the locks can only be kept by letting them part, and then the others still stay in line.
+- Unlocked openings share a change of stock or alcove in proportion to their sizes. Where bays side by side can't all do that, the opening that's hardest hit loses as little as it can, and each bay shares out what it's left with.
+- Shelves at one height, and dividers one above the other, move as one through a change of stock or alcove, whether or not they meet. If some have to part, the others still stay in line. Where there's a choice, boards that meet are kept together first, and then a board goes with the leftmost shelf or the lowest divider that it can.
 - Sizing an opening moves the board above it or to its right, or the other one if that can't move. A moved board takes along any that locked openings tie to it.
 - A locked size can't be typed over, divided or joined to another until it's unlocked.
 - A new board butts against those that were there, unless it lines up with a joint on the far face. Then it shares that joint, and so may sit in a groove, or become one with the board beyond. A board can't be removed while another ends on it, unless that one is in line with a board on the far face, and then the two become one.

@@ -39,7 +39,7 @@ Checked on every change, and on loading a file:
 Only tested:
 - The case as a whole. On generated designs, a test builds it from nothing but the printed cut list, grooves and assembly order. Each board has to be in one piece, and with the openings they have to fill the alcove exactly once.
 - That a change is accepted unless a rule is against it. A separate model says which, on generated designs, up to the thickest stock that the locks allow.
-- That unlocked openings share a difference in proportion, that the hardest hit loses no more than it must, and that boards only part where the locks need it. The proofs would let an unlocked opening be any size.
+- That unlocked openings share a difference in proportion, that the hardest hit loses no more than it must, and that boards in line, whether or not they meet, only part where the locks or the room force it. The proofs would let an unlocked opening be any size.
 - Sag, and which shelves are held up, against the textbook formulas and a model that follows every load down, for generated designs and stock. The model tries each row at every tenth of its opening, and no span may sag more than its estimate when the rows are slid at random. It's an estimate, and hasn't been compared with real shelves.
 - Saving, through power cuts, a failing disk and two copies at once.
 - The screen, the keys, the forms, the wording of the sheets, and that each name and size in their picture can be read.

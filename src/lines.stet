@@ -48,9 +48,7 @@ pub fn find_lines(layout: Layout, axis: Axis, breaks: Set<Point> = Set()) -> Lis
     }
 
     if edit lines.last() is some(line) and line.goes_on_to(edge, breaks) {
-      line.span.high = max(line.span.high, edge.span.high)
-      line.before.extend(edge.before)
-      line.after.extend(edge.after)
+      line.join(edge)
     } else {
       lines.push(edge)
     }
@@ -69,6 +67,13 @@ pub spec fn covers(lines: [Line], at: Mm, span: Span) -> Bool {
 fn Line.goes_on_to(self, edge: Line, breaks: Set<Point>) -> Bool {
   is_joined = @span.high == edge.span.low and not breaks.has(@end(:high))
   @at == edge.at and (is_joined or @span.overlaps(edge.span))
+}
+
+// Takes in a line at the same position, which begins no earlier.
+pub fn Line.join(edit self, later: Line) {
+  @span.high = max(@span.high, later.span.high)
+  @before.extend(later.before)
+  @after.extend(later.after)
 }
 
 pub fn Line.end(self, side: Side) -> Point { pair(@axis, @span.end(side), @at) }

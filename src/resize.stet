@@ -12,8 +12,8 @@ const whole = 1000
 
 // Fits the layout to another alcove or stock. The unlocked openings share the difference in
 // proportion to their sizes, and where they can't all, the hardest hit loses as little as it can.
-// Boards that are in line stay so, unless the locks can only be kept by letting them part at the
-// crossings in `breaks`.
+// Boards that are in line stay so, whether or not they meet, unless the locks or the room leave no
+// other way. Those that meet can only part at the crossings in `breaks`.
 pub fn refit(
   layout: Layout,
   outside: Pair<Length>,
@@ -41,7 +41,8 @@ fn refit_axis(
   partings = needed_breaks(layout, axis, outside, thickness, breaks)
     else fail if has_locks { Refusal.locked } else { Refusal.no_room }
 
-  lines = find_lines(layout, axis.other(), partings)
+  pieces = find_lines(layout, axis.other(), partings)
+  lines = join_in_line(pieces, find_rules(layout, axis, pieces, outside, thickness))
   before = find_rules(layout, axis, lines, layout.outside.on(axis), layout.thickness)
   kept = most_kept(layout, axis, lines, outside, thickness)
   after = find_rules(layout, axis, lines, outside, thickness, kept)
@@ -74,6 +75,19 @@ fn needed_breaks(
   }
 
   open
+}
+
+// Joins each line to the first one at its position that the rules let it stay in line with. They
+// then move as one, as if they met.
+fn join_in_line(pieces: [Line], take rules: Rules) -> List<Line> {
+  var lines = Map<Size, Line>()  // Each is under the index of its first piece.
+  for index, piece in pieces {
+    first =
+      lines.keys().first_where(other => pieces[other].at == piece.at and rules.tie(other, index))
+    if first is some(other) { lines[other].join(piece) } else { lines[index] = piece }
+  }
+
+  lines.values()
 }
 
 fn has_room(

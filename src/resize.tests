@@ -1,4 +1,4 @@
-import ./samples { alcove_for, gallery, thickness_for }
+import ./samples { alcove_for, gallery, in_bays, thickness_for }
 
 const alcove: Pair<Length> = Pair { x: 900, y: 1080 }
 
@@ -97,6 +97,23 @@ test "openings keep their proportions in thicker stock, beside a bay with more s
   expect (thicker[2] * 80 - thicker[3] * 600).abs() <= 68  // A tenth, over the 680 that they share.
 }
 
+// The lines across an axis, with those that have stayed in line counted as one.
+fn moved_together(was: Layout, now: Layout, axis: Axis) -> List<Line> {
+  var lines = Map<(Mm, Mm), Line>()
+  for line in find_lines(was, axis.other()) {
+    (index, side): (Size, Side) = if line.before.first() is some(before) {
+      (before, :high)
+    } else {
+      (line.after[0], :low)
+    }
+
+    key = (line.at, now.bounds(now.openings[index], axis).end(side))
+    if edit lines.get(key) is some(first) { first.join(line) } else { lines[key] = line }
+  }
+
+  lines.values()
+}
+
 // The openings on the two faces of a line, if they all lie between the same two other lines and
 // none is locked. Then nothing but their own sizes has a say in where the line goes.
 fn free_pair(layout: Layout, lines: [Line], line: Line) -> (Size, Size)? {
@@ -120,11 +137,11 @@ test "a board that's free to move keeps its place between its neighbours, to two
   growth: Pair<i8>,
   tenths: u8,
 ) {
-  for design in gallery(seed) {
+  for design in gallery(seed) + [in_bays(seed)] {
     (was, outside, thickness) = (design.layout, alcove_for(growth), thickness_for(tenths))
     now = refit(was, outside, thickness, Pair { x: Set(), y: Set() }) catch _ { continue }
     for axis in Axis.all {
-      lines = find_lines(was, axis.other())
+      lines = moved_together(was, now, axis)
       for (first, second) in lines.filter_map(line => free_pair(was, lines, line)) {
         had = share(was, first, axis) + share(was, second, axis)
         has = share(now, first, axis) + share(now, second, axis)
@@ -135,7 +152,7 @@ test "a board that's free to move keeps its place between its neighbours, to two
 }
 
 test "with nothing locked, a larger alcove makes no opening smaller" (seed: u32, growth: Pair<u8>) {
-  for design in gallery(seed) {
+  for design in gallery(seed) + [in_bays(seed)] {
     var was = copy design.layout
     for index in 0..was.openings.size {
       for axis in Axis.all {

@@ -53,6 +53,19 @@ pub data Rules { limits: List<Span>, gaps: List<Gap> }
 
 pub fn Rules.can_be_met(self) -> Bool { leeway(@limits, @gaps) is not none }
 
+// Adds a rule that two positions are the same, if all the rules can still be met then.
+pub fn Rules.tie(edit self, one: Size, other: Size) -> Bool {
+  // The limits are kept narrow, since this is much quicker than finding a contradiction.
+  if @limits[one].high < @limits[other].low or @limits[other].high < @limits[one].low {
+    return false
+  }
+
+  gaps = @gaps + [Gap { low: one, high: other, size: 0, is_exact: true }]
+  limits = leeway(@limits, gaps) else return false
+  self = Rules { limits, gaps }
+  true
+}
+
 // Carries positions that meet the rules `before` over to the rules `after`, which have to leave
 // room for them. Each goes as far through its new leeway as it was through its old one. They're
 // settled one at a time, since each narrows the leeway of the rest. Those with the least leeway go

@@ -1,5 +1,6 @@
-import ./design { Joint }
-import ./samples { empty_case, four_square, gallery, point }
+import ./design { Design, Joint, Stock }
+import ./geometry { Length }
+import ./samples { empty_case, four_square, gallery, grooved_crossing, new_file, point }
 import ./things { Thing, catalogue }
 
 fn grooved() -> Plan {
@@ -32,6 +33,51 @@ test "each groove has a face and both of its edges" {
     "S1     top     left end        480  500      6  U2",
     "S4     bottom  left end          0   20      6  U1 (a rebate)",
   ]
+}
+
+// What follows the table of grooves, which has two lines of heading.
+fn groove_warnings(design: Design) -> List<Text> {
+  plan = Plan(design)
+  grooves(plan)
+    .lines()[2 + plan.parts.fixings.count(fixing => fixing.is_grooved)..]
+    .map(line => "{line}")
+}
+
+test "grooves in both faces are warned of if they leave less than a quarter" {
+  expect groove_warnings(grooved_crossing(each(18, 16))).is_empty()
+  expect groove_warnings(grooved_crossing(15.9)) == ["WEAK: grooves leave only 3.9 of U2."]
+  expect groove_warnings(grooved_crossing(12.7)) == ["WEAK: grooves leave only 0.7 of U2."]
+  expect grooved_crossing(12) fails :grooves_meet
+}
+
+test "so are staggered grooves, as long as they overlap or touch" {
+  (step, is_weak): (Mm, Bool) = each((0.1, true), (12.7, true), (12.8, false))
+  var design = grooved_crossing(12.7)
+  shelf = design.layout.bounds(design.layout.openings[0], :x)
+  design.move(:x, design.layout.openings[0].clear.y.high, shelf, step * each(1, -1))
+  expect groove_warnings(design)
+    == if is_weak { ["WEAK: grooves leave only 0.7 of U2."] } else { [] }
+}
+
+// A shelf across the case, whose left end is in a groove.
+fn one_groove(groove_depth: Length) -> Design {
+  var design = new_file(1200, 2100)
+  design.divide(0, :y)
+  design.set_joint(point(0, 1041), Joint { through: :y, is_grooved: true })
+  design.refit(design.layout.outside, 18, Stock { groove_depth })
+  design
+}
+
+test "so is one deep groove, and each weak board has one line" {
+  expect groove_warnings(one_groove(13.5)).is_empty()
+
+  var design = one_groove(13.6)
+  expect groove_warnings(design) == ["WEAK: grooves leave only 4.4 of U1."]
+
+  design.set_joint(point(0, 0), Joint { through: :y, is_grooved: true })
+  design.set_joint(point(1182, 2082), Joint { through: :x, is_grooved: true })
+  expect groove_warnings(design)
+    == ["WEAK: grooves leave only 4.4 of U1.", "WEAK: grooves leave only 4.4 of S3."]
 }
 
 test "a pinwheel's steps say what to prop, and when it's fixed" {

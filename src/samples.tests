@@ -25,6 +25,17 @@ pub fn four_square() -> Design {
   design
 }
 
+// A divider, U2, with a shelf on each side, in 6 mm grooves that face each other. The 18 mm stock
+// is then changed for another.
+pub fn grooved_crossing(thickness: Length) -> Design {
+  var design = new_file(1200, 2100)
+  design.divide(0, :x)
+  for bay in [0, 1] { design.divide(bay, :y) }
+  design.set_joint(point(591, 1041), Joint { through: :y, is_grooved: true })
+  design.refit(design.layout.outside, thickness, design.stock)
+  design
+}
+
 // Sizes are multiples of 5 mm, so that boards often line up or nearly do.
 pub type Edit =
   | divide(opening: u8, Axis, count: u8)

@@ -85,6 +85,13 @@ test "sag follows the material's figures" {
   expect screen_after("s{up}i\r196\rt\t\t16000\t\t2\r").contains("S2 sags 1.82, within 1.96")
 }
 
+test "a weak board is shown whatever is selected, until it's mended" {
+  // The divider's middle joint is grooved, and the selection goes back to an opening.
+  weak = "ds{right}s\t\tg\tt12.7\r"
+  expect screen_after(weak + each("", "n", "\t", "\t\t", "3", "Wd")).contains("only 0.7 of U2.")
+  expect not screen_after(weak + each("u", "t16\r")).contains("WEAK")
+}
+
 test "no keys can break the screen" (choices: List<u8>, size: (u8, u8)) {
   keys = [up, right, "\x1b[B", "\x1b[D"].map(key => "{key}")
     + "ssdd230.whimatWHx+-<>gnurp\t\t\r\r\x1b".char_list().map(key => "{key}")

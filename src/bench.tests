@@ -29,6 +29,19 @@ fn Piece.wood(self) -> List<Rect> {
   })
 }
 
+// The least wood that joins one end of a board to the other. Two stretches are only joined by the
+// wood that they both have.
+pub fn Piece.thinnest(self) -> Mm {
+  across = @wood().map(stretch => stretch.on(@axis.other()))
+  var least = across[0].size()
+  for number in 1..across.size {
+    (one, other) = (across[number - 1], across[number])
+    least = min(least, min(one.high, other.high) - max(one.low, other.low))
+  }
+
+  least
+}
+
 fn overlap(one: Rect, other: Rect) -> Bool { one.x.overlaps(other.x) and one.y.overlaps(other.y) }
 
 // Each board is still in one piece, and with the openings they fill the alcove exactly once.

@@ -1,7 +1,7 @@
 // Builds a case from nothing but the words on its printed sheets, as a carpenter would.
 import ./bench { Groove, Piece, expect_to_fill }
-import ./design { Design, Joint }
-import ./geometry { Axis, Mm, Point, Side, Span, pair }
+import ./design { Design, Joint, Stock }
+import ./geometry { Axis, Mm, Point, Side, Span, mm, pair }
 import ./plan { Plan }
 import ./report
 import ./samples { Edit, gallery, jointed, point }
@@ -48,7 +48,7 @@ fn cut(sheets: Str, depth: Mm) -> Map<Text, Blank> {
     }
   }
 
-  for row in rows(sheets, "GROOVES") {
+  for row in rows(sheets, "GROOVES").filter(row => not row.starts_with("WEAK")) {
     [host, face, from, "end", start, stop, deep, takes, ..] =
       row.words().list() else panic("can't read {row}")
     span = Span { low: number(start), high: number(stop) }
@@ -157,6 +157,18 @@ fn expect_to_build(design: Design) {
 
   expect_to_fill(design.layout, pieces)
 
+  // GROOVES ends with a warning for just those boards that are left with less than a quarter.
+  var warnings = List<Text>()
+  for index, name in blanks.keys() {
+    left = pieces[index].thinnest()
+    if left * 4 < blanks[name].thickness {
+      warnings.push("WEAK: grooves leave only {mm(left)} of {name}.")
+    }
+  }
+
+  last_rows = rows(sheets, "GROOVES").last_items(warnings.size).map(row => "{row}")
+  expect last_rows.sorted() == warnings.sorted() and sheets.count("WEAK") == warnings.size
+
   // Each joint is made as it was chosen: the other board only enters it if there's a groove.
   for at, joint in design.joints {
     inside = pieces.filter(piece => {
@@ -179,4 +191,26 @@ test "the sheets for any drawn design build just that case" (
   joints: [Joint; 7],
 ) {
   expect_to_build(jointed(steps, joints))
+}
+
+test "the sheets warn of just the boards that grooves leave weak, on either side of the limit" (
+  seed: u32,
+) {
+  for drawn in gallery(seed) {
+    var design = copy drawn
+    for at, joint in drawn.joints {
+      design.set_joint(at, Joint { ..joint, is_grooved: true }) catch _ {}
+    }
+
+    // Two grooves may each be three eighths of the thickness, and one may be three quarters.
+    thickness = design.layout.thickness
+    for eighths in [3, 6] {
+      deepest = (thickness * eighths).div(8, :down)
+      for groove_depth in [deepest, deepest + 0.1] {
+        stock = Stock { ..design.stock, groove_depth }
+        design.refit(design.layout.outside, thickness, stock) catch _ { continue }
+        expect_to_build(design)
+      }
+    }
+  }
 }

@@ -7,7 +7,6 @@
 - **What if the locks leave nothing to take up a new thickness?** The sizes couldn't both add up and stay fixed, so the change is refused until something is unlocked.
 - **Should a new thickness move boards just to keep a joint possible?** It doesn't. If the proportional spacing would break a rule about joints or grooves, the change is refused, though other spacing might work. The carpenter moves the shelf or changes the joint first.
 - **Should a shelf share its load with the one below, through a divider between them?** It doesn't, if both run past the divider. The upper one is then said to sag more than it will, and the lower one less.
-- **How much wood must grooves leave?** Any at all, so 8.9 mm grooves in both faces of 18 mm stock are accepted without a warning. Sag ignores grooves.
 
 ## Rules that must always hold
 1. Openings and board thicknesses add up exactly to the outside size, in both directions.
@@ -19,6 +18,7 @@
 7. A saved design is never lost, and a refused change leaves the design as it was.
 8. Wherever the rows of things are slid within their openings, no span sags more than its estimate.
 9. A new stock or alcove never parts boards that were in line, unless the locks or the room force it.
+10. No board is grooved to less than a quarter of its thickness without a warning.
 
 ## Other rules
 - Unlocked openings share a change of stock or alcove in proportion to their sizes. Where bays side by side can't all do that, the opening that's hardest hit loses as little as it can, and each bay shares out what it's left with.
@@ -27,6 +27,7 @@
 - A locked size can't be typed over, divided or joined to another until it's unlocked.
 - A new board butts against those that were there, unless it lines up with a joint on the far face. Then it shares that joint, and so may sit in a groove, or become one with the board beyond. A board can't be removed while another ends on it, unless that one is in line with a board on the far face, and then the two become one.
 - Grooves all have one depth and run from front to back. They may not cut a board in two, alone or from both faces.
+- A board is weak where less than a quarter of its thickness is left, behind one groove or between grooves in opposite faces that overlap or touch. That's a warning and not a refusal. GROOVES ends with a line for each weak board, giving the least that's left. The screen lists them on a line under the picture, and draws their weak joints in red. The details of such a board or joint say how much is left.
 - A board can't be cut at a joint that's within a thickness of another on its far side, and two joints only line up into a crossing if they're made alike.
 - Things stand side by side, and are never turned or stacked. One that doesn't fit stays, with a warning. When an opening is divided, they go in its left or lower part.
 - Sag is for new wood on simple supports. The bottom board lies on the floor. A divider that doesn't reach the floor is a load and not a support, and so is whatever stands on top of it. It rests on the lowest shelf that runs past it and is held up. If there's none, the shelves that end on it aren't held up, and get a warning in place of an estimate.

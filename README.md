@@ -30,6 +30,7 @@ Proved, for calls that return. That the program never stops with an error is onl
 - Each end that doesn't run through is fixed to one board, which has wood all across that joint, and its mark or groove on that board is just where it has to go. This and the lengths stop at the parts that the sheets and the screen are written from.
 - The assembly order has every board once, fixes each such end in just one step, and fixes none before both of its boards are in.
 - Things fit just when their widths together and each one's height are within the opening, and none is deeper than the alcove. This stops at the verdict, before it's worded or drawn.
+- Wherever grooves leave less than a quarter of a board's thickness, alone or from both faces, that board is found to be weak, and no other is. The least wood that's found is what's really left. This stops at the list of weak places, before it's worded or drawn.
 - A refused change leaves the design and its undo history as they were.
 
 Checked on every change, and on loading a file:
@@ -37,7 +38,7 @@ Checked on every change, and on loading a file:
 - No groove goes through its board, grooves from both faces leave wood between them, and no board is cut within a thickness of another joint. It's proved that no design gets past these checks. Finding which faces of a joint have a board on them is only tested.
 
 Only tested:
-- The case as a whole. On generated designs, a test builds it from nothing but the printed cut list, grooves and assembly order. Each board has to be in one piece, and with the openings they have to fill the alcove exactly once.
+- The case as a whole. On generated designs, a test builds it from nothing but the printed cut list, grooves and assembly order. Each board has to be in one piece, and with the openings they have to fill the alcove exactly once. The sheets have to warn of just the boards that come out weak.
 - That a change is accepted unless a rule is against it. A separate model says which, on generated designs, up to the thickest stock that the locks allow.
 - That unlocked openings share a difference in proportion, that the hardest hit loses no more than it must, and that boards in line, whether or not they meet, only part where the locks or the room force it. The proofs would let an unlocked opening be any size.
 - Sag, and which shelves are held up, against the textbook formulas and a model that follows every load down, for generated designs and stock. The model tries each row at every tenth of its opening, and no span may sag more than its estimate when the rows are slid at random. It's an estimate, and hasn't been compared with real shelves.

@@ -7,6 +7,7 @@ import ./layout { Layout, Opening }
 import ./plan { Plan, Target }
 import ./report { side_name }
 import ./sag { Estimate }
+import ./weakness { Weakness, weakest }
 
 pub fn show(plan: Plan, target: Target) {
   match target {
@@ -59,6 +60,12 @@ fn show_sag(plan: Plan, estimate: Estimate) {
   ui.text(text, style: if estimate.is_fine() { good } else { bad })
 }
 
+fn show_weakest(plan: Plan, weaknesses: [Weakness]) {
+  if weakest(weaknesses) is some(weakness) {
+    ui.text(report.weak_warning(plan.parts, [weakness]), style: bad)
+  }
+}
+
 fn show_board(plan: Plan, index: Size) {
   parts = plan.parts
   board = parts.boards[index]
@@ -70,6 +77,7 @@ fn show_board(plan: Plan, index: Size) {
       "Left face {mm(board.at)} from left"
     }
   )
+  show_weakest(plan, plan.weaknesses.filter(each => each.board == index))
   for estimate in plan.sags.filter(each => each.board == index) { show_sag(plan, estimate) }
 
   ui.separator()
@@ -107,6 +115,7 @@ fn show_joint(plan: Plan, point: Point) {
     ui.text("{parts.names[fixing.board]} {how}")
   }
 
+  show_weakest(plan, plan.weaknesses.filter(each => each.point == point))
   ui.separator()
   for index in [host] + fixings.map(fixing => fixing.board) {
     ui.label("{parts.names[index]} is cut to {mm(parts.boards[index].length())}")

@@ -1,6 +1,7 @@
 import ./geometry { Mm }
 import ./design { Joint, Stock }
-import ./samples { four_square, gallery, point }
+import ./plan { Mode }
+import ./samples { four_square, gallery, grooved_crossing, point }
 import ./things { Thing, catalogue }
 
 const brackets = ascii_set("[]")
@@ -45,6 +46,27 @@ test "a joint's panel gives the depth of its groove" {
   design.set_joint(point(0, 500), Joint { through: :y, is_grooved: true })
   text = panel(Plan(design), :joint(point(0, 500)))
   expect text.contains("S2 sits in a groove 7.5 deep") and text.contains("S2 is cut to 487.5")
+}
+
+test "the panels of a weak board and its weak joints say how much is left, and no others do" {
+  var design = grooved_crossing(12.7)
+  crossing =
+    design.joints.keys().first_where(at => design.joint(at).is_grooved) else panic("one is")
+  stagger: Mm = each(0, 5)
+  design.move(:x, crossing.y, design.layout.bounds(design.layout.openings[0], :x), stagger)
+  design.set_joint(point(0, 0), Joint { through: :y, is_grooved: true })
+
+  plan = Plan(design)
+  weak: List<Target> = [
+    :board(1),
+    :joint(crossing),
+    :joint(point(crossing.x, crossing.y + stagger)),
+  ]
+  for target in Mode.all.flat_map(mode => plan.targets(mode)) {
+    text = panel(plan, target)
+    expect text.contains("WEAK") == weak.has(target)
+    expect text.contains("WEAK: grooves leave only 0.7 of U2.") == weak.has(target)
+  }
 }
 
 test "an opening's panel gives the sag of its own shelf alone" {

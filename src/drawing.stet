@@ -14,6 +14,9 @@ pub const bad = Style { color: :red, bold: true }
 
 pub const legend = "═║═ butts  ═╫═ in grooves  [300] locked  ▼ sags  ✗ doesn't fit"
 
+// It stays reversed if it's selected.
+fn alarming(style: Style) -> Style { Style { ..style, color: :red, bold: true } }
+
 // The columns that the longest name of an upright covers, to the left and right of its board.
 data Overhang { left: Int, right: Int }
 
@@ -80,12 +83,13 @@ fn draw_board(edit frame: Frame, plan: Plan, grid: Grid, index: Size, style: Sty
   (from, to) = stretches.max_by(((low, high)) => high - low) else panic("a board has two ends")
   if to - from > (if axis is :x { name.char_count() } else { 1 }) {
     cell = pair(axis, (from + to) / 2, across)
-    name_style = if is_sagging { Style { ..style, color: :red, bold: true } } else { style }
+    name_style = if is_sagging { alarming(style) } else { style }
     frame.put(cell.x - (name.char_count() - 1) / 2, cell.y, name, name_style)
   }
 
   for point in joints.filter(point => plan.design.joint(point).through == axis) {
-    draw_joint(edit frame, plan, grid, board, point, style)
+    is_weak = plan.weaknesses.any(weakness => weakness.point == point)
+    draw_joint(edit frame, plan, grid, board, point, if is_weak { alarming(style) } else { style })
   }
 }
 

@@ -1,6 +1,6 @@
 import ./design { Design, Joint }
 import ./geometry { Mm }
-import ./samples { Edit, empty_case, four_square, gallery, jointed, point }
+import ./samples { Edit, empty_case, four_square, gallery, grooved_crossing, jointed, point }
 import ./things
 
 test "the picture shows joints, locks, things and sag" {
@@ -37,6 +37,16 @@ test "the selection is on the screen, however small that is" (
   var frame = Frame.new((size.0 % 90 + 1, size.1 % 40 + 1))
   on_screen(edit frame, plan, targets[Int(choice) % targets.size])
   expect frame.runs().any(row => row.any(run => run.style == highlight))
+}
+
+fn red_text(design: Design) -> List<Text> {
+  var frame = Frame.new((50, 20))
+  on_screen(edit frame, Plan(design), :opening(0))
+  frame.runs().flat_map(row => row.filter(run => run.style == bad).map(run => "{run.text}"))
+}
+
+test "a weak joint is red" {
+  expect red_text(grooved_crossing(15.9)) == ["╫"] and red_text(grooved_crossing(16)).is_empty()
 }
 
 test "an upright's name doesn't hide the warning that a thing doesn't fit" {

@@ -3,17 +3,25 @@ import ./boards { Parts }
 import ./design { Design }
 import ./geometry { Axis, Mm, Pair, Point, Rect, Side, Span, pair }
 import ./sag { Estimate }
+import ./weakness { Weakness, find_weaknesses, weakest }
 
 pub type Plan {
   pub readonly design: Design,
   pub readonly parts: Parts,
   pub readonly sags: List<Estimate>,
+  pub readonly weaknesses: List<Weakness>,
 }
 
 pub fn Plan.new(take design: Design) -> Plan {
   parts = Parts(design)
   sags = sag.estimates(design, parts.boards)
-  Plan { design, parts, sags }
+  weaknesses = find_weaknesses(parts.fixings, design.layout.thickness, design.stock.groove_depth)
+  Plan { design, parts, sags, weaknesses }
+}
+
+// The weakest place in each board that has one.
+pub fn Plan.weak_boards(self) -> List<Weakness> {
+  @weaknesses.chunks_by(weakness => weakness.board).filter_map(places => weakest(places))
 }
 
 pub type Target = opening(Size) | board(Size) | joint(Point)

@@ -7,6 +7,7 @@ import ./geometry { Axis, Mm, Pair, Side, mm }
 import ./plan { Plan }
 import ./sag { Estimate }
 import ./things { Spare }
+import ./weakness { Weakness }
 
 pub table side_name(axis: Axis, side: Side) -> Str {
   :x | :low  => "left"
@@ -86,18 +87,27 @@ fn grooves(plan: Plan) -> Text {
   }
 
   if rows.is_empty() { return "None. Every joint is butted." }
-  "Each runs from front to back. Measure from the end of the board as it's cut.\n" + tabulate(
-    [
-      ("Board", :left),
-      ("Face", :left),
-      ("Measure from", :left),
-      ("Start", :right),
-      ("End", :right),
-      ("Depth", :right),
-      ("Takes", :left),
-    ],
-    rows,
-  )
+  var text = "Each runs from front to back. Measure from the end of the board as it's cut.\n"
+    + tabulate(
+      [
+        ("Board", :left),
+        ("Face", :left),
+        ("Measure from", :left),
+        ("Start", :right),
+        ("End", :right),
+        ("Depth", :right),
+        ("Takes", :left),
+      ],
+      rows,
+    )
+
+  for weakness in plan.weak_boards() { text.add("{weak_warning(parts, [weakness])}\n") }
+  text
+}
+
+pub fn weak_warning(parts: Parts, weaknesses: [Weakness]) -> Text {
+  amounts = weaknesses.map(weakness => "{mm(weakness.left)} of {parts.names[weakness.board]}")
+  "WEAK: grooves leave only {amounts.join(", ")}."
 }
 
 fn assembly_order(parts: Parts) -> Text {

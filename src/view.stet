@@ -113,6 +113,12 @@ fn show_catalogue(edit state: State, opening: Size, choice: Size) {
 }
 
 fn show_status(state: State) {
+  // The picture marks weak joints too, but they may be scrolled out of sight.
+  weak_boards = state.app.plan.weak_boards()
+  if not weak_boards.is_empty() {
+    ui.label(report.weak_warning(state.app.plan.parts, weak_boards), style: drawing.bad)
+  }
+
   if state.save_problem is some(problem) { ui.text("Not saved: {problem}", style: drawing.bad) }
   if not state.notice.is_empty() { return ui.text(state.notice, style: drawing.bad) }
   if state.count > 1 {

@@ -1,0 +1,68 @@
+// Finds the places where grooves leave less than a quarter of a board's thickness.
+import ./boards { Fixing }
+import ./geometry { Length, Mm, Point, Side }
+
+// A groove, by its board's index and its joint, and the least wood that's left behind it.
+pub data Weakness { board: Size, point: Point, left: Mm }
+
+// The wood at a distance from a board's end, in tenths. A groove's edges count as part of it, since
+// two that only touch still leave a neck between them.
+spec fn wood_at(fixings: [Fixing], thickness: Length, depth: Length, board: Int, at: Int) -> Int {
+  low = if is_grooved_at(fixings, thickness, board, :low, at) { depth.units } else { 0 }
+  high = if is_grooved_at(fixings, thickness, board, :high, at) { depth.units } else { 0 }
+  thickness.units - low - high
+}
+
+spec fn is_grooved_at(
+  fixings: [Fixing],
+  thickness: Length,
+  board: Int,
+  face: Side,
+  at: Int,
+) -> Bool {
+  any fixing in fixings {
+    fixing.is_grooved
+      and fixing.host == board
+      and fixing.face() == face
+      and fixing.offset.units <= at <= fixing.offset.units + thickness.units
+  }
+}
+
+// The weak grooves, board by board.
+pub fn find_weaknesses(fixings: [Fixing], thickness: Length, depth: Length) -> List<Weakness> {
+  // Wherever a board is too thin, it's listed, with no more wood than it has there.
+  claim every board: Int, at: Int {
+    wood = wood_at(fixings, thickness, depth, board, at)
+    if wood * 4 < thickness.units {
+      any found in result { found.board == board and found.left.units <= wood }
+    }
+  }
+
+  // Each one that's listed is too thin, and really has just that much wood at some groove's edge.
+  claim every found in result {
+    found.left.units * 4 < thickness.units and any fixing in fixings {
+      wood_at(fixings, thickness, depth, found.board, fixing.offset.units) == found.left.units
+    }
+  }
+
+  var weaknesses = List<Weakness>()
+  for groove in fixings {
+    if not groove.is_grooved { continue }
+
+    is_opposed = fixings.any(other => {
+      other.host == groove.host
+        and other.is_grooved
+        and other.face() != groove.face()
+        and (other.offset - groove.offset).abs() <= thickness
+    })
+
+    left = thickness - if is_opposed { depth * 2 } else { depth }
+    if left * 4 < thickness {
+      weaknesses.push(Weakness { board: groove.host, point: groove.point, left })
+    }
+  }
+
+  weaknesses.sorted_by(weakness => weakness.board)
+}
+
+pub fn weakest(weaknesses: [Weakness]) -> Weakness? { weaknesses.min_by(weakness => weakness.left) }

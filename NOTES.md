@@ -1,12 +1,8 @@
 # Notes
 
 ## Open questions
-- **Which units?** The spec names none. Lengths are millimetres, exact to a tenth. There are no inches.
-- **Is the outside size the alcove's size?** It's taken to be, so the carpenter takes off his own fitting gap. The case always has two sides, a top and a bottom, and has no back.
-- **Is there one stock?** The spec says "the stock thickness", so every board has the same thickness, depth and material.
-- **What if the locks leave nothing to take up a new thickness?** The sizes couldn't both add up and stay fixed, so the change is refused until something is unlocked.
-- **Should a new thickness move boards just to keep a joint possible?** It doesn't. If the proportional spacing would break a rule about joints or grooves, the change is refused, though other spacing might work. The carpenter moves the shelf or changes the joint first.
-- **Should a shelf share its load with the one below, through a divider between them?** It doesn't, if both run past the divider. The upper one is then said to sag more than it will, and the lower one less.
+- **Should it say when boards that were in line have had to part?** It doesn't. If locks on both force them apart, the change is accepted, and only the picture and the sizes show it.
+- **How much may staying in line cost?** Any amount. Boards only part when there's no room at all, so one that follows a locked board may squeeze an unlocked opening down to 0.1.
 
 ## Rules that must always hold
 1. Openings and board thicknesses add up exactly to the outside size, in both directions.
@@ -21,6 +17,10 @@
 10. No board is grooved to less than a quarter of its thickness without a warning.
 
 ## Other rules
+- Lengths are millimetres, exact to a tenth, and at most 100 m.
+- There's one stock, so every board has the same thickness, depth and material.
+- The outside size is the alcove's, with no fitting gap. The case always has two sides, a top and a bottom, and has no back.
+- A thickness is refused if the locks leave nothing to take it up, or if the spacing would break a rule about joints or grooves. No other spacing is tried.
 - Unlocked openings share a change of stock or alcove in proportion to their sizes. Where bays side by side can't all do that, the opening that's hardest hit loses as little as it can, and each bay shares out what it's left with.
 - Shelves at one height, and dividers one above the other, move as one through a change of stock or alcove, whether or not they meet. If some have to part, the others still stay in line. Where there's a choice, boards that meet are kept together first, and then a board goes with the leftmost shelf or the lowest divider that it can.
 - Sizing an opening moves the board above it or to its right, or the other one if that can't move. A moved board takes along any that locked openings tie to it.
@@ -31,8 +31,8 @@
 - A board can't be cut at a joint that's within a thickness of another on its far side, and two joints only line up into a crossing if they're made alike.
 - Things stand side by side, and are never turned or stacked. One that doesn't fit stays, with a warning. When an opening is divided, they go in its left or lower part.
 - Sag is for new wood on simple supports. The bottom board lies on the floor. A divider that doesn't reach the floor is a load and not a support, and so is whatever stands on top of it. It rests on the lowest shelf that runs past it and is held up. If there's none, the shelves that end on it aren't held up, and get a warning in place of an estimate.
+- Sag ignores grooves, and a shelf passes no load through a divider to the shelf below if both run past it.
 - For each span, each row of things is taken wherever in its opening it bends that span most, whether it stands on the span or its weight comes down through dividers. It counts once on a span, and is placed without regard to the other rows. The span's kg is its load with the rows placed so, and one row may count in full on several spans.
 - If boards end on each other in a ring, the assembly order says which one to prop.
 - Only the last digit from 2 to 9 counts before `s` or `d`, so `12s` adds two shelves.
-- A length is at most 100 m.
 - A file that's damaged, or that another program has changed, is never written over. One that's deleted while it's open is only written again after a change. If the last save fails, the design is printed as JSON.

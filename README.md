@@ -1,6 +1,6 @@
 # shelves
 
-A full-screen terminal program for designing built-in shelves. Draw shelves and dividers in an alcove, choose which board runs through at each joint and whether the other sits in a groove, and drop in what's to be stored. It checks the fit, estimates the sag, and prints a cut list, groove positions and an assembly order. Lengths are in millimetres, to a tenth.
+A full-screen terminal program for designing built-in shelves. Draw shelves and dividers in an alcove, choose which board runs through at each joint and whether the other sits in a groove, and drop in what's to be stored. It checks the fit, estimates the sag, warns where grooves leave less than a quarter of a board, and prints a cut list, groove positions and an assembly order.
 
     stet build
     tmp/main hall.json            # draw; the file is saved as it changes
@@ -19,6 +19,15 @@ Tab switches between openings, boards and joints. The arrows select one, and `n`
 | A joint | Enter swaps which board runs through, `g` groove or butt |
 
 In a form, a field that's left blank keeps the value that it shows.
+
+## Limits to know before you cut
+- Lengths are in millimetres, to a tenth. There are no inches.
+- There's one stock, so every board has the same thickness, depth and material.
+- The case is exactly the size that you give for the alcove, and has no back. Take off your own fitting gap.
+- A new thickness is refused if the locks leave nothing to take it up, so unlock something first. It's also refused if the new spacing would break a rule about joints or grooves, even where other spacing would do. Move the board or change the joint first.
+- Boards that are in line stay so through a new stock or alcove. If the locks or the room force them apart, there's no message, so check the sizes.
+- Sag is for new wood, with each row of things wherever in its opening it bends that span most. It ignores grooves, so a grooved shelf will sag more than it says.
+- If two shelves both run past a divider between them, the upper one passes no load down it. The upper one will then sag less than it says, and the lower one more.
 
 ## What's proved and what's tested
 Proved, for calls that return. That the program never stops with an error is only tested.

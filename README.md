@@ -26,7 +26,7 @@ In a form, a field that's left blank keeps the value that it shows.
 - The case is exactly the size that you give for the alcove, and has no back. Take off your own fitting gap.
 - A new thickness is refused if the locks leave nothing to take it up, so unlock something first. It's also refused if the new spacing would break a rule about joints or grooves, even where other spacing would do. Move the board or change the joint first.
 - Boards that are in line stay so through a new stock or alcove. If the locks or the room force them apart, there's no message, so check the sizes.
-- Sag is for new wood, with each row of things wherever in its opening it bends that span most. It ignores grooves, so a grooved shelf will sag more than it says.
+- Sag is for new wood, with each row of things wherever in its opening it bends that span most. It ignores grooves, so a grooved shelf may sag more than it says.
 - If two shelves both run past a divider between them, the upper one passes no load down it. The upper one will then sag less than it says, and the lower one more.
 
 ## What's proved and what's tested
@@ -39,7 +39,7 @@ Proved, for calls that return. That the program never stops with an error is onl
 - Each end that doesn't run through is fixed to one board, which has wood all across that joint, and its mark or groove on that board is just where it has to go. This and the lengths stop at the parts that the sheets and the screen are written from.
 - The assembly order has every board once, fixes each such end in just one step, and fixes none before both of its boards are in.
 - Things fit just when their widths together and each one's height are within the opening, and none is deeper than the alcove. This stops at the verdict, before it's worded or drawn.
-- Wherever grooves leave less than a quarter of a board's thickness, alone or from both faces, that board is found to be weak, and no other is. The least wood that's found is what's really left. This stops at the list of weak places, before it's worded or drawn.
+- Wherever grooves leave less than a quarter of a board's thickness, alone or from both faces, that board is found to be weak, and no other is. The least wood that's found is what's really left. This is the search for weak places. Giving it the stock's figures, and wording and drawing what it finds, are only tested.
 - A refused change leaves the design and its undo history as they were.
 
 Checked on every change, and on loading a file:

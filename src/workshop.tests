@@ -166,8 +166,9 @@ fn expect_to_build(design: Design) {
     }
   }
 
-  last_rows = rows(sheets, "GROOVES").last_items(warnings.size).map(row => "{row}")
-  expect last_rows.sorted() == warnings.sorted() and sheets.count("WEAK") == warnings.size
+  grooves = rows(sheets, "GROOVES")
+  expect grooves.last_items(warnings.size).map(row => "{row}").sorted() == warnings.sorted()
+  expect grooves.count(row => row.contains("WEAK")) == warnings.size
 
   // Each joint is made as it was chosen: the other board only enters it if there's a groove.
   for at, joint in design.joints {

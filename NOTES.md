@@ -1,28 +1,42 @@
 # Notes
 
 ## Open questions
-- **Should it say when boards that were in line have had to part?** It doesn't. If locks on both force them apart, the change is accepted, and only the picture and the sizes show it.
-- **How much may staying in line cost?** Any amount. Boards only part when there's no room at all, so one that follows a locked board may squeeze an unlocked opening down to 0.1.
+- **Should a Ceiling that's lower than the alcove be warned of?** It isn't, so long as the case stands up and its top is under the ceiling. FL and FR are still as long as the alcove is high.
+- **Should moving a board say that boards went out of line?** It doesn't, since that's what was asked for, even where a lock takes a second board along. Only a new stock, alcove, gap or plinth says so.
 
 ## Rules that must always hold
-1. Openings and board thicknesses add up exactly to the outside size, in both directions.
-2. A locked opening keeps its size, whatever happens to the stock, the alcove or the other boards.
+1. Openings and board thicknesses add up exactly to the case's outside size, in both directions.
+2. A locked opening keeps its size, whatever happens to the stock, the alcove, the gaps, the plinth or the other boards.
 3. Two boards never both run through one crossing.
 4. Boards that are cut and grooved as listed go together with no gap and no overlap.
-5. The assembly order has every board once, and never fixes one to a board that isn't there yet.
+5. The assembly order has every part once, and never fixes one to a part that isn't there yet.
 6. Nothing is said to fit an opening that's too small for it.
 7. A saved design is never lost, and a refused change leaves the design as it was.
 8. Wherever the rows of things are slid within their openings, no span sags more than its estimate.
-9. A new stock or alcove never parts boards that were in line, unless the locks or the room force it.
+9. A new stock, alcove, gap or plinth never parts boards that were in line, unless the locks or the room force it, and then the screen says so.
 10. No board is grooved to less than a quarter of its thickness without a warning.
+11. The case, back, plinth and gaps add up exactly to the alcove: across, up, and front to back.
+12. No case is too tall for the given ceiling without a warning.
+13. With the gaps, plinth, back and ceiling all at 0, the case is the alcove's size, and has no parts but its boards.
+14. No part is left with no length or width. A change that would do that is refused, with the reason.
 
 ## Other rules
 - Lengths are millimetres, exact to a tenth, and at most 100 m.
 - There's one stock, so every board has the same thickness, depth and material.
-- The outside size is the alcove's, with no fitting gap. The case always has two sides, a top and a bottom, and has no back.
+- The case always has two sides, a top and a bottom. It's the alcove less the left, right and top gaps and the plinth, and with its back it's as deep as the alcove. Positions are measured from the case's bottom left corner.
+- The gaps, plinth, back and ceiling are saved, and 0 means none, as in a file that doesn't have them. They're applied together, as one step to undo, and a new alcove keeps them. If they change the case's size, it's refitted or refused as for a new alcove. The back and the ceiling move no board.
+- The screen and the sheets give the alcove's size and the case's. The screen's sums include the gaps and the plinth.
+- The back is fixed behind the boards and covers the case. Every board is narrower by its thickness, and fit and sag use that width. Sag ignores the back itself.
+- The back is cut in panels of the case's height, B1, B2… from the left. They join only behind an unbroken line of dividers from the bottom to the top, at its middle, rounded down to a tenth. From the left, each is the widest that comes out of a 2440 × 1220 sheet, either way round. If none does, it ends at the next join or the case's edge, and the cut list says that it's TOO BIG.
+- The plinth is a frame on edge, as wide as the case and as deep as its boards, and stands right under them. P1 and P2 are its front and rear rails. Bearers P3, P4… from the left butt between them, one squarely under each side and each divider that reaches the bottom board.
+- A filler, FL, FR or FT, covers each gap, and is cut 10 wider for scribing. FL and FR are as long as the alcove is high, and FT as the case is wide.
+- The back, the plinth and the fillers follow the boards in the cut list. All but the back are of the stock's thickness.
+- After the boards, the assembly order checks the diagonals, fixes the back, makes and sets the plinth, puts the case in, and fits the fillers. It gives the mark for each bearer's left face from the rails' left end, and how far the plinth and the case stand from the left wall.
+- The case needs a ceiling as high as the diagonal of its side, back included, rounded up to a tenth, or as its top when it's on the plinth, if that's more. The sheets always give that figure. If the ceiling is lower, they say WON'T STAND UP, and so does the screen, whatever is selected. That's a warning and not a refusal.
 - A thickness is refused if the locks leave nothing to take it up, or if the spacing would break a rule about joints or grooves. No other spacing is tried.
 - Unlocked openings share a change of stock or alcove in proportion to their sizes. Where bays side by side can't all do that, the opening that's hardest hit loses as little as it can, and each bay shares out what it's left with.
-- Shelves at one height, and dividers one above the other, move as one through a change of stock or alcove, whether or not they meet. If some have to part, the others still stay in line. Where there's a choice, boards that meet are kept together first, and then a board goes with the leftmost shelf or the lowest divider that it can.
+- Shelves at one height, and dividers one above the other, move as one through a change of stock or alcove, whether or not they meet. If some have to part, the others still stay in line. Where there's a choice, boards that meet are kept together first, and then a board goes with the leftmost shelf or the lowest divider that it can. The screen says that some had to part until the next key.
+- Staying in line may cost any amount. Boards only part when there's no room at all, so one that follows a locked board may squeeze an unlocked opening down to 0.1.
 - Sizing an opening moves the board above it or to its right, or the other one if that can't move. A moved board takes along any that locked openings tie to it.
 - A locked size can't be typed over, divided or joined to another until it's unlocked.
 - A new board butts against those that were there, unless it lines up with a joint on the far face. Then it shares that joint, and so may sit in a groove, or become one with the board beyond. A board can't be removed while another ends on it, unless that one is in line with a board on the far face, and then the two become one.
@@ -30,7 +44,7 @@
 - A board is weak where less than a quarter of its thickness is left, behind one groove or between grooves in opposite faces that overlap or touch. That's a warning and not a refusal. GROOVES ends with a line for each weak board, giving the least that's left. The screen lists them on a line under the picture, and draws their weak joints in red. The details of such a board or joint say how much is left.
 - A board can't be cut at a joint that's within a thickness of another on its far side, and two joints only line up into a crossing if they're made alike.
 - Things stand side by side, and are never turned or stacked. One that doesn't fit stays, with a warning. When an opening is divided, they go in its left or lower part.
-- Sag is for new wood on simple supports. The bottom board lies on the floor. A divider that doesn't reach the floor is a load and not a support, and so is whatever stands on top of it. It rests on the lowest shelf that runs past it and is held up. If there's none, the shelves that end on it aren't held up, and get a warning in place of an estimate.
+- Sag is for new wood on simple supports. The bottom board lies on the floor, and a plinth counts as the floor. A divider that doesn't reach the floor is a load and not a support, and so is whatever stands on top of it. It rests on the lowest shelf that runs past it and is held up. If there's none, the shelves that end on it aren't held up, and get a warning in place of an estimate.
 - Sag ignores grooves, and a shelf passes no load through a divider to the shelf below if both run past it.
 - For each span, each row of things is taken wherever in its opening it bends that span most, whether it stands on the span or its weight comes down through dividers. It counts once on a span, and is placed without regard to the other rows. The span's kg is its load with the rows placed so, and one row may count in full on several spans.
 - If boards end on each other in a ring, the assembly order says which one to prop.

@@ -1,4 +1,5 @@
 // A whole bookcase, and the changes that can be made to it. A refused change alters nothing.
+import ./fitting { Alcove, Fitting }
 import ./geometry { Axis, Length, Mm, Pair, Point, Side, Span, pair }
 import ./layout { Layout, Opening, keeps_locks, keeps_locks_in_place }
 import ./refusal { Refusal }
@@ -10,7 +11,7 @@ pub type Figure = Int where 1 <= it <= 1_000_000
 
 // What every board has in common, apart from the layout's thickness. The defaults suit plywood.
 pub data Stock {
-  depth: Length = 330,
+  depth: Length = 330,  // The width of the boards, which leaves out the back.
   groove_depth: Length = 6,
   stiffness: Figure = 8000,   // The modulus of elasticity, in N/mm².
   density: Figure = 650,      // In kg/m³.
@@ -28,7 +29,17 @@ pub type Design {
   pub readonly layout: Layout,
   pub readonly stock: Stock,
   pub readonly joints: Joints,
+  pub readonly fitting: Fitting,
+  pub readonly alcove: Alcove,
 }
+  // The case, the back, the plinth and the gaps add up to the alcove.
+  claim @fitting.left_gap.units + @layout.outside.x.units + @fitting.right_gap.units
+    == @alcove.width.units
+  claim @fitting.plinth.units + @layout.outside.y.units + @fitting.top_gap.units
+    == @alcove.height.units
+  claim @stock.depth.units + @fitting.back.units == @alcove.depth.units
+  // A plinth has room for bearers between its two rails.
+  claim if @fitting.plinth > 0 { @layout.thickness.units * 2 < @stock.depth.units }
   // No groove goes right through its board.
   claim @stock.groove_depth < @layout.thickness
   // Where two boards meet a third within a thickness of each other, it runs through both joints,
@@ -68,15 +79,25 @@ spec fn can_coexist(
 // An empty case, whose sides run from the floor to the top.
 pub fn Design.new(outside: Pair<Length>, thickness: Length, stock: Stock = Stock {}) -> Design {
   layout = Layout.new(outside, thickness)
-  Design.of(layout, stock, Map.of(corners(layout), point => (point, Joint { through: :y })))
+  joints = Map.of(corners(layout), point => (point, Joint { through: :y }))
+  Design.of(layout, stock, joints, Fitting {})
 }
 
-pub fn Design.of(take layout: Layout, stock: Stock, take joints: Joints) -> Design {
+pub fn Design.of(
+  take layout: Layout,
+  stock: Stock,
+  take joints: Joints,
+  fitting: Fitting,
+) -> Design {
   claim if succeeds {
-    result.layout == layout and result.stock == stock and result.joints == joints
+    result.layout == layout
+      and result.stock == stock
+      and result.joints == joints
+      and result.fitting == fitting
   }
 
   if stock.groove_depth >= layout.thickness { fail Refusal.groove_too_deep }
+  if fitting.plinth > 0 and stock.depth <= layout.thickness * 2 { fail Refusal.no_bearer }
   if Set.of(corners(layout)) != Set.of(joints.keys()) { fail Refusal.wrong_joints }
   check_near_joints(joints, :x, layout.thickness, stock)
   check_near_joints(joints, :y, layout.thickness, stock)
@@ -89,7 +110,21 @@ pub fn Design.of(take layout: Layout, stock: Stock, take joints: Joints) -> Desi
     }
   }
 
-  Design { layout, stock, joints }
+  alcove = alcove_around(layout.outside, stock.depth, fitting) else fail Refusal.too_large
+  Design { layout, stock, joints, fitting, alcove }
+}
+
+fn alcove_around(outside: Pair<Length>, depth: Length, fitting: Fitting) -> Alcove? {
+  Alcove {
+    width: try Length.of(fitting.left_gap + outside.x + fitting.right_gap),
+    height: try Length.of(fitting.plinth + outside.y + fitting.top_gap),
+    depth: try Length.of(depth + fitting.back),
+  }
+}
+
+// The alcove is still as it was measured, and the case is fitted into it in the same way.
+spec fn keeps_fitting(before: Design, after: Design) -> Bool {
+  after.alcove == before.alcove and after.fitting == before.fitting
 }
 
 // Four points for each opening, in the order of the openings.
@@ -163,11 +198,12 @@ pub fn Design.stops(self, axis: Axis) -> Set<Point> {
 
 pub fn Design.set_joint(edit self, point: Point, joint: Joint) {
   claim @layout == old @layout
+  claim keeps_fitting(old self, self)
   claim if fails { identical(self, old self) }
 
   var joints = copy @joints
   joints[point] = joint
-  self = Design.of(copy @layout, @stock, joints)
+  self = Design.of(copy @layout, @stock, joints, @fitting)
 }
 
 pub fn Design.toggle_lock(edit self, index: Size, axis: Axis) { @layout.toggle_lock(index, axis) }
@@ -205,6 +241,7 @@ spec fn keeps_joints(before: Joints, after: Joints) -> Bool {
 pub fn Design.divide(edit self, index: Size, axis: Axis, count: Size = 1) {
   claim keeps_joints(old @joints, @joints)
   claim keeps_locks(old @layout.openings, @layout.openings)
+  claim keeps_fitting(old self, self)
   claim if fails { identical(self, old self) }
 
   var layout = copy @layout
@@ -220,6 +257,7 @@ pub fn Design.divide(edit self, index: Size, axis: Axis, count: Size = 1) {
 pub fn Design.extend(edit self, axis: Axis, end: Point, side: Side) {
   claim keeps_joints(old @joints, @joints)
   claim keeps_locks(old @layout.openings, @layout.openings)
+  claim keeps_fitting(old self, self)
   claim if fails { identical(self, old self) }
 
   var layout = copy @layout
@@ -237,12 +275,14 @@ pub fn Design.extend(edit self, axis: Axis, end: Point, side: Side) {
 pub fn Design.remove(edit self, axis: Axis, at: Mm, span: Span) {
   claim keeps_joints(old @joints, @joints)
   claim keeps_locks_in_place(old @layout.openings, @layout.openings)
+  claim keeps_fitting(old self, self)
   claim if fails { identical(self, old self) }
 
   var layout = copy @layout
   if at == 0 or at == layout.last_position(axis.other()) { fail Refusal.outer_board }
   while layout.opening_before(axis, at, span) is some(index) { layout.join(index, axis.other()) }
-  self = Design.of(layout, @stock, Map.of(corners(layout), point => (point, @joint(point))))
+  self =
+    Design.of(layout, @stock, Map.of(corners(layout), point => (point, @joint(point))), @fitting)
 }
 
 // This design with more boards in it, whose new joints are all alike.
@@ -251,22 +291,25 @@ fn Design.redrawn(self, layout: Layout, new_joint: Joint) -> Design {
     layout,
     @stock,
     Map.of(corners(layout), point => (point, @joints.get(point) else new_joint)),
+    @fitting,
   )
 }
 
 // Moves the board that runs along `axis` between two joints.
 pub fn Design.move(edit self, axis: Axis, at: Mm, span: Span, distance: Mm) {
   claim keeps_locks(old @layout.openings, @layout.openings)
+  claim keeps_fitting(old self, self)
   claim if fails { identical(self, old self) }
 
   index = @layout.opening_before(axis, at, span) else fail Refusal.outer_board
   layout = resize.shift(@layout, index, axis.other(), :high, distance, @stops(axis))
-  self = @moved_to(layout, @stock)
+  self = @moved_to(layout, @stock, @fitting)
 }
 
 // Moves the board above or to the right of an opening, or the other one if that can't move.
 pub fn Design.set_size(edit self, index: Size, axis: Axis, size: Length) {
   claim keeps_locks(old @layout.openings, @layout.openings)
+  claim keeps_fitting(old self, self)
   claim if fails { identical(self, old self) }
 
   growth = size - @layout.openings[index].size(axis)
@@ -283,24 +326,51 @@ fn Design.stretched(self, index: Size, axis: Axis, side: Side, distance: Mm) -> 
 
   // If locks tie its two boards together, the opening has moved and not grown.
   if layout.openings[index].size(axis) == @layout.openings[index].size(axis) { fail Refusal.locked }
-  @moved_to(layout, @stock)
+  @moved_to(layout, @stock, @fitting)
 }
 
-// Changes the alcove or the stock.
+// Changes the case's size or the stock. The gaps, the plinth and the back stay as they are.
 pub fn Design.refit(edit self, outside: Pair<Length>, thickness: Length, stock: Stock) {
   claim if succeeds {
     @layout.outside == outside and @layout.thickness == thickness and @stock == stock
   }
 
+  claim @fitting == old @fitting
   claim keeps_locks(old @layout.openings, @layout.openings)
   claim if fails { identical(self, old self) }
 
-  breaks = Pair { x: @stops(:x), y: @stops(:y) }
-  self = @moved_to(resize.refit(@layout, outside, thickness, breaks), stock)
+  self = @moved_to(@resized(outside, thickness), stock, @fitting)
+}
+
+// Changes the alcove, or how the case is fitted into it. The case takes whatever room is left.
+pub fn Design.fit_into(edit self, alcove: Alcove, fitting: Fitting) {
+  claim if succeeds { @alcove == alcove and @fitting == fitting }
+  claim @layout.thickness == old @layout.thickness
+  claim if @layout.outside == old @layout.outside { @layout == old @layout }
+  claim keeps_locks(old @layout.openings, @layout.openings)
+  claim if fails { identical(self, old self) }
+
+  outside: Pair<Length> = Pair {
+    x: Length.of(alcove.width - fitting.left_gap - fitting.right_gap) else fail Refusal.no_room,
+    y: Length.of(alcove.height - fitting.plinth - fitting.top_gap) else fail Refusal.no_room,
+  }
+
+  depth = Length.of(alcove.depth - fitting.back) else fail Refusal.no_board_width
+  layout = if outside == @layout.outside {
+    copy @layout
+  } else {
+    @resized(outside, @layout.thickness)
+  }
+
+  self = @moved_to(layout, Stock { ..@stock, depth }, fitting)
+}
+
+fn Design.resized(self, outside: Pair<Length>, thickness: Length) -> Layout {
+  resize.refit(@layout, outside, thickness, Pair { x: @stops(:x), y: @stops(:y) })
 }
 
 // Carries each joint to its place in a layout that has the same openings.
-fn Design.moved_to(self, layout: Layout, stock: Stock) -> Design {
+fn Design.moved_to(self, layout: Layout, stock: Stock, fitting: Fitting) -> Design {
   var joints = Joints()
   from = corners(@layout)
   for index, point in corners(layout) {
@@ -308,5 +378,5 @@ fn Design.moved_to(self, layout: Layout, stock: Stock) -> Design {
     if joints.get_or_insert(point, joint) != joint { fail Refusal.joints_differ }
   }
 
-  Design.of(layout, stock, joints)
+  Design.of(layout, stock, joints, fitting)
 }

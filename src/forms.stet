@@ -1,8 +1,9 @@
 // The forms in which figures are typed, and what submitting each one does.
 import unicode
 import ./app { App }
-import ./design { Figure, Stock }
-import ./geometry { Axis, Length, Mm, Pair, mm }
+import ./design { Design, Figure, Stock }
+import ./fitting { Alcove }
+import ./geometry { Axis, Length, Mm, mm }
 import ./refusal { Refusal }
 import ./things { Count, Kg, Thing, Weight }
 
@@ -19,14 +20,14 @@ data BadField { message: Text }
 fn field(label: Str, current: Str) -> Field { Field { label, current } }
 
 pub fn Form.new(purpose: Purpose, app: App) -> Form {
-  (layout, stock) = (app.plan.design.layout, app.plan.design.stock)
+  Design { layout, stock, alcove, .. } = app.plan.design
   (title, fields): (Text, List<Field>) = match purpose {
     :alcove => (
       "Alcove",
       [
-        field("Width (mm)", mm(layout.outside.x)),
-        field("Height (mm)", mm(layout.outside.y)),
-        field("Depth (mm)", mm(stock.depth)),
+        field("Width (mm)", mm(alcove.width)),
+        field("Height (mm)", mm(alcove.height)),
+        field("Depth (mm)", mm(alcove.depth)),
       ],
     )
     :stock => (
@@ -81,9 +82,8 @@ pub fn Form.submit(edit self, edit app: App) -> Bool {
 fn apply(purpose: Purpose, fields: [Field], edit app: App) {
   match (purpose, fields) {
     (:alcove, [width, height, depth]) => {
-      outside: Pair<Length> = Pair { x: width.length(), y: height.length() }
-      stock = Stock { ..app.plan.design.stock, depth: depth.length() }
-      app.change(design => design.refit(outside, design.layout.thickness, stock))
+      alcove = Alcove { width: width.length(), height: height.length(), depth: depth.length() }
+      app.change(design => design.fit_into(alcove, copy design.fitting))
     }
     (:stock, [thickness, groove_depth, stiffness, density, allowed_sag]) => {
       new_thickness = thickness.length()

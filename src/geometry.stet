@@ -1,4 +1,4 @@
-// Lengths and positions in the front view, whose origin is the alcove's bottom left corner.
+// Lengths and positions in the front view, whose origin is the case's bottom left corner.
 
 // Millimetres, exact to a tenth, so that sums never drift.
 pub type Mm = Decimal(1)

@@ -10,8 +10,11 @@ pub table Refusal | message: Str {
   grooves_meet    | "Grooves from both faces would cut a board in two. Make them shallower."
   joints_clash    | "A board would be cut where another meets it from the other side."
   joints_differ   | "That would line up two joints that are made differently."
+  no_board_width  | "The back would leave the boards no width."
+  no_bearer       | "The plinth's rails would leave its bearers no length."
   nothing_to_undo | "There's nothing to undo."
   nothing_to_redo | "There's nothing to redo."
   wrong_joints    | "The joints aren't where the boards meet."
+  too_large       | "The alcove would be over 100 m."
   does_not_add_up | "The openings and boards don't add up to the outside size."
 }

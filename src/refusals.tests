@@ -3,12 +3,14 @@
 import random
 import ./boards { Board, Parts }
 import ./design { Design, Joint, Joints, Stock }
+import ./fitting { Alcove, Fitting }
 import ./geometry { Axis, Length, Mm, Pair, Point, Side, Span, pair }
 import ./layout { Layout, Opening }
 import ./refusal { Refusal }
 import ./resize
 import ./samples {
-  Edit, alcove_for, apply, four_square, gallery, in_bays, point, sitting, thickness_for,
+  Edit, alcove_for, any_fitting, apply, four_square, gallery, in_bays, point, sitting,
+  thickness_for,
 }
 
 // The rules that these joints break, found by comparing the corners of openings that face each
@@ -197,6 +199,44 @@ test "an alcove and a thickness are accepted if the locks and the joints allow t
   for design in locked_gallery(seed) {
     expect_refit(design, alcove_for(growth), thickness_for(tenths))
     expect_refit(design, design.layout.outside, thickness_for(tenths))
+  }
+}
+
+// The case is the alcove less the gaps and the plinth, and is refitted as for an alcove of that
+// size.
+fn expect_fit(design: Design, alcove: Alcove, fitting: Fitting) {
+  outside: Pair<Length> = Pair {
+    x: alcove.width - fitting.left_gap - fitting.right_gap,
+    y: alcove.height - fitting.top_gap - fitting.plinth,
+  }
+
+  (thickness, board_width) = (design.layout.thickness, alcove.depth - fitting.back)
+  var reasons = List<Refusal>(), plain = copy design
+  plain.refit(outside, thickness, design.stock) catch refusal { reasons.push(refusal) }
+  if board_width <= 0 { reasons.push(:no_board_width) }
+  if fitting.plinth > 0 and board_width - thickness - thickness <= 0 { reasons.push(:no_bearer) }
+
+  expect_verdict(design, reasons, changed => {
+    changed.fit_into(alcove, fitting)
+    expect changed.layout == plain.layout and changed.joints == plain.joints
+    expect changed.stock == Stock { ..design.stock, depth: board_width }
+  })
+}
+
+test "gaps, a plinth and a back are accepted if the case can be refitted and no part vanishes" (
+  seed: u32,
+) {
+  var rng = random.new(seed)
+  for design in locked_gallery(seed) {
+    fitting = any_fitting(edit rng)
+    expect_fit(design, design.alcove, fitting)
+
+    // These depths leave the boards no width, or the bearers no length, or else just a tenth.
+    for least in [fitting.back, fitting.back + design.layout.thickness * 2] {
+      for depth in [least, least + 0.1].filter(each => each > 0) {
+        expect_fit(design, Alcove { ..design.alcove, depth }, fitting)
+      }
+    }
   }
 }
 

@@ -1,6 +1,8 @@
 import ./design { Design, Joint, Stock }
 import ./geometry { Length }
-import ./samples { empty_case, four_square, gallery, grooved_crossing, new_file, point }
+import ./samples {
+  empty_case, fitted_gallery, four_square, gallery, grooved_crossing, new_file, point,
+}
 import ./things { Thing, catalogue }
 
 fn grooved() -> Plan {
@@ -108,14 +110,14 @@ test "the sheets say what doesn't fit, and what sags" {
 }
 
 test "the sheets and the picture say that things fit just when they do" (seed: u32) {
-  for design in gallery(seed) {
+  for design in gallery(seed) + fitted_gallery(seed) {
     stocked = design.layout.openings.filter(opening => not opening.things.is_empty())
     verdicts = stocked.map(opening => {
       var right = opening.clear.x.low
       for thing in opening.things { right += thing.width * thing.count }
       right <= opening.clear.x.high and opening.things.all(thing => {
         opening.clear.y.low + thing.height <= opening.clear.y.high
-          and thing.depth <= design.stock.depth
+          and thing.depth + design.fitting.back <= design.alcove.depth
       })
     })
 

@@ -2,6 +2,7 @@
 import random { Rng }
 import ./boards { Parts }
 import ./design { Design, Joint, Stock }
+import ./fitting { Alcove, Allowance, Fitting }
 import ./geometry { Axis, Length, Mm, Pair, Point, Side }
 import ./things { Kg, Thing }
 
@@ -162,6 +163,33 @@ pub fn gallery(seed: u32) -> List<Design> {
   List.filled_by(6, number => drawn(sitting(Int(seed) * 6 + number)))
 }
 
+fn any_allowance(edit rng: Rng, most: Int) -> Allowance {
+  if rng.chance(0.3) { 0 } else { any_length(edit rng, most) }
+}
+
+pub fn any_fitting(edit rng: Rng) -> Fitting {
+  Fitting {
+    left_gap: any_allowance(edit rng, 60),
+    right_gap: any_allowance(edit rng, 60),
+    top_gap: any_allowance(edit rng, 60),
+    plinth: any_allowance(edit rng, 150),
+    back: any_allowance(edit rng, 20),
+    ceiling: any_allowance(edit rng, 4000),
+  }
+}
+
+// The gallery, fitted into alcoves up to four times as wide, with gaps, plinths and backs.
+pub fn fitted_gallery(seed: u32) -> List<Design> {
+  var designs = gallery(seed), rng = random.new(seed)
+  for edit design in designs {
+    (width, height) =
+      (design.alcove.width * (1 + rng.below(4)), design.alcove.height * (1 + rng.below(2)))
+    design.fit_into(Alcove { ..design.alcove, width, height }, any_fitting(edit rng)) catch _ {}
+  }
+
+  designs
+}
+
 // Five bays, with boards across them at a few positions. Many are in line, and only some of those
 // meet. The bays lie side by side or one above the other.
 pub fn in_bays(seed: Int) -> Design {
@@ -188,4 +216,11 @@ test "the gallery has crowded designs, with uncommon stock and dividers that sta
   expect designs.any(design => {
     Parts(design).boards.any(board => board.axis is :y and board.span.low > 0)
   })
+}
+
+test "most of the fitted gallery has gaps, a plinth and a back" {
+  fittings = (fitted_gallery(0) + fitted_gallery(1)).map(design => design.fitting)
+  expect fittings.count(fitting => fitting.left_gap > 0) >= 4
+  expect fittings.count(fitting => fitting.plinth > 0) >= 4
+  expect fittings.count(fitting => fitting.back > 0) >= 4
 }

@@ -5,7 +5,7 @@ import ./design { Design, Joint, Stock }
 import ./geometry { Axis, Length, Mm, Span }
 import ./lines { Line, find_lines }
 import ./sag { Estimate }
-import ./samples { Edit, empty_case, gallery, jointed, point }
+import ./samples { Edit, empty_case, fitted_gallery, gallery, jointed, point }
 import ./things { Thing }
 
 // A shelf between two supports, with the kilograms on it and its sag times EI / g.
@@ -26,6 +26,9 @@ data Model {
 data Row { level: Mm, room: Span, width: Mm, kg: F64 }
 
 fn real(length: Mm) -> F64 { F64(length.units) / 10 }
+
+// Every board is narrower than the alcove is deep, by the back's thickness.
+fn board_width(design: Design) -> F64 { real(design.alcove.depth - design.fitting.back) }
 
 fn is_near(found: F64, wanted: F64) -> Bool { (found - wanted).abs() <= wanted * 1e-6 }
 
@@ -142,7 +145,7 @@ fn Model.settle(edit self) {
 fn unstocked(design: Design) -> Model {
   var model = Model(design)
   model.give_way()
-  kg_per_mm = real(design.stock.depth) * real(model.thickness) * F64(design.stock.density) / 1e9
+  kg_per_mm = board_width(design) * real(model.thickness) * F64(design.stock.density) / 1e9
   model.waiting = model.uprights.map(upright => real(upright.span.size()) * kg_per_mm)
   var total = model.waiting.sum(kg => kg)
   for stretch in copy model.stretches {
@@ -239,8 +242,7 @@ fn fifty_kg(width: Length) -> Thing {
 }
 
 fn rigidity(design: Design) -> F64 {
-  F64(design.stock.stiffness) * real(design.stock.depth) * real(design.layout.thickness).powi(3)
-    / 12
+  F64(design.stock.stiffness) * board_width(design) * real(design.layout.thickness).powi(3) / 12
 }
 
 fn expect_to_match(design: Design) {
@@ -278,6 +280,10 @@ fn stocked(take design: Design, seed: Int) -> Design {
 
 test "every span's load and sag match the model's, on crowded designs" (seed: u32) {
   for design in gallery(seed) { expect_to_match(stocked(design, seed)) }
+}
+
+test "they match with a back, which bears nothing, and a plinth, which is the floor" (seed: u32) {
+  for design in fitted_gallery(seed) { expect_to_match(stocked(design, seed)) }
 }
 
 test "they match for any stock" (steps: List<Edit>, joints: [Joint; 7], stock: Stock) {

@@ -3,16 +3,19 @@ import io
 import json { Json }
 import sha256
 import ./design { Design, Joints, Stock }
+import ./fitting { Fitting }
 import ./geometry { Length, Pair }
 import ./layout { Layout, Opening }
 import ./refusal { Refusal }
 
+// `outside` and the stock's depth are those of the boards. The alcove follows from the fitting.
 data Saved {
   outside: Pair<Length>,
   thickness: Length,
   stock: Stock,
   openings: List<Opening>,
   joints: Joints,
+  fitting: Fitting = Fitting {},
 }
 
 Saved is Json { is_saved = true }
@@ -20,15 +23,16 @@ Saved is Json { is_saved = true }
 pub data Problem { message: Text }
 
 pub fn encode(design: Design) -> Text {
-  Design { layout, stock, joints } = design
+  Design { layout, stock, joints, fitting, .. } = design
   Layout { outside, thickness, openings } = layout
-  json.encode(Saved { outside, thickness, stock, openings, joints }) + "\n"
+  json.encode(Saved { outside, thickness, stock, openings, joints, fitting }) + "\n"
 }
 
 // A file may have been edited by hand, so it's held to the same rules as any change.
 fn decode(bytes: [u8]) -> Design {
   saved = json.decode_saved<Saved>(bytes)
-  Design.of(Layout.of(saved.outside, saved.thickness, saved.openings), saved.stock, saved.joints)
+  layout = Layout.of(saved.outside, saved.thickness, saved.openings)
+  Design.of(layout, saved.stock, saved.joints, saved.fitting)
 }
 
 // What this run knows of its file.

@@ -1,6 +1,6 @@
 import system { FakeDisk }
 import ./design { Joint }
-import ./samples { Edit, empty_case, four_square, jointed }
+import ./samples { Edit, empty_case, fitted_gallery, four_square, jointed, new_file }
 import ./things { Thing }
 
 with Fs, Disk, FileInfo, FileControl = FakeDisk.new()
@@ -11,6 +11,24 @@ test "a design reads back as it was" (steps: List<Edit>, joints: [Joint; 7], thi
   expect decode(encode(design)) == design
 }
 
+test "so does one with gaps, a plinth and a back" (seed: u32) {
+  for design in fitted_gallery(seed) { expect decode(encode(design)) == design }
+}
+
+test "a file from before there were gaps opens with none" {
+  saved = `{"outside":{"x":1180.0,"y":2400.0},"thickness":18.0,`
+    + `"stock":{"depth":330.0,"groove_depth":6.0,"stiffness":8000,"density":650,"allowed_sag":1.7},`
+    + `"openings":[{"clear":{"x":{"low":18.0,"high":1162.0},"y":{"low":18.0,"high":2382.0}},`
+    + `"is_locked":{"x":false,"y":false},"things":[]}],`
+    + `"joints":[[{"x":0.0,"y":0.0},{"through":"y","is_grooved":false}],`
+    + `[{"x":0.0,"y":2382.0},{"through":"y","is_grooved":false}],`
+    + `[{"x":1162.0,"y":0.0},{"through":"y","is_grooved":false}],`
+    + `[{"x":1162.0,"y":2382.0},{"through":"y","is_grooved":false}]]}`
+  design = decode(saved)
+  expect design == new_file(1180, 2400) and design.fitting == Fitting {}
+  expect (design.alcove.width, design.alcove.height, design.alcove.depth) == (1180, 2400, 330)
+}
+
 fn edited(from: Str, to: Str) -> Design { decode(encode(four_square()).replace(from, to)) }
 
 test "a file that breaks a rule is refused" {
@@ -18,6 +36,7 @@ test "a file that breaks a rule is refused" {
   expect edited(`"groove_depth":6.0`, `"groove_depth":20.0`) fails Refusal.groove_too_deep
   expect edited(`{"x":500.0,"y":500.0}`, `{"x":500.0,"y":501.0}`) fails Refusal.wrong_joints
   expect edited(`"low":20.0`, `"low":-922337203685477580.0`) fails Refusal.no_room
+  expect edited(`"left_gap":0.0`, `"left_gap":99000.0`) fails Refusal.too_large
 }
 
 test "after a save fails at any point, the next one is written, even if it undoes the change" {

@@ -1,9 +1,10 @@
 // The panel that describes whatever is selected.
 import extra/term_ui as ui
 import extra/tui { Style }
+import ./design { Design }
 import ./drawing { bad, good, size_label }
-import ./geometry { Axis, Point, Side, mm }
-import ./layout { Layout, Opening }
+import ./geometry { Axis, Mm, Point, Side, mm }
+import ./layout { Opening }
 import ./plan { Plan, Target }
 import ./report { side_name }
 import ./sag { Estimate }
@@ -36,13 +37,14 @@ fn show_opening(plan: Plan, index: Size) {
 
   ui.separator()
   heading("Across")
-  ui.text(sum_through(layout, opening, :x))
+  ui.text(sum_through(plan.design, opening, :x))
   heading("Up")
-  ui.text(sum_through(layout, opening, :y))
+  ui.text(sum_through(plan.design, opening, :y))
 }
 
-// The boards and openings that a tape crosses, laid along the bottom or left of an opening.
-fn sum_through(layout: Layout, opening: Opening, axis: Axis) -> Text {
+// All that a tape crosses in the alcove, laid along the bottom or left of an opening.
+fn sum_through(design: Design, opening: Opening, axis: Axis) -> Text {
+  Design { layout, fitting, .. } = design
   at = opening.clear.on(axis.other()).low
   crossed = layout.openings
     .filter(
@@ -50,9 +52,18 @@ fn sum_through(layout: Layout, opening: Opening, axis: Axis) -> Text {
     )
     .sorted_by(other => other.clear.on(axis).low)
 
+  (before, after): (Mm, Mm) = if axis is :x {
+    (fitting.left_gap, fitting.right_gap)
+  } else {
+    (fitting.plinth, fitting.top_gap)
+  }
+
   board = mm(layout.thickness)
-  terms = crossed.map(other => " + {size_label(other, axis)} + {board}").join("")
-  "{board}{terms} = {mm(layout.thickness + crossed.sum(other => other.size(axis) + layout.thickness))}"
+  var terms = board + crossed.map(other => " + {size_label(other, axis)} + {board}").join("")
+  if before > 0 { terms = "{mm(before)} + {terms}" }
+  if after > 0 { terms.add(" + {mm(after)}") }
+  case = layout.thickness + crossed.sum(other => other.size(axis) + layout.thickness)
+  "{terms} = {mm(before + case + after)}"
 }
 
 fn show_sag(plan: Plan, estimate: Estimate) {
@@ -70,11 +81,12 @@ fn show_board(plan: Plan, index: Size) {
   parts = plan.parts
   board = parts.boards[index]
   heading("{parts.names[index]}, cut to {mm(board.length())}")
+  fitting = plan.design.fitting
   ui.text(
     if board.axis is :x {
-      "Underside {mm(board.at)} from floor"
+      "Underside {mm(board.at)} from {if fitting.plinth > 0 { "plinth" } else { "floor" }}"
     } else {
-      "Left face {mm(board.at)} from left"
+      "Left face {mm(board.at)} from {if fitting.left_gap > 0 { "case's left" } else { "left" }}"
     }
   )
   show_weakest(plan, plan.weaknesses.filter(each => each.board == index))

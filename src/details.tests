@@ -1,7 +1,6 @@
-import ./geometry { Mm }
 import ./design { Joint, Stock }
 import ./plan { Mode }
-import ./samples { four_square, gallery, grooved_crossing, point }
+import ./samples { fitted_gallery, four_square, gallery, grooved_crossing, point }
 import ./things { Thing, catalogue }
 
 const brackets = ascii_set("[]")
@@ -28,14 +27,14 @@ test "a board's panel gives its cutting length and its grooves" (seed: u32) {
   }
 }
 
-test "an opening's sums come to the outside size" (seed: u32, axis: Axis) {
-  for design in gallery(seed) {
+test "an opening's sums come to the alcove's size" (seed: u32, axis: Axis) {
+  for design in gallery(seed) + fitted_gallery(seed) {
+    alcove = if axis is :x { design.alcove.width } else { design.alcove.height }
     for opening in design.layout.openings {
-      (terms, total) = sum_through(design.layout, opening, axis).cut_text(" = ")
+      (terms, total) = sum_through(design, opening, axis).cut_text(" = ")
       sizes = terms.split_text(" + ").filter_map(term => Mm.read(term.trim_chars(brackets)))
-      expect sizes.has(opening.size(axis))
-        and sizes.sum(size => size) == design.layout.outside.on(axis)
-      expect total == mm(design.layout.outside.on(axis))
+      expect sizes.has(opening.size(axis)) and sizes.sum(size => size) == alcove
+      expect total == mm(alcove)
     }
   }
 }

@@ -2,13 +2,13 @@
 import unicode
 import ./app { App }
 import ./design { Design, Figure, Stock }
-import ./fitting { Alcove }
+import ./fitting { Alcove, Allowance, Fitting }
 import ./geometry { Axis, Length, Mm, mm }
 import ./refusal { Refusal }
 import ./things { Count, Kg, Thing, Weight }
 
 // Openings and boards are given by their indexes.
-pub type Purpose = alcove | stock | size(Size, Axis) | position(Size) | thing(Size, Thing)
+pub type Purpose = alcove | fitting | stock | size(Size, Axis) | position(Size) | thing(Size, Thing)
 
 // A field that's left blank keeps its current value.
 pub data Field { label: Text, current: Text, typed: Text = "" }
@@ -19,8 +19,16 @@ data BadField { message: Text }
 
 fn field(label: Str, current: Str) -> Field { Field { label, current } }
 
+// Positions are from the case's corner, which a plinth or a gap takes away from the alcove's.
+table position_label(axis: Axis, has_plinth: Bool, has_left_gap: Bool) -> Str {
+  :x | false | _     => "Floor to underside (mm)"
+  :x | true  | _     => "Plinth to underside (mm)"
+  :y | _     | false => "Left wall to face (mm)"
+  :y | _     | true  => "Case's left to face (mm)"
+}
+
 pub fn Form.new(purpose: Purpose, app: App) -> Form {
-  Design { layout, stock, alcove, .. } = app.plan.design
+  Design { layout, stock, fitting, alcove, .. } = app.plan.design
   (title, fields): (Text, List<Field>) = match purpose {
     :alcove => (
       "Alcove",
@@ -28,6 +36,17 @@ pub fn Form.new(purpose: Purpose, app: App) -> Form {
         field("Width (mm)", mm(alcove.width)),
         field("Height (mm)", mm(alcove.height)),
         field("Depth (mm)", mm(alcove.depth)),
+      ],
+    )
+    :fitting => (
+      "Fitting (0 for none)",
+      [
+        field("Left gap (mm)", mm(fitting.left_gap)),
+        field("Right gap (mm)", mm(fitting.right_gap)),
+        field("Top gap (mm)", mm(fitting.top_gap)),
+        field("Plinth height (mm)", mm(fitting.plinth)),
+        field("Back thickness (mm)", mm(fitting.back)),
+        field("Ceiling height (mm)", mm(fitting.ceiling)),
       ],
     )
     :stock => (
@@ -46,7 +65,7 @@ pub fn Form.new(purpose: Purpose, app: App) -> Form {
     }
     :position(index) => {
       board = app.plan.parts.boards[index]
-      label = if board.axis is :x { "Floor to underside (mm)" } else { "Left wall to face (mm)" }
+      label = position_label(board.axis, fitting.plinth > 0, fitting.left_gap > 0)
       ("Move {app.plan.parts.names[index]}", [field(label, mm(board.at))])
     }
     :thing(_, thing) => (
@@ -83,7 +102,19 @@ fn apply(purpose: Purpose, fields: [Field], edit app: App) {
   match (purpose, fields) {
     (:alcove, [width, height, depth]) => {
       alcove = Alcove { width: width.length(), height: height.length(), depth: depth.length() }
-      app.change(design => design.fit_into(alcove, copy design.fitting))
+      app.change(design => design.fit_into(alcove, design.fitting))
+    }
+    (:fitting, [left_gap, right_gap, top_gap, plinth, back, ceiling]) => {
+      fitting = Fitting {
+        left_gap: left_gap.allowance(),
+        right_gap: right_gap.allowance(),
+        top_gap: top_gap.allowance(),
+        plinth: plinth.allowance(),
+        back: back.allowance(),
+        ceiling: ceiling.allowance(),
+      }
+
+      app.change(design => design.fit_into(design.alcove, fitting))
     }
     (:stock, [thickness, groove_depth, stiffness, density, allowed_sag]) => {
       new_thickness = thickness.length()
@@ -130,6 +161,11 @@ fn Field.must_be(self, wanted: Str) -> BadField {
 fn Field.length(self) -> Length {
   if Mm.read(@text()) is some(number) and Length.of(number) is some(length) { return length }
   fail @must_be("from 0.1 to 100000, with one decimal place at most")
+}
+
+fn Field.allowance(self) -> Allowance {
+  if Mm.read(@text()) is some(number) and Allowance.of(number) is some(length) { return length }
+  fail @must_be("from 0 to 100000, with one decimal place at most")
 }
 
 fn Field.weight(self) -> Weight {

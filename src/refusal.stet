@@ -11,7 +11,7 @@ pub table Refusal | message: Str {
   joints_clash    | "A board would be cut where another meets it from the other side."
   joints_differ   | "That would line up two joints that are made differently."
   no_board_width  | "The back would leave the boards no width."
-  no_bearer       | "The plinth's rails would leave its bearers no length."
+  no_bearer       | "The plinth's bearers would have no length."
   nothing_to_undo | "There's nothing to undo."
   nothing_to_redo | "There's nothing to redo."
   wrong_joints    | "The joints aren't where the boards meet."

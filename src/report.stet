@@ -2,8 +2,10 @@
 import unicode { Align }
 import ./assembly { Step }
 import ./boards { Fixing, Parts }
+import ./design { Design }
 import ./drawing
 import ./geometry { Axis, Mm, Pair, Side, mm }
+import ./layout { Layout }
 import ./plan { Plan }
 import ./sag { Estimate }
 import ./things { Spare }
@@ -21,7 +23,7 @@ pub const picture_title = "FRONT VIEW"
 pub fn sheets(plan: Plan) -> Text {
   picture = drawing.on_paper(plan, Pair { x: 76, y: 30 })
   [
-    "{summary(plan)}\n",
+    "{alcove_size(plan.design)}\n{case_size(plan.design)}\n",
     section("CUT LIST", cut_list(plan)),
     section("GROOVES", grooves(plan)),
     section("ASSEMBLY ORDER", assembly_order(plan.parts)),
@@ -31,10 +33,18 @@ pub fn sheets(plan: Plan) -> Text {
   ].join("\n")
 }
 
-pub fn summary(plan: Plan) -> Text {
-  (layout, depth) = (plan.design.layout, plan.design.stock.depth)
-  size = "{mm(layout.outside.x)} wide × {mm(layout.outside.y)} high × {mm(depth)} deep"
-  "{size}, in {mm(layout.thickness)} mm stock"
+pub fn alcove_size(design: Design) -> Text {
+  "Alcove {dimensions(design.alcove.width, design.alcove.height, design.alcove.depth)}"
+}
+
+// The depth includes the back.
+pub fn case_size(design: Design) -> Text {
+  Layout { outside, thickness, .. } = design.layout
+  "Case {dimensions(outside.x, outside.y, design.alcove.depth)}, in {mm(thickness)} mm stock"
+}
+
+fn dimensions(width: Mm, height: Mm, depth: Mm) -> Text {
+  "{mm(width)} wide × {mm(height)} high × {mm(depth)} deep"
 }
 
 fn section(title: Str, body: Str) -> Text { "{title}\n{body.trim_end()}\n" }

@@ -1,4 +1,4 @@
-import ./design { Design, Joint, Stock }
+import ./design { Joint, Stock }
 import ./geometry { Length }
 import ./samples {
   empty_case, fitted_gallery, four_square, gallery, grooved_crossing, new_file, point,

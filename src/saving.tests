@@ -15,7 +15,9 @@ fn open_editor(keys: Str) -> HostProcess {
   editor
 }
 
-fn printed_width() -> Text { run_command("hall.json --print").stdout.cut(' ').0 }
+fn printed_width() -> Text {
+  run_command("hall.json --print").stdout.trim_prefix("Alcove ").cut(' ').0
+}
 
 test "a design survives a power cut, and is printed" with scenarios {
   scenarios.run(program.main, autostart: false, () => {

@@ -37,7 +37,7 @@ table mode_hints(mode: Mode) -> Str {
   :joints   => "Enter swap which board runs through,g groove or butt"
 }
 
-const common_hints = "←↑↓→/n select,Tab mode,a alcove,t stock,p cut list,u/r undo/redo,q quit"
+const common_hints = "←↑↓→/n select,a alcove,f fitting,t stock,p cut list,u/r undo/redo,q quit"
 
 // This runs again after every key, so the state may only change inside a handler.
 pub fn show(edit state: State) {
@@ -52,7 +52,12 @@ pub fn show(edit state: State) {
       })
     }
 
-    ui.label(report.summary(plan), align: :right, width: :fill)
+    ui.label(report.alcove_size(plan.design), align: :right, width: :fill)
+  })
+
+  ui.row(() => {
+    show_hints("Tab mode")
+    ui.label(report.case_size(plan.design), align: :right, width: :fill)
   })
 
   ui.row(height: :fill, () => {
@@ -163,6 +168,7 @@ fn press(edit state: State, key: tui.Key) {
     :char('n') => state.app.select_next()
     :tab => state.app.next_mode()
     :char('a') => state.ask(:alcove)
+    :char('f') => state.ask(:fitting)
     :char('t') => state.ask(:stock)
     :char('u') => state.app.undo()
     :char('r') => state.app.redo()

@@ -1,0 +1,112 @@
+// Fits cases to alcoves by typing into a new file, and reads the screen and the sheets.
+import extra/term_ui as ui
+import ./app
+import ./design { Design }
+import ./fitting { Fitting }
+import ./geometry { Axis, Mm }
+import ./report
+import ./view { State }
+
+const up = "\x1b[A"
+const escape = "\x1b"
+
+data Sitting { design: Design, screen: Text, sheets: Text }
+
+fn typing(keys: Str) -> Sitting {
+  var state = State(app.starting_design()), session = ui.Session.new((80, 24))
+  session.send_keys(keys, uses_alt: false)
+  frame = session.render((edit provider) => with ui.View = edit provider { view.show(edit state) })
+  plan = state.app.plan
+  Sitting { design: plan.design, screen: frame.text(), sheets: report.sheets(plan) }
+}
+
+fn Sitting.sizes(self, axis: Axis) -> List<Mm> {
+  @design.layout.openings.map(opening => opening.size(axis))
+}
+
+// The keys that fill in the form. A figure that's left out keeps its value.
+fn fit(
+  left: Str = "",
+  right: Str = "",
+  top: Str = "",
+  plinth: Str = "",
+  back: Str = "",
+  ceiling: Str = "",
+) -> Text {
+  "f{left}\t{right}\t{top}\t{plinth}\t{back}\t{ceiling}\r"
+}
+
+// Two bays, with all six figures set.
+fn hall() -> Text { "a1200\t2400\rd" + fit("15", "25", "20", "80", "6", "2400") }
+
+test "the case is the alcove less the gaps and the plinth, and both sizes are given" {
+  sitting = typing(hall())
+  expect sitting.design.fitting
+    == Fitting { left_gap: 15, right_gap: 25, top_gap: 20, plinth: 80, back: 6, ceiling: 2400 }
+  expect sitting.sizes(:x) == [553, 553]
+  for text in [sitting.screen, sitting.sheets] {
+    expect text.contains("Alcove 1200 wide × 2400 high × 330 deep")
+    expect text.contains("Case 1160 wide × 2300 high × 330 deep, in 18 mm stock")
+  }
+
+  expect sitting.screen.contains("15 + 18 + 553 + 18 + 553 +")
+    and sitting.screen.contains("18 + 25 = 1200")
+  expect sitting.screen.contains("80 + 18 + 2264 + 18 + 20 =")
+}
+
+test "the form opens whatever is selected, and is one step to undo" {
+  before = "d" + each("", "\t", "\t\t")
+  fitted = before + fit(top: "20", plinth: "100")
+  expect typing(fitted).sizes(:y) == [1944, 1944]
+  expect typing(fitted + "u") == typing(before) and typing(fitted + "ur") == typing(fitted)
+}
+
+test "a new alcove or stock keeps the figures, and 0 takes one away" {
+  moved = typing(hall() + "a1300\t\t400\rt20\r").design
+  expect moved.fitting == typing(hall()).design.fitting
+  expect (moved.layout.outside.x, moved.layout.outside.y, moved.stock.depth) == (1260, 2300, 394)
+  expect typing(hall() + each("a\r", "f\r", "t\r")) == typing(hall())
+  expect typing(hall() + fit("0", "0", "0", "0", "0", "0")) == typing("a1200\t2400\rd")
+}
+
+test "positions are from the case's corner, and aren't said to be from the floor or the wall" {
+  shelf = hall() + "s\tnnnn"
+  expect typing(shelf).screen.contains("Underside 1141 from plinth")
+  expect typing(shelf + "m").screen.contains("Plinth to underside")
+
+  divider = hall() + "\tn"
+  expect typing(divider).screen.contains("Left face 571 from case's")
+  expect typing(divider + "m").screen.contains("Case's left to face")
+}
+
+test "fit and sag use the width that the back leaves" {
+  records = "a900\rs{up}i\r\r"
+  (back, verdicts) = each(
+    ("0", ["fits,", "S2 sags 1.45, within 1.47"]),
+    ("15", ["fits,", "S2 SAGS 1.51, over 1.47"]),
+    ("18", ["3 too deep", "✗"]),
+  )
+
+  screen = typing(records + fit(back: back)).screen
+  expect verdicts.all(verdict => screen.contains(verdict))
+}
+
+fn expect_refusal(before: Str, form: Str, reason: Str) {
+  expect typing("{before}{form}").screen.contains(reason)
+  expect typing("{before}{form}{escape}") == typing(before)
+}
+
+test "figures that a lock or the room won't allow are refused, and none is kept" {
+  expect_refusal("W", fit(left: "10", plinth: "80"), "A locked opening would have to change")
+  expect_refusal("", fit(left: "600", right: each("564", "600", "100000")), "There's no room")
+  expect_refusal("", fit(top: "100", plinth: each("1964", "2000", "100000")), "There's no room")
+  expect_refusal("", fit(top: each("-1", "0.25", "100000.1")), "Top gap (mm) must be from 0 to")
+}
+
+test "a change that would leave a part no length or width is refused" {
+  expect_refusal("W", fit(back: "330"), "leave the boards no width")
+  expect_refusal(fit(back: "6"), "a\t\t6\r", "leave the boards no width")
+  for change in ["t30\r", fit(back: "24"), "a\t\t36\r"] {
+    expect_refusal("a\t\t60\r" + fit(plinth: "80"), change, "bearers would have no length")
+  }
+}

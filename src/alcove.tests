@@ -8,6 +8,9 @@ import ./report
 import ./view { State }
 
 const up = "\x1b[A"
+const down = "\x1b[B"
+const left_arrow = "\x1b[D"
+const right_arrow = "\x1b[C"
 const escape = "\x1b"
 
 data Sitting { design: Design, screen: Text, sheets: Text }
@@ -109,4 +112,38 @@ test "a change that would leave a part no length or width is refused" {
   for change in ["t30\r", fit(back: "24"), "a\t\t36\r"] {
     expect_refusal("a\t\t60\r" + fit(plinth: "80"), change, "bearers would have no length")
   }
+}
+
+// Three bays, with a shelf at 416.4 in each of the outer two. The left one has three more above,
+// and its lowest opening is locked. Openings 0 and 1 are under those two shelves.
+fn shelves_in_line() -> Text {
+  "a2400\r2d{left_arrow}4s{down}{down}H{right_arrow}{right_arrow}s{down}h398.4\r"
+}
+
+fn Sitting.shelves(self) -> List<Mm> {
+  @design.layout.openings[..2].map(opening => opening.clear.y.high)
+}
+
+test "shelves stay in line over a plinth, and nothing is said" {
+  keys = shelves_in_line() + fit(top: "20", plinth: "100")
+  sitting = typing(keys)
+  expect sitting.shelves() == [416.4, 416.4]
+    and sitting.sizes(:y)[3..7] == [368.4, 368.4, 368.4, 368.4]
+  expect not sitting.screen.contains("out of line")
+  expect typing(keys + "u") == typing(shelves_in_line())
+}
+
+test "the screen says when locks force them out of line, until the next key" {
+  locked = shelves_in_line() + "{up}H"
+  expect typing(locked).screen.contains("× [1647.6]")
+  expect typing(locked + fit(plinth: "100")).shelves() == [416.4, 316.4]
+
+  parted = locked + each(fit(plinth: "100"), "a\t2000\r", "t25\r")
+  expect typing(parted).screen.contains("Boards had to go out of line")
+  expect not typing(parted + each("n", "u", fit(back: "6"))).screen.contains("out of line")
+}
+
+test "it says nothing when one of them is moved on purpose" {
+  sitting = typing(shelves_in_line() + "h500\r")
+  expect sitting.shelves() == [416.4, 518] and not sitting.screen.contains("out of line")
 }

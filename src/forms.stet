@@ -10,6 +10,9 @@ import ./things { Count, Kg, Thing, Weight }
 // Openings and boards are given by their indexes.
 pub type Purpose = alcove | fitting | stock | size(Size, Axis) | position(Size) | thing(Size, Thing)
 
+// Whether the program chooses where the boards go, and so tries to keep them in line.
+pub fn Purpose.refits(self) -> Bool { self is :alcove | :fitting | :stock }
+
 // A field that's left blank keeps its current value.
 pub data Field { label: Text, current: Text, typed: Text = "" }
 

@@ -295,12 +295,14 @@ fn alignments(design: Design, after: Layout, axis: Axis) -> List<Alignment> {
 }
 
 // Two boards may only part if they can't be in line along with all that still are. Two that meet
-// aren't parted for the sake of any that don't.
+// aren't parted for the sake of any that don't. Any parting has to be noticed.
 fn expect_in_line(design: Design, outside: Pair<Length>, thickness: Length) {
   if not Axis.all.all(axis => can_fit(design, axis, outside.on(axis), thickness)) { return }
 
   breaks = Pair { x: design.stops(:x), y: design.stops(:y) }
   layout = resize.refit(design.layout, outside, thickness, breaks)
+  expect resize.has_parted(design.layout, layout)
+    == Axis.all.any(axis => alignments(design, layout, axis).any(each => not each.is_kept))
   for axis in Axis.all {
     pairs = alignments(design, layout, axis)
     for parted in pairs.filter(each => not each.is_kept) {

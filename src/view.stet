@@ -9,6 +9,7 @@ import ./forms { Form, Purpose }
 import ./geometry { Mm, Point }
 import ./plan { Mode }
 import ./report
+import ./resize
 import ./things { catalogue }
 
 const nudge: Mm = 10
@@ -95,7 +96,15 @@ fn show_form(edit state: State) {
       })
     }
 
-    if is_submitted { is_done = form.submit(edit state.app) }
+    if is_submitted {
+      before = copy state.app.plan
+      is_done = form.submit(edit state.app)
+      if form.purpose.refits()
+          and resize.has_parted(before.design.layout, state.app.plan.design.layout) {
+        state.notice = "Boards had to go out of line. The locks or the room left no other way."
+      }
+    }
+
     if ui.is_pressed(:escape) { is_done = true }
     ui.text(form.problem, style: drawing.bad)
     show_hints("↑↓ field,Enter apply,Esc cancel")

@@ -2,6 +2,7 @@
 import unicode { Align }
 import ./assembly { Step }
 import ./boards { Fixing, Parts }
+import ./ceiling
 import ./design { Design }
 import ./drawing
 import ./geometry { Axis, Mm, Pair, Side, mm }
@@ -23,7 +24,7 @@ pub const picture_title = "FRONT VIEW"
 pub fn sheets(plan: Plan) -> Text {
   picture = drawing.on_paper(plan, Pair { x: 76, y: 30 })
   [
-    "{alcove_size(plan.design)}\n{case_size(plan.design)}\n",
+    "{alcove_size(plan.design)}\n{case_size(plan.design)}\n{ceiling_verdict(plan.design)}\n",
     section("CUT LIST", cut_list(plan)),
     section("GROOVES", grooves(plan)),
     section("ASSEMBLY ORDER", assembly_order(plan.parts)),
@@ -45,6 +46,12 @@ pub fn case_size(design: Design) -> Text {
 
 fn dimensions(width: Mm, height: Mm, depth: Mm) -> Text {
   "{mm(width)} wide × {mm(height)} high × {mm(depth)} deep"
+}
+
+pub fn ceiling_verdict(design: Design) -> Text {
+  needed = mm(ceiling.needed(design))
+  if not ceiling.is_too_low(design) { return "Needs a ceiling of {needed}." }
+  "WON'T STAND UP: needs a ceiling of {needed}, and has {mm(design.fitting.ceiling)}."
 }
 
 fn section(title: Str, body: Str) -> Text { "{title}\n{body.trim_end()}\n" }

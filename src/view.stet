@@ -2,6 +2,7 @@
 import extra/term_ui as ui
 import extra/tui { Run, Style }
 import ./app { App }
+import ./ceiling
 import ./design { Design, Joint }
 import ./details
 import ./drawing
@@ -133,6 +134,8 @@ fn show_status(state: State) {
     ui.label(report.weak_warning(state.app.plan.parts, weak_boards), style: drawing.bad)
   }
 
+  design = state.app.plan.design
+  if ceiling.is_too_low(design) { ui.text(report.ceiling_verdict(design), style: drawing.bad) }
   if state.save_problem is some(problem) { ui.text("Not saved: {problem}", style: drawing.bad) }
   if not state.notice.is_empty() { return ui.text(state.notice, style: drawing.bad) }
   if state.count > 1 {

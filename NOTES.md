@@ -1,6 +1,7 @@
 # Notes
 
 ## Open questions
+- **Is the back 2020 or 2100 high in an alcove of 2100 with a plinth of 80?** It's cut to 2020, the case's height. Case 6 of the ticket that added the back says 2100, but its rule and its case 1 both give the case's height, and a back of 2100 would reach the floor behind the plinth.
 - **Should a Ceiling that's lower than the alcove be warned of?** It isn't, so long as the case stands up and its top is under the ceiling. FL and FR are still as long as the alcove is high.
 - **Should moving a board say that boards went out of line?** It doesn't, since that's what was asked for, even where a lock takes a second board along. Only a new stock, alcove, gap or plinth says so.
 

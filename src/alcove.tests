@@ -178,3 +178,35 @@ test "the screen's warning stays whatever is selected, and beside a refusal" {
   keys = fit(ceiling: "2100") + each("", "\t", "\t\t", "3", "Wd")
   expect typing(keys).screen.contains("WON'T STAND UP")
 }
+
+// The lines of a section below its title, with single spaces between their words.
+fn Sitting.section(self, title: Str) -> List<Text> {
+  part = @sheets.split_text("\n\n").first_where(each => each.starts_with(title))
+    else panic("there's no {title}")
+  part.lines()[1..].map(line => line.words().list().join(" "))
+}
+
+// The cut list's lines that name a part whose name begins with this letter.
+fn Sitting.cuts(self, letter: Str) -> List<Text> {
+  @section("CUT LIST")[2..].filter(line => line.words().any(word => word.starts_with(letter)))
+}
+
+test "the back is cut in the widest panels that come out of a sheet" {
+  bays = "a2400\r3d" + fit(back: "6")
+  expect typing(bays).cuts("B") == ["2 2100 1200 6 B1 B2"]
+  expect typing(bays + "a2500\r").cuts("B") == ["2 2100 629.5 6 B1 B4", "2 2100 620.5 6 B2 B3"]
+  expect typing(bays + "a2500\ra2400\t1200\r").cuts("B") == ["1 1200 2400 6 B1"]
+}
+
+// A shelf across the case, with a divider above it.
+fn divided_above() -> Text { "a1500\rs{up}d" + fit(plinth: "80", back: "6") }
+
+// The case is 2020 high, since it stands on the plinth. See the first question in NOTES.md.
+test "panels only join behind dividers that go from the bottom to the top" {
+  expect typing(divided_above()).cuts("B") == ["1 2020 1500 6 B1", "B1 is TOO BIG for a sheet."]
+  expect typing(divided_above() + "{down}d").cuts("B") == ["2 2020 750 6 B1 B2"]
+
+  taller = divided_above() + "a\t2180\r"
+  expect typing(taller).cuts("B") == ["1 2100 1500 6 B1", "B1 is TOO BIG for a sheet."]
+  expect typing(taller + "{down}d").cuts("B") == ["2 2100 750 6 B1 B2"]
+}

@@ -5,6 +5,7 @@ import ./boards { Fixing, Parts }
 import ./ceiling
 import ./design { Design }
 import ./drawing
+import ./extras { find_extras }
 import ./geometry { Axis, Mm, Pair, Side, mm }
 import ./layout { Layout }
 import ./plan { Plan }
@@ -61,22 +62,41 @@ fn tabulate(columns: [(Str, Align)], rows: List<List<Text>>) -> Text {
   unicode.format_table([titles] + rows, columns.map(column => column.1))
 }
 
+// The boards from the longest down, and then the other parts. Those of one size share a row.
 fn cut_list(plan: Plan) -> Text {
   var names = Map<Mm, List<Text>>()
   for index, board in plan.parts.boards {
     names.get_or_insert(board.length(), []).push(plan.parts.names[index])
   }
 
-  (width, thickness) = (mm(plan.design.stock.depth), mm(plan.design.layout.thickness))
   var rows = List<List<Text>>()
   for entry in names.entry_list().sorted_by(each => -each.key) {
-    rows.push(["{entry.value.size}", mm(entry.key), width, thickness, entry.value.join(" ")])
+    rows.push(
+      cut_row(entry.value, entry.key, plan.design.stock.depth, plan.design.layout.thickness)
+    )
   }
 
-  "Lengths include what sits in grooves, and nothing for the saw's kerf.\n" + tabulate(
+  others = find_extras(plan.design)
+  for (length, width, thickness), alike in others.group_by(
+    extra => (extra.length, extra.width, extra.thickness)
+  ) {
+    rows.push(cut_row(alike.map(extra => extra.name), length, width, thickness))
+  }
+
+  var text = "Lengths include what sits in grooves, and nothing for the saw's kerf.\n" + tabulate(
     [("Qty", :right), ("Length", :right), ("Width", :right), ("Thick", :right), ("Boards", :left)],
     rows,
   )
+
+  for extra in others {
+    if extra.is_too_big() { text.add("{extra.name} is TOO BIG for a sheet.\n") }
+  }
+
+  text
+}
+
+fn cut_row(names: [Text], length: Mm, width: Mm, thickness: Mm) -> List<Text> {
+  ["{names.size}", mm(length), mm(width), mm(thickness), names.join(" ")]
 }
 
 // The face of its host that a board is fixed to.

@@ -210,3 +210,28 @@ test "panels only join behind dividers that go from the bottom to the top" {
   expect typing(taller).cuts("B") == ["1 2100 1500 6 B1", "B1 is TOO BIG for a sheet."]
   expect typing(taller + "{down}d").cuts("B") == ["2 2100 750 6 B1 B2"]
 }
+
+test "the back, the plinth and the fillers follow the boards in the cut list" {
+  expect typing(hall()).section("CUT LIST")[2..] == [
+    "2 2300 324 18 U1 U3",
+    "1 2264 324 18 U2",
+    "2 1124 324 18 S1 S2",
+    "1 2300 1160 6 B1",
+    "2 1160 80 18 P1 P2",
+    "3 288 80 18 P3 P4 P5",
+    "1 2400 25 18 FL",
+    "1 2400 35 18 FR",
+    "1 1160 30 18 FT",
+  ]
+}
+
+test "with no gaps, plinth or back, the cut list has only the boards" {
+  expect typing("a1180\t2400\r" + each("", fit(ceiling: "2400"))).section("CUT LIST")[2..]
+    == ["2 2400 330 18 U1 U2", "2 1144 330 18 S1 S2"]
+}
+
+test "a divider only has a bearer if it reaches the bottom board" {
+  expect typing(divided_above()).cuts("P") == ["2 1500 80 18 P1 P2", "2 288 80 18 P3 P4"]
+  expect typing(divided_above() + "{down}d").cuts("P")[1] == "3 288 80 18 P3 P4 P5"
+  expect typing("a\t\t60\r" + fit(plinth: "80")).cuts("P")[1] == "2 24 80 18 P3 P4"
+}

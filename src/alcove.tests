@@ -230,8 +230,49 @@ test "with no gaps, plinth or back, the cut list has only the boards" {
     == ["2 2400 330 18 U1 U2", "2 1144 330 18 S1 S2"]
 }
 
+// Where each bearer goes.
+fn Sitting.marks(self) -> List<Text> {
+  @section("ASSEMBLY ORDER").filter_map(line => "{(try line.cut_text("the rails, ").1).cut(' ').0}")
+}
+
 test "a divider only has a bearer if it reaches the bottom board" {
   expect typing(divided_above()).cuts("P") == ["2 1500 80 18 P1 P2", "2 288 80 18 P3 P4"]
   expect typing(divided_above() + "{down}d").cuts("P")[1] == "3 288 80 18 P3 P4 P5"
+  expect typing(divided_above()).marks() == ["0", "1482"]
+  expect typing(divided_above() + "{down}d").marks() == ["0", "741", "1482"]
   expect typing("a\t\t60\r" + fit(plinth: "80")).cuts("P")[1] == "2 24 80 18 P3 P4"
+}
+
+test "after the boards come the diagonals, the back, the plinth, the case and the fillers" {
+  order = typing(hall()).section("ASSEMBLY ORDER")
+  expect order.last_items(15) == [
+    "6. Check that the diagonals match.",
+    "7. Turn the case over, keeping it square, and fix the back.",
+    "Fix B1 (2300 × 1160) behind the boards, 0 from the case's left edge.",
+    "8. Make the plinth, with every part on edge.",
+    "Take P1 (1160 × 80) as the front rail.",
+    "Take P2 (1160 × 80) as the rear rail.",
+    "Butt P3 (288 × 80) between the rails, 0 from their left end.",
+    "Butt P4 (288 × 80) between the rails, 571 from their left end.",
+    "Butt P5 (288 × 80) between the rails, 1142 from their left end.",
+    "9. Set the plinth 15 from the left wall and 6 from the rear wall.",
+    "10. Stand the case up, and put it on the plinth, 15 from the left wall.",
+    "11. Scribe the fillers, and fit them.",
+    "Fit FL (2400 × 25) over the left gap.",
+    "Fit FR (2400 × 35) over the right gap.",
+    "Fit FT (1160 × 30) over the top gap.",
+  ]
+
+  for name in "U1 U2 U3 S1 S2 B1 P1 P2 P3 P4 P5 FL FR FT".words() {
+    expect order.count(line => line.contains(" {name} (")) == 1
+  }
+}
+
+test "with no back or plinth, their steps are left out" {
+  expect typing(fit(left: "15")).section("ASSEMBLY ORDER").last_items(4) == [
+    "5. Check that the diagonals match.",
+    "6. Stand the case up, and slide it into the alcove, 15 from the left wall.",
+    "7. Scribe the fillers, and fit them.",
+    "Fit FL (2100 × 25) over the left gap.",
+  ]
 }

@@ -5,7 +5,7 @@ import ./boards { Fixing, Parts }
 import ./ceiling
 import ./design { Design }
 import ./drawing
-import ./extras { find_extras }
+import ./extras { Extra, find_extras }
 import ./geometry { Axis, Mm, Pair, Side, mm }
 import ./layout { Layout }
 import ./plan { Plan }
@@ -28,7 +28,7 @@ pub fn sheets(plan: Plan) -> Text {
     "{alcove_size(plan.design)}\n{case_size(plan.design)}\n{ceiling_verdict(plan.design)}\n",
     section("CUT LIST", cut_list(plan)),
     section("GROOVES", grooves(plan)),
-    section("ASSEMBLY ORDER", assembly_order(plan.parts)),
+    section("ASSEMBLY ORDER", assembly_order(plan)),
     section("FIT", fit_table(plan)),
     section("SAG", sag_table(plan)),
     section(picture_title, "{picture.trim_end()}\n{drawing.legend}"),
@@ -147,16 +147,56 @@ pub fn weak_warning(parts: Parts, weaknesses: [Weakness]) -> Text {
   "WEAK: grooves leave only {amounts.join(", ")}."
 }
 
-fn assembly_order(parts: Parts) -> Text {
+fn assembly_order(plan: Plan) -> Text {
   var text = "Build it on its back, sliding each board down into place. Each mark is for a\n"
   text.add("board's left or bottom face.\n")
-  steps = assembly.steps(parts)
-  for index, step in steps {
-    text.add("{numbered(index)} {instructions(parts, step).join("\n     ")}\n")
+  steps = assembly.steps(plan.parts).map(step => instructions(plan.parts, step))
+  for index, lines in steps + last_steps(plan.design) {
+    text.add("{numbered(index)} {lines.join("\n     ")}\n")
   }
 
   text
-    + "{numbered(steps.size)} Check that the diagonals match, and slide the case into the alcove."
+}
+
+// The lines of each step that comes after the boards.
+fn last_steps(design: Design) -> List<List<Text>> {
+  (panels, plinth, fillers) = (extras.panels(design), extras.plinth(design), extras.fillers(design))
+  if panels.is_empty() and plinth.is_empty() and fillers.is_empty() {
+    return [["Check that the diagonals match, and slide the case into the alcove."]]
+  }
+
+  var steps: List<List<Text>> = [["Check that the diagonals match."]]
+  if not panels.is_empty() {
+    steps.push(with_parts("Turn the case over, keeping it square, and fix the back.", panels))
+  }
+
+  place = "{mm(design.fitting.left_gap)} from the left wall"
+  if plinth.is_empty() {
+    steps.push(["Stand the case up, and slide it into the alcove, {place}."])
+  } else {
+    steps.push(with_parts("Make the plinth, with every part on edge.", plinth))
+    steps.push(["Set the plinth {place} and {mm(design.fitting.back)} from the rear wall."])
+    steps.push(["Stand the case up, and put it on the plinth, {place}."])
+  }
+
+  if not fillers.is_empty() {
+    steps.push(with_parts("Scribe the fillers, and fit them.", fillers))
+  }
+
+  steps
+}
+
+fn with_parts(heading: Text, parts: [Extra]) -> List<Text> {
+  [heading] + parts.map(part => {
+    title = "{part.name} ({mm(part.length)} × {mm(part.width)})"
+    match part.role {
+      :panel(at) => "Fix {title} behind the boards, {mm(at)} from the case's left edge."
+      :front_rail => "Take {title} as the front rail."
+      :rear_rail => "Take {title} as the rear rail."
+      :bearer(at) => "Butt {title} between the rails, {mm(at)} from their left end."
+      :filler(axis, side) => "Fit {title} over the {side_name(axis, side)} gap."
+    }
+  })
 }
 
 fn numbered(index: Size) -> Text { "{index + 1}.".pad_start(4) }

@@ -86,7 +86,7 @@ test "a pinwheel's steps say what to prop, and when it's fixed" {
   var design = empty_case()
   design.set_joint(point(0, 0), Joint { through: :x, is_grooved: true })
   design.set_joint(point(1000, 1000), Joint { through: :x })
-  expect assembly_order(Parts(design)).lines()[2..] == [
+  expect assembly_order(Plan(design)).lines()[2..] == [
     "  1. Stand U1 (1006) on its back edge.",
     "     Prop its bottom end until S1 is in.",
     "  2. Put in S2 (1000).",

@@ -28,6 +28,23 @@ test "a design survives a power cut, and is printed" with scenarios {
   })
 }
 
+test "the gaps, plinth, back and ceiling are the same when the file is opened again"
+    with scenarios {
+  scenarios.run(program.main, autostart: false, () => {
+    expect open_editor("1200\t2400\rdf15\t25\t20\t80\t6\t2400\rq").wait_for_exit(5s) == 0
+    sheets = run_command("hall.json --print").stdout
+    expect sheets.lines()[..3] == [
+      "Alcove 1200 wide × 2400 high × 330 deep",
+      "Case 1160 wide × 2300 high × 330 deep, in 18 mm stock",
+      "Needs a ceiling of 2380.",
+    ]
+
+    // It's saved again after a change and its undoing.
+    expect open_editor("f\rsuq").wait_for_exit(5s) == 0
+    expect run_command("hall.json --print").stdout == sheets and sheets.contains("P3 (288 × 80)")
+  })
+}
+
 test "of two editors that change one file at once, one saves and the other says it can't"
     with scenarios {
   scenarios.run(program.main, autostart: false, () => {

@@ -4,7 +4,7 @@ import ./design { Design, Joint, Stock }
 import ./geometry { Axis, Mm, Point, Side, Span, mm, pair }
 import ./plan { Plan }
 import ./report
-import ./samples { Edit, gallery, jointed, point }
+import ./samples { Edit, fitted_gallery, gallery, jointed, point }
 
 const punctuation = ascii_set("().")
 
@@ -37,9 +37,23 @@ fn rows(sheets: Str, title: Str) -> List<Str> {
   copy lines[min(3, lines.size)..]
 }
 
+// The cut list's rows of boards, which come before those of the other parts.
+fn board_rows(sheets: Str) -> List<Str> {
+  all = rows(sheets, "CUT LIST")
+  copy all[..all.count(row => row.words().last()?.get(0) is some('U' | 'S'))]
+}
+
+// The assembly order up to the step that checks the diagonals, and from there on.
+fn assembly_rows(sheets: Str) -> (List<Str>, List<Str>) {
+  all = rows(sheets, "ASSEMBLY ORDER")
+  check = all.find_where(row => row.contains("Check that the diagonals match"))
+    else panic("they're checked")
+  (copy all[..check], copy all[check..])
+}
+
 fn cut(sheets: Str, depth: Mm) -> Map<Text, Blank> {
   var blanks = Map<Text, Blank>()
-  for row in rows(sheets, "CUT LIST") {
+  for row in board_rows(sheets) {
     words = row.words().list()
     expect words[0].to_int() == words.size - 4 and number(words[2]) == depth
     for name in words[4..] {
@@ -64,7 +78,7 @@ fn cut(sheets: Str, depth: Mm) -> Map<Text, Blank> {
 // Follows the assembly order, in which a board has to be there before anything is done with it.
 fn read_joinings(sheets: Str, blanks: Map<Text, Blank>) -> List<Joining> {
   var present = Set<Text>(), propped = List<(Text, Side)>(), joinings = List<Joining>()
-  for row in rows(sheets, "ASSEMBLY ORDER") {
+  for row in assembly_rows(sheets).0 {
     match row.replace("'s", "").words().list() {
       [_, "Stand", name, length, ..] | [_, "Put", "in", name, length] => {
         expect not present.has(name)
@@ -104,7 +118,7 @@ fn read_joinings(sheets: Str, blanks: Map<Text, Blank>) -> List<Joining> {
         expect not present.has(host)
         propped.push((present.keys()[present.size - 1], direction(end).1))
       }
-      else => expect row.contains("Check that the diagonals match")
+      else => panic("can't read {row}")
     }
   }
 
@@ -144,9 +158,103 @@ fn put_together(blanks: Map<Text, Blank>, joinings: [Joining]) -> Map<Text, Poin
   corners
 }
 
+// A part that isn't a board, as it's cut.
+data Cutting { length: Mm, width: Mm, thickness: Mm, is_too_big: Bool = false }
+
+fn cut_extras(sheets: Str) -> Map<Text, Cutting> {
+  var cuttings = Map<Text, Cutting>()
+  for row in rows(sheets, "CUT LIST")[board_rows(sheets).size..] {
+    words = row.words().list()
+    if row.ends_with(" is TOO BIG for a sheet.") {
+      cuttings[words[0]].is_too_big = true
+      continue
+    }
+
+    expect words[0].to_int() == words.size - 4
+    for name in words[4..] {
+      expect not cuttings.has(name)
+      cuttings[name] = Cutting {
+        length: number(words[1]),
+        width: number(words[2]),
+        thickness: number(words[3]),
+      }
+    }
+  }
+
+  cuttings
+}
+
+// Follows the rest of the assembly order, with the case's boards together. Every part has to be
+// used once, and with the gaps they have to make up the alcove that was measured.
+fn expect_to_install(design: Design, sheets: Str, pieces: [Piece]) {
+  Design { alcove, fitting, .. } = design
+  width = pieces.map(piece => piece.outline.x.high).max() else panic("there are boards")
+  height = pieces.map(piece => piece.outline.y.high).max() else panic("there are boards")
+  (thickness, board_width) = (design.layout.thickness, alcove.depth - fitting.back)
+  expect fitting.left_gap + width + fitting.right_gap == alcove.width
+  expect fitting.plinth + height + fitting.top_gap == alcove.height
+
+  var unused = cut_extras(sheets), covered: Mm = 0, rails = 0, marks = List<Mm>()
+  var gaps = Map.of_pairs([
+    ("left", fitting.left_gap),
+    ("right", fitting.right_gap),
+    ("top", fitting.top_gap),
+  ])
+  var stands_at: Mm = 0
+  (_, last_rows) = assembly_rows(sheets)
+  expect (last_rows.size == 1) == unused.is_empty()
+  for row in last_rows {
+    if row.cut_text(" from the left wall") is (before, some(_)) {
+      stands_at = number(before.words().last() else panic("there's a distance"))
+      expect stands_at == fitting.left_gap
+    }
+
+    words = row.words().list()
+    if words[0].ends_with(".") { continue }  // This is a step's number.
+
+    [verb, name, length, "×", wide, ..] = words else panic("can't read {row}")
+    part = unused.swap_remove(name) else panic("{name} wasn't cut, or is used twice")
+    expect number(length.trim_chars(punctuation)) == part.length and part.length > 0
+    expect number(wide.trim_chars(punctuation)) == part.width and part.width > 0
+    expect part.thickness == if verb == "Fix" { fitting.back } else { thickness }
+    fits =
+      (part.length <= 2440 and part.width <= 1220) or (part.length <= 1220 and part.width <= 2440)
+    expect part.is_too_big == (verb == "Fix" and not fits)
+    match words[5..] {
+      ["behind", "the", "boards,", at, ..] => {
+        expect number(at) == covered and part.length == height
+        covered += part.width
+      }
+      ["as", "the", _, "rail."] => {
+        expect part.length == width and part.width == fitting.plinth
+        rails += 1
+      }
+      ["between", "the", "rails,", at, ..] => {
+        expect rails == 2 and part.width == fitting.plinth
+        expect thickness + part.length + thickness == board_width
+        marks.push(number(at))
+      }
+      ["over", "the", side, "gap."] => {
+        gap = gaps.swap_remove(side) else panic("that gap is covered")
+        expect gap > 0 and part.width == gap + 10
+        expect part.length == if side == "top" { width } else { alcove.height }
+      }
+      else => panic("can't read {row}")
+    }
+  }
+
+  expect unused.is_empty() and gaps.all((_, gap) => gap == 0) and stands_at == fitting.left_gap
+  expect covered == if fitting.back > 0 { width } else { 0 }
+
+  // Every upright that comes down to the bottom board has a bearer right under it.
+  feet = pieces.filter(piece => piece.axis is :y and piece.outline.y.low <= thickness)
+  expect marks
+    == if fitting.plinth > 0 { feet.map(piece => piece.outline.x.low).sorted() } else { [] }
+}
+
 fn expect_to_build(design: Design) {
   sheets = report.sheets(Plan(design))
-  blanks = cut(sheets, design.stock.depth)
+  blanks = cut(sheets, design.alcove.depth - design.fitting.back)
   corners = put_together(blanks, read_joinings(sheets, blanks))
   pieces = blanks.map((name, blank) => {
     (axis, corner) = (axis_of(name), corners[name])
@@ -156,6 +264,7 @@ fn expect_to_build(design: Design) {
   })
 
   expect_to_fill(design.layout, pieces)
+  expect_to_install(design, sheets, pieces)
 
   // GROOVES ends with a warning for just those boards that are left with less than a quarter.
   var warnings = List<Text>()
@@ -185,6 +294,10 @@ fn expect_to_build(design: Design) {
 
 test "the sheets for a crowded design build just that case" (seed: u32) {
   for design in gallery(seed) { expect_to_build(design) }
+}
+
+test "the sheets for a design with gaps, a plinth and a back fill just its alcove" (seed: u32) {
+  for design in fitted_gallery(seed) { expect_to_build(design) }
 }
 
 test "the sheets for any drawn design build just that case" (

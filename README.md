@@ -1,6 +1,6 @@
 # shelves
 
-A full-screen terminal program for designing built-in shelves. Draw shelves and dividers in an alcove, choose which board runs through at each joint and whether the other sits in a groove, and drop in what's to be stored. It checks the fit, estimates the sag, warns where grooves leave less than a quarter of a board, and prints a cut list, groove positions and an assembly order.
+A full-screen terminal program for designing built-in shelves. Draw shelves and dividers in an alcove, choose which board runs through at each joint and whether the other sits in a groove, and drop in what's to be stored. It checks the fit, estimates the sag, warns where grooves leave less than a quarter of a board, and prints a cut list, groove positions and an assembly order. Give it the gaps, a plinth and a back, and it sizes the case to suit, adds those parts and the fillers to the sheets, and says what ceiling the case needs to be stood up.
 
     stet build
     tmp/main hall.json            # draw; the file is saved as it changes
@@ -13,43 +13,50 @@ Tab switches between openings, boards and joints. The arrows select one, and `n`
 
 | Where | Keys |
 |-|-|
-| Anywhere | `a` alcove size, `t` stock thickness and material, `p` cut list, `u` undo, `r` redo, `q` quit |
+| Anywhere | `a` alcove size, `f` fitting (gaps, plinth, back and ceiling), `t` stock thickness and material, `p` cut list, `u` undo, `r` redo, `q` quit |
 | An opening | `s` shelf, `d` divider (after a digit, that many), `w` `h` set the width or height, `W` `H` lock or unlock it, `i` drop something in, `x` take it out |
 | A board | `+` `-` move by 10 mm, `m` move to a position, `<` `>` extend across the next opening, `x` remove |
 | A joint | Enter swaps which board runs through, `g` groove or butt |
 
-In a form, a field that's left blank keeps the value that it shows.
+In a form, a field that's left blank keeps the value that it shows. In the fitting form, 0 means none.
 
 ## Limits to know before you cut
 - Lengths are in millimetres, to a tenth. There are no inches.
-- There's one stock, so every board has the same thickness, depth and material.
-- The case is exactly the size that you give for the alcove, and has no back. Take off your own fitting gap.
+- There's one stock, so every board has the same thickness, depth and material. The plinth and the fillers are of its thickness too.
+- Until you set gaps with `f`, the case is exactly the alcove's size. Positions are from the case's corner, so add the plinth to get a height above the floor.
+- The back's panels are as high as the case, and only join behind dividers that are in line from the bottom to the top. One that won't come out of a 2440 × 1220 sheet is marked TOO BIG. No other part is checked against a sheet.
+- The ceiling that's needed has no clearance added, and there's no warning unless you give the room's.
 - A new thickness is refused if the locks leave nothing to take it up, so unlock something first. It's also refused if the new spacing would break a rule about joints or grooves, even where other spacing would do. Move the board or change the joint first.
-- Boards that are in line stay so through a new stock or alcove. If the locks or the room force them apart, there's no message, so check the sizes.
+- Boards that are in line stay so through a new stock, alcove, gap or plinth, even if that squeezes an unlocked opening down to 0.1. If the locks or the room force them apart, the screen says so until the next key.
 - Sag is for new wood, with each row of things wherever in its opening it bends that span most. It ignores grooves, so a grooved shelf may sag more than it says.
 - If two shelves both run past a divider between them, the upper one passes no load down it. The upper one will then sag less than it says, and the lower one more.
 
 ## What's proved and what's tested
 Proved, for calls that return. That the program never stops with an error is only tested.
-- A design has at least one opening, and a board's thickness between any two. Along any line across or up it, the openings and board thicknesses add up exactly to the outside size. Adding and removing a board are proved to keep this. After a move, a resize or loading a file, it's checked on every call.
-- Changing the stock or the alcove, sizing an opening, and adding, moving or removing a board leave every locked size as it was.
+- A design has at least one opening, and a board's thickness between any two. Along any line across or up it, the openings and board thicknesses add up exactly to the case's outside size. Adding and removing a board are proved to keep this. After a move, a resize or loading a file, it's checked on every call.
+- The case, the back, the plinth and the gaps add up exactly to the alcove: across, up, and front to back. A new alcove or fitting that's accepted has just the figures that were asked for, and moves no board unless the case's width or height changes. Choosing a joint, sizing an opening, and adding, moving or removing a board leave the alcove and the fitting as they were. Passing on the figures from the forms is only tested.
+- The ceiling that's needed is the lowest, to a tenth, that the case clears both as it's tipped up and on its plinth. A ceiling is found too low just when one is given and the case wouldn't clear it. Wording and showing the warning are only tested.
+- The back's panels cover the case's width exactly. Each is the widest that comes out of a sheet, or if none does, it ends at the next join or the edge. Finding the joins, and marking a panel TOO BIG, are only tested.
+- Every panel, rail, bearer and filler has some length and width, and a bearer with two rails is as deep as the boards. Their other sizes, and where the bearers go, are only tested.
+- Changing the stock, the alcove or the fitting, sizing an opening, and adding, moving or removing a board leave every locked size as it was.
 - Adding or removing a board leaves the other joints as they were chosen. That they go along with a board that moves is only tested.
 - An upright and a level board are never both cut to run through one joint.
 - There are boards all along every side of every opening. Each end of a board is cut to touch the board that it butts against, to reach the floor of its groove, or to be flush with the board that it runs past.
 - Each end that doesn't run through is fixed to one board, which has wood all across that joint, and its mark or groove on that board is just where it has to go. This and the lengths stop at the parts that the sheets and the screen are written from.
 - The assembly order has every board once, fixes each such end in just one step, and fixes none before both of its boards are in.
-- Things fit just when their widths together and each one's height are within the opening, and none is deeper than the alcove. This stops at the verdict, before it's worded or drawn.
+- Things fit just when their widths together and each one's height are within the opening, and none is deeper than the alcove less the back. This stops at the verdict, before it's worded or drawn.
 - Wherever grooves leave less than a quarter of a board's thickness, alone or from both faces, that board is found to be weak, and no other is. The least wood that's found is what's really left. This is the search for weak places. Giving it the stock's figures, and wording and drawing what it finds, are only tested.
 - A refused change leaves the design and its undo history as they were.
 
 Checked on every change, and on loading a file:
 - Every meeting has a joint.
+- A plinth has room for bearers between its rails.
 - No groove goes through its board, grooves from both faces leave wood between them, and no board is cut within a thickness of another joint. It's proved that no design gets past these checks. Finding which faces of a joint have a board on them is only tested.
 
 Only tested:
-- The case as a whole. On generated designs, a test builds it from nothing but the printed cut list, grooves and assembly order. Each board has to be in one piece, and with the openings they have to fill the alcove exactly once. The sheets have to warn of just the boards that come out weak.
+- The case as a whole. On generated designs, a test builds it from nothing but the printed cut list, grooves and assembly order. Each board has to be in one piece, and with the openings they have to fill the case exactly once. The sheets have to warn of just the boards that come out weak. It then fixes the back, the plinth and the fillers, each part once, and with the gaps they have to make up the alcove.
 - That a change is accepted unless a rule is against it. A separate model says which, on generated designs, up to the thickest stock that the locks allow.
-- That unlocked openings share a difference in proportion, that the hardest hit loses no more than it must, and that boards in line, whether or not they meet, only part where the locks or the room force it. The proofs would let an unlocked opening be any size.
+- That unlocked openings share a difference in proportion, that the hardest hit loses no more than it must, and that boards in line, whether or not they meet, only part where the locks or the room force it, and that the screen says when they do. The proofs would let an unlocked opening be any size.
 - Sag, and which shelves are held up, against the textbook formulas and a model that follows every load down, for generated designs and stock. The model tries each row at every tenth of its opening, and no span may sag more than its estimate when the rows are slid at random. It's an estimate, and hasn't been compared with real shelves.
-- Saving, through power cuts, a failing disk and two copies at once.
+- Saving, through power cuts, a failing disk and two copies at once, and opening a file from before there were gaps.
 - The screen, the keys, the forms, the wording of the sheets, and that each name and size in their picture can be read.

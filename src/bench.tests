@@ -44,7 +44,7 @@ pub fn Piece.thinnest(self) -> Mm {
 
 fn overlap(one: Rect, other: Rect) -> Bool { one.x.overlaps(other.x) and one.y.overlaps(other.y) }
 
-// Each board is still in one piece, and with the openings they fill the alcove exactly once.
+// Each board is still in one piece, and with the openings they fill the case exactly once.
 pub fn expect_to_fill(layout: Layout, pieces: [Piece]) {
   var rects = layout.openings.map(opening => opening.clear)
   for piece in pieces {

@@ -1,9 +1,7 @@
 # Notes
 
 ## Open questions
-- **Is the back 2020 or 2100 high in an alcove of 2100 with a plinth of 80?** It's cut to 2020, the case's height. Case 6 of the ticket that added the back says 2100, but its rule and its case 1 both give the case's height, and a back of 2100 would reach the floor behind the plinth.
-- **Should a Ceiling that's lower than the alcove be warned of?** It isn't, so long as the case stands up and its top is under the ceiling. FL and FR are still as long as the alcove is high.
-- **Should moving a board say that boards went out of line?** It doesn't, since that's what was asked for, even where a lock takes a second board along. Only a new stock, alcove, gap or plinth says so.
+- **Should `e` and `E` work around a locked opening?** The ticket doesn't mention locks, and rule 2 outranks it. A locked opening in the sum keeps its size, and the others are evened out in what's left. A lock outside the sum that stands in the way, such as on the width of another opening in the same bay, has the key refused.
 
 ## Rules that must always hold
 1. Openings and board thicknesses add up exactly to the case's outside size, in both directions.
@@ -20,6 +18,8 @@
 12. No case is too tall for the given ceiling without a warning.
 13. With the gaps, plinth, back and ceiling all at 0, the case is the alcove's size, and has no parts but its boards.
 14. No part is left with no length or width. A change that would do that is refused, with the reason.
+15. Openings that were evened out differ by 0.1 at most.
+16. Evening out the same sum again changes nothing.
 
 ## Other rules
 - Lengths are millimetres, exact to a tenth, and at most 100 m.
@@ -28,17 +28,20 @@
 - The gaps, plinth, back and ceiling are saved, and 0 means none, as in a file that doesn't have them. They're applied together, as one step to undo, and a new alcove keeps them. If they change the case's size, it's refitted or refused as for a new alcove. The back and the ceiling move no board.
 - The screen and the sheets give the alcove's size and the case's. The screen's sums include the gaps and the plinth.
 - The back is fixed behind the boards and covers the case. Every board is narrower by its thickness, and fit and sag use that width. Sag ignores the back itself.
-- The back is cut in panels of the case's height, B1, B2… from the left. They join only behind an unbroken line of dividers from the bottom to the top, at its middle, rounded down to a tenth. From the left, each is the widest that comes out of a 2440 × 1220 sheet, either way round. If none does, it ends at the next join or the case's edge, and the cut list says that it's TOO BIG.
+- The back is cut in panels of the case's height, so it stops above the plinth. They're B1, B2… from the left. They join only behind an unbroken line of dividers from the bottom to the top, at its middle, rounded down to a tenth. From the left, each is the widest that comes out of a 2440 × 1220 sheet, either way round. If none does, it ends at the next join or the case's edge, and the cut list says that it's TOO BIG.
 - The plinth is a frame on edge, as wide as the case and as deep as its boards, and stands right under them. P1 and P2 are its front and rear rails. Bearers P3, P4… from the left butt between them, one squarely under each side and each divider that reaches the bottom board.
 - A filler, FL, FR or FT, covers each gap, and is cut 10 wider for scribing. FL and FR are as long as the alcove is high, and FT as the case is wide.
 - The back, the plinth and the fillers follow the boards in the cut list. All but the back are of the stock's thickness.
 - After the boards, the assembly order checks the diagonals, fixes the back, makes and sets the plinth, puts the case in, and fits the fillers. It gives the mark for each bearer's left face from the rails' left end, and how far the plinth and the case stand from the left wall.
-- The case needs a ceiling as high as the diagonal of its side, back included, rounded up to a tenth, or as its top when it's on the plinth, if that's more. The sheets always give that figure. If the ceiling is lower, they say WON'T STAND UP, and so does the screen, whatever is selected. That's a warning and not a refusal.
+- The case needs a ceiling as high as the diagonal of its side, back included, rounded up to a tenth, or as its top when it's on the plinth, if that's more. The sheets always give that figure. If the ceiling is lower, they say WON'T STAND UP, and so does the screen, whatever is selected. That's a warning and not a refusal. A ceiling that's lower than the alcove has no warning of its own.
 - A thickness is refused if the locks leave nothing to take it up, or if the spacing would break a rule about joints or grooves. No other spacing is tried.
 - Unlocked openings share a change of stock or alcove in proportion to their sizes. Where bays side by side can't all do that, the opening that's hardest hit loses as little as it can, and each bay shares out what it's left with.
 - Shelves at one height, and dividers one above the other, move as one through a change of stock or alcove, whether or not they meet. If some have to part, the others still stay in line. Where there's a choice, boards that meet are kept together first, and then a board goes with the leftmost shelf or the lowest divider that it can. The screen says that some had to part until the next key.
 - Staying in line may cost any amount. Boards only part when there's no room at all, so one that follows a locked board may squeeze an unlocked opening down to 0.1.
-- Sizing an opening moves the board above it or to its right, or the other one if that can't move. A moved board takes along any that locked openings tie to it.
+- Sizing an opening moves the board above it or to its right, or the other one if that can't move. A moved board takes along any that locked openings tie to it. Moving a board gives no notice that boards went out of line.
+- With an opening selected, `e` evens out the unlocked heights in its Up sum, and `E` the unlocked widths in its Across sum. Odd tenths fall as they do for `s` and `d`. The keys do nothing on a board or a joint.
+- Evening out moves the boards between those openings all at once, and only the result has to be buildable, or else it's refused with the reason. Each moves as it would by hand: whole, with its joints and any boards that locks tie to it, and without those that are only in line with it. There's no notice, and things stay in their openings.
+- Evening out is one step to undo, or none if no board moves, and the same opening stays selected.
 - A locked size can't be typed over, divided or joined to another until it's unlocked.
 - A new board butts against those that were there, unless it lines up with a joint on the far face. Then it shares that joint, and so may sit in a groove, or become one with the board beyond. A board can't be removed while another ends on it, unless that one is in line with a board on the far face, and then the two become one.
 - Grooves all have one depth and run from front to back. They may not cut a board in two, alone or from both faces.

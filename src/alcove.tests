@@ -201,7 +201,7 @@ test "the back is cut in the widest panels that come out of a sheet" {
 // A shelf across the case, with a divider above it.
 fn divided_above() -> Text { "a1500\rs{up}d" + fit(plinth: "80", back: "6") }
 
-// The case is 2020 high, since it stands on the plinth. See the first question in NOTES.md.
+// The case is 2020 high, since it stands on the plinth.
 test "panels only join behind dividers that go from the bottom to the top" {
   expect typing(divided_above()).cuts("B") == ["1 2020 1500 6 B1", "B1 is TOO BIG for a sheet."]
   expect typing(divided_above() + "{down}d").cuts("B") == ["2 2020 750 6 B1 B2"]

@@ -1,6 +1,6 @@
 // A whole bookcase, and the changes that can be made to it. A refused change alters nothing.
 import ./fitting { Alcove, Fitting }
-import ./geometry { Axis, Length, Mm, Pair, Point, Side, Span, pair }
+import ./geometry { Axis, Length, Mm, Pair, Point, Side, Span, first_parts, pair }
 import ./layout { Layout, Opening, keeps_locks, keeps_locks_in_place }
 import ./refusal { Refusal }
 import ./resize
@@ -247,7 +247,7 @@ pub fn Design.divide(edit self, index: Size, axis: Axis, count: Size = 1) {
   var layout = copy @layout
   bounds = layout.bounds(layout.openings[index], axis)
   for number in reverse 0..count {
-    layout.split(index, axis, bounds.low + (bounds.size() * (number + 1)).div(count + 1, :half_up))
+    layout.split(index, axis, bounds.low + first_parts(bounds.size(), number + 1, count + 1))
   }
 
   self = @redrawn(layout, Joint { through: axis })

@@ -45,13 +45,7 @@ fn show_opening(plan: Plan, index: Size) {
 // All that a tape crosses in the alcove, laid along the bottom or left of an opening.
 fn sum_through(design: Design, opening: Opening, axis: Axis) -> Text {
   Design { layout, fitting, .. } = design
-  at = opening.clear.on(axis.other()).low
-  crossed = layout.openings
-    .filter(
-      other => layout.bounds(other, axis.other()).low <= at < other.clear.on(axis.other()).high
-    )
-    .sorted_by(other => other.clear.on(axis).low)
-
+  crossed = layout.in_sum(opening, axis).map(index => layout.openings[index])
   (before, after): (Mm, Mm) = if axis is :x {
     (fitting.left_gap, fitting.right_gap)
   } else {

@@ -8,6 +8,12 @@ pub type Length = Mm where 0.1 <= it <= 100_000
 
 pub fn mm(length: Mm) -> Text { length.text().without_trailing_zeros() }
 
+// The first few of `count` equal parts of a length, together, to the nearest tenth. This decides
+// where the odd tenths fall.
+pub fn first_parts(length: Mm, parts: Int, count: Int) -> Mm {
+  (length * parts).div(count, :half_up)
+}
+
 // Level boards run along x, and uprights along y.
 pub type Axis = x | y
 

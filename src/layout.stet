@@ -192,6 +192,19 @@ pub fn Layout.bounds(self, opening: Opening, axis: Axis) -> Span {
 // The position of the right side, or of the top.
 pub fn Layout.last_position(self, axis: Axis) -> Mm { @outside.on(axis) - @thickness }
 
+// The indexes of the openings in one's Across (x) or Up (y) sum, from the left or the bottom.
+// They're those that a tape crosses when it's laid along that opening's bottom or left.
+pub fn Layout.in_sum(self, opening: Opening, axis: Axis) -> List<Size> {
+  at = opening.clear.on(axis.other()).low
+  indexes: List<Size> = List.filled_by(@openings.size, index => index)
+  indexes
+    .filter(index => {
+      across = @bounds(@openings[index], axis.other())
+      across.low <= at < across.high
+    })
+    .sorted_by(index => @openings[index].clear.on(axis).low)
+}
+
 // An opening to the left of, or below, the board that runs along `axis` over this span.
 pub fn Layout.opening_before(self, axis: Axis, at: Mm, span: Span) -> Size? {
   @openings.find_where(opening => {

@@ -75,3 +75,16 @@ test "openings that add up but lie on each other are refused" {
 test "a case that's all wood is refused" {
   expect Layout.of(Pair { x: each(22, 44), y: each(22, 44) }, 22, []) fails :does_not_add_up
 }
+
+test "a sum has the openings along one's bottom or left, in order" {
+  // A shelf, with a divider above it and a shelf to the left of that, and then another under it.
+  var layout = empty()
+  layout.split(0, :y, 1000)
+  layout.split(1, :x, 400)
+  layout.split(1, :y, 1500)
+  layout.split(0, :y, 500)
+  expect layout.in_sum(layout.openings[each(0, 1, 3, 4)], :y) == [0, 4, 1, 3]
+  expect layout.in_sum(layout.openings[2], :y) == [0, 4, 2]
+  expect layout.in_sum(layout.openings[2], :x) == [1, 2]
+  expect layout.in_sum(layout.openings[3], :x) == [3, 2]
+}

@@ -329,6 +329,16 @@ fn Design.stretched(self, index: Size, axis: Axis, side: Side, distance: Mm) -> 
   @moved_to(layout, @stock, @fitting)
 }
 
+// Evens out the unlocked widths in an opening's Across sum (x), or the heights in its Up sum (y).
+pub fn Design.even_out(edit self, index: Size, axis: Axis) {
+  claim keeps_locks(old @layout.openings, @layout.openings)
+  claim keeps_fitting(old self, self)
+  claim if fails { identical(self, old self) }
+
+  layout = resize.even_out(@layout, index, axis, @stops(axis.other()))
+  self = @moved_to(layout, @stock, @fitting)
+}
+
 // Changes the case's size or the stock. The gaps, the plinth and the back stay as they are.
 pub fn Design.refit(edit self, outside: Pair<Length>, thickness: Length, stock: Stock) {
   claim if succeeds {

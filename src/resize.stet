@@ -1,5 +1,5 @@
 // Moves a layout's boards while its locked openings keep their sizes. Openings keep their indexes.
-import ./geometry { Axis, Length, Mm, Pair, Point, Side, Span, pair }
+import ./geometry { Axis, Length, Mm, Pair, Point, Side, Span, first_parts, pair }
 import ./layout { Layout, Opening, keeps_locks }
 import ./lines { Line, find_lines }
 import ./refusal { Refusal }
@@ -180,9 +180,32 @@ pub fn shift(
 
   var limits = lines.map(line => limit(line, last, last))
   limits[moved] = Span { low: target, high: target }
-  gaps = find_gaps(layout, axis, lines, layout.thickness)
+  pull_along(layout, axis, lines, limits, find_gaps(layout, axis, lines, layout.thickness))
+}
 
-  // Only locks pull other boards along. If the board runs into another, Layout.of refuses it.
+// Shares the room that the unlocked openings in one's sum have equally among them. Their boards all
+// move at once, each as it would in `shift`.
+pub fn even_out(layout: Layout, index: Size, axis: Axis, breaks: Set<Point>) -> Layout {
+  claim if succeeds { keeps_locks(layout.openings, result.openings) }
+
+  unlocked = layout.in_sum(layout.openings[index], axis)
+    .filter(each => not layout.openings[each].is_locked.on(axis))
+  room = unlocked.sum(each => layout.openings[each].size(axis))
+
+  lines = find_lines(layout, axis.other(), breaks)
+  var gaps = find_gaps(layout, axis, lines, layout.thickness)
+  for number, each in unlocked {
+    size = first_parts(room, number + 1, unlocked.size) - first_parts(room, number, unlocked.size)
+    gaps[each] = Gap { ..gaps[each], size: size + layout.thickness, is_exact: true }
+  }
+
+  last = layout.last_position(axis)
+  pull_along(layout, axis, lines, lines.map(line => limit(line, last, last)), gaps)
+}
+
+// Moves the lines that the limits and the exact gaps pull along, and no others. If a board runs
+// into another, Layout.of refuses it.
+fn pull_along(layout: Layout, axis: Axis, lines: [Line], limits: [Span], gaps: [Gap]) -> Layout {
   positions = spacing.place(lines.map(line => line.at), limits, gaps.filter(gap => gap.is_exact))
     else fail Refusal.locked
   along = clear_spans(gaps, positions, layout.thickness)

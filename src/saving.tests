@@ -28,6 +28,24 @@ test "a design survives a power cut, and is printed" with scenarios {
   })
 }
 
+test "evened openings are the same when the file is opened again" with scenarios {
+  scenarios.run(program.main, autostart: false, () => {
+    // A file opens with its bottom left opening selected.
+    expect open_editor("1200\t2390\rf\t\t40\t90\rd5s\x1b[C5sq").wait_for_exit(5s) == 0
+    expect open_editor("i\r\rh250\rq").wait_for_exit(5s) == 0
+    expect run_command("hall.json --print").stdout.contains("65 too tall")
+
+    expect open_editor("eq").wait_for_exit(5s) == 0
+    sheets = run_command("hall.json --print").stdout
+    expect sheets.contains("40.7 above")
+
+    editor = open_editor("")
+    expect editor.terminal_output().contains("Opening 573 × 355.7")
+    editor.type_text("eq")
+    expect editor.wait_for_exit(5s) == 0 and run_command("hall.json --print").stdout == sheets
+  })
+}
+
 test "the gaps, plinth, back and ceiling are the same when the file is opened again"
     with scenarios {
   scenarios.run(program.main, autostart: false, () => {

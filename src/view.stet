@@ -34,7 +34,7 @@ pub fn State.ask(edit self, purpose: Purpose) { @dialog = :form(Form(purpose, @a
 
 // Each hint is a key and what it does.
 table mode_hints(mode: Mode) -> Str {
-  :openings => "s shelf,d divider,3s three shelves,w/h size,W/H lock,i drop in,x take out"
+  :openings => "s shelf,3s three,d divider,w/h size,W/H lock,e/E even,i/x drop in/take out"
   :boards   => "+/- move 10 mm,m move to,</> extend,x remove"
   :joints   => "Enter swap which board runs through,g groove or butt"
 }
@@ -202,6 +202,8 @@ fn press_in_opening(edit state: State, key: tui.Key, index: Size, count: Size) {
     :char('d') => state.app.change(design => design.divide(index, :x, count))
     :char('w') => state.ask(:size(index, :x))
     :char('h') => state.ask(:size(index, :y))
+    :char('e') => state.app.change(design => design.even_out(index, :y))
+    :char('E') => state.app.change(design => design.even_out(index, :x))
     :char('i') => state.dialog = :catalogue(index, 0)
     :char('W') => state.app.change(design => design.toggle_lock(index, :x))
     :char('H') => state.app.change(design => design.toggle_lock(index, :y))

@@ -94,7 +94,7 @@ test "a weak board is shown whatever is selected, until it's mended" {
 
 test "no keys can break the screen" (choices: List<u8>, size: (u8, u8)) {
   keys = [up, right, "\x1b[B", "\x1b[D"].map(key => "{key}")
-    + "ssdd230.whimaftWHx+-<>gnurp\t\t\r\r\x1b".char_list().map(key => "{key}")
+    + "ssdd230.whimaftWHeEx+-<>gnurp\t\t\r\r\x1b".char_list().map(key => "{key}")
   var state = State(empty_case()), session = ui.Session.new((size.0 % 120, size.1 % 40))
   for choice in choices {
     session.send_keys(keys[Int(choice) % keys.size])

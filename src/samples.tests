@@ -43,6 +43,7 @@ pub type Edit =
   | set_joint(joint: u8, Joint)
   | lock(opening: u8, Axis)
   | set_size(opening: u8, Axis, size: u8)
+  | even_out(opening: u8, Axis)
   | move(board: u8, distance: i8)
   | extend(board: u8, Side)
   | remove(board: u8)
@@ -66,6 +67,7 @@ pub fn apply(edit design: Design, step: Edit) {
     :lock(opening, axis) => design.toggle_lock(Int(opening) % count, axis)
     :set_size(opening, axis, size) =>
       design.set_size(Int(opening) % count, axis, Mm.units(50) * (Int(size) + 1))
+    :even_out(opening, axis) => design.even_out(Int(opening) % count, axis)
     :move(number, distance) => {
       board = boards[Int(number) % boards.size]
       design.move(board.axis, board.at, board.span, Mm.units(50) * Int(distance))

@@ -1,7 +1,7 @@
 // A whole bookcase, and the changes that can be made to it. A refused change alters nothing.
 import ./fitting { Alcove, Fitting }
 import ./geometry { Axis, Length, Mm, Pair, Point, Side, Span, first_parts, pair }
-import ./layout { Layout, Opening, keeps_locks, keeps_locks_in_place }
+import ./layout { Layout, Opening, is_even, keeps_locks, keeps_locks_in_place, only_moves_along }
 import ./refusal { Refusal }
 import ./resize
 import ./things { Spare, Thing }
@@ -331,6 +331,8 @@ fn Design.stretched(self, index: Size, axis: Axis, side: Side, distance: Mm) -> 
 
 // Evens out the unlocked widths in an opening's Across sum (x), or the heights in its Up sum (y).
 pub fn Design.even_out(edit self, index: Size, axis: Axis) {
+  claim if succeeds { is_even(@layout, index, axis) }
+  claim only_moves_along(old @layout.openings, @layout.openings, axis)
   claim keeps_locks(old @layout.openings, @layout.openings)
   claim keeps_fitting(old self, self)
   claim if fails { identical(self, old self) }

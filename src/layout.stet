@@ -195,6 +195,11 @@ pub fn Layout.last_position(self, axis: Axis) -> Mm { @outside.on(axis) - @thick
 // The indexes of the openings in one's Across (x) or Up (y) sum, from the left or the bottom.
 // They're those that a tape crosses when it's laid along that opening's bottom or left.
 pub fn Layout.in_sum(self, opening: Opening, axis: Axis) -> List<Size> {
+  claim every index in result { index < @openings.size }
+  claim every index, other in @openings {
+    result.has(index) == is_in_sum(self, opening, other, axis)
+  }
+
   at = opening.clear.on(axis.other()).low
   indexes: List<Size> = List.filled_by(@openings.size, index => index)
   indexes
@@ -203,6 +208,38 @@ pub fn Layout.in_sum(self, opening: Opening, axis: Axis) -> List<Size> {
       across.low <= at < across.high
     })
     .sorted_by(index => @openings[index].clear.on(axis).low)
+}
+
+pub spec fn is_in_sum(layout: Layout, opening: Opening, other: Opening, axis: Axis) -> Bool {
+  taped(other.clear, layout.thickness, axis, opening.clear.on(axis.other()).low.units) > 0
+}
+
+// The unlocked openings in one's sum differ by a tenth at most.
+pub spec fn is_even(layout: Layout, index: Size, axis: Axis) -> Bool {
+  some(opening) = layout.openings.get(index) else return false
+  every one in layout.openings {
+    every other in layout.openings {
+      if is_in_sum(layout, opening, one, axis)
+          and is_in_sum(layout, opening, other, axis)
+          and not one.is_locked.on(axis)
+          and not other.is_locked.on(axis) {
+        tenths(one, axis) - tenths(other, axis) <= 1
+      }
+    }
+  }
+}
+
+pub spec fn tenths(opening: Opening, axis: Axis) -> Int {
+  opening.clear.on(axis).high.units - opening.clear.on(axis).low.units
+}
+
+// The openings have only moved or changed size along `axis`, and keep their things and their locks.
+pub spec fn only_moves_along(before: [Opening], after: [Opening], axis: Axis) -> Bool {
+  before.size == after.size and every index, was in before {
+    after[index].clear.on(axis.other()) == was.clear.on(axis.other())
+      and after[index].is_locked == was.is_locked
+      and after[index].things == was.things
+  }
 }
 
 // An opening to the left of, or below, the board that runs along `axis` over this span.

@@ -1,6 +1,6 @@
 // Moves a layout's boards while its locked openings keep their sizes. Openings keep their indexes.
 import ./geometry { Axis, Length, Mm, Pair, Point, Side, Span, first_parts, pair }
-import ./layout { Layout, Opening, keeps_locks }
+import ./layout { Layout, Opening, is_even, keeps_locks, only_moves_along, tenths }
 import ./lines { Line, find_lines }
 import ./refusal { Refusal }
 import ./spacing { Gap, Rules }
@@ -187,25 +187,64 @@ pub fn shift(
 // move at once, each as it would in `shift`.
 pub fn even_out(layout: Layout, index: Size, axis: Axis, breaks: Set<Point>) -> Layout {
   claim if succeeds { keeps_locks(layout.openings, result.openings) }
-
-  unlocked = layout.in_sum(layout.openings[index], axis)
-    .filter(each => not layout.openings[each].is_locked.on(axis))
-  room = unlocked.sum(each => layout.openings[each].size(axis))
+  claim if succeeds { only_moves_along(layout.openings, result.openings, axis) }
+  claim if succeeds { is_even(result, index, axis) }
 
   lines = find_lines(layout, axis.other(), breaks)
   var gaps = find_gaps(layout, axis, lines, layout.thickness)
-  for number, each in unlocked {
-    size = first_parts(room, number + 1, unlocked.size) - first_parts(room, number, unlocked.size)
-    gaps[each] = Gap { ..gaps[each], size: size + layout.thickness, is_exact: true }
-  }
+  unlocked = layout.in_sum(layout.openings[index], axis)
+    .filter(each => not layout.openings[each].is_locked.on(axis))
+  room = unlocked.sum(each => layout.openings[each].size(axis) + layout.thickness)
+  share_out(edit gaps, unlocked, room)
 
   last = layout.last_position(axis)
   pull_along(layout, axis, lines, lines.map(line => limit(line, last, last)), gaps)
 }
 
+// Gives each of the chosen gaps an equal part of the room, to the nearest tenth.
+fn share_out(edit gaps: List<Gap>, chosen: [Size], room: Mm) {
+  require room >= 0
+  claim gaps.size == (old gaps).size
+  claim every index, gap in gaps {
+    if chosen.has(index) { is_share(gap, room, chosen.size) } else { gap == (old gaps)[index] }
+  }
+
+  for number, index in chosen {
+    invariant gaps.size == (old gaps).size
+    invariant every at, gap in gaps {
+      if chosen[..number].has(at) {
+        is_share(gap, room, chosen.size)
+      } else {
+        gap == (old gaps)[at]
+      }
+    }
+
+    size = first_parts(room, number + 1, chosen.size) - first_parts(room, number, chosen.size)
+    gaps[index] = Gap { ..gaps[index], size, is_exact: true }
+  }
+}
+
+spec fn is_share(gap: Gap, room: Mm, count: Int) -> Bool {
+  gap.is_exact and count > 0 and 0 <= gap.size.units - room.units / count <= 1
+}
+
 // Moves the lines that the limits and the exact gaps pull along, and no others. If a board runs
 // into another, Layout.of refuses it.
 fn pull_along(layout: Layout, axis: Axis, lines: [Line], limits: [Span], gaps: [Gap]) -> Layout {
+  require gaps.size == layout.openings.size
+  claim if succeeds {
+    result.thickness == layout.thickness
+      and only_moves_along(layout.openings, result.openings, axis)
+  }
+
+  claim if succeeds {
+    every index, gap in gaps {
+      if gap.is_exact {
+        tenths(result.openings[index], axis) + layout.thickness.units == gap.size.units
+      }
+    }
+  }
+
   positions = spacing.place(lines.map(line => line.at), limits, gaps.filter(gap => gap.is_exact))
     else fail Refusal.locked
   along = clear_spans(gaps, positions, layout.thickness)

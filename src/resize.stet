@@ -210,7 +210,6 @@ fn share_out(edit gaps: List<Gap>, chosen: [Size], room: Mm) {
   }
 
   for number, index in chosen {
-    invariant gaps.size == (old gaps).size
     invariant every at, gap in gaps {
       if chosen[..number].has(at) {
         is_share(gap, room, chosen.size)

@@ -14,7 +14,7 @@ Tab switches between openings, boards and joints. The arrows select one, and `n`
 | Where | Keys |
 |-|-|
 | Anywhere | `a` alcove size, `f` fitting (gaps, plinth, back and ceiling), `t` stock thickness and material, `p` cut list, `u` undo, `r` redo, `q` quit |
-| An opening | `s` shelf, `d` divider (after a digit, that many), `w` `h` set the width or height, `W` `H` lock or unlock it, `i` drop something in, `x` take it out |
+| An opening | `s` shelf, `d` divider (after a digit, that many), `w` `h` set the width or height, `W` `H` lock or unlock it, `e` `E` even out the heights in its Up sum or the widths in its Across sum, `i` drop something in, `x` take it out |
 | A board | `+` `-` move by 10 mm, `m` move to a position, `<` `>` extend across the next opening, `x` remove |
 | A joint | Enter swaps which board runs through, `g` groove or butt |
 
@@ -28,17 +28,19 @@ In a form, a field that's left blank keeps the value that it shows. In the fitti
 - The ceiling that's needed has no clearance added, and there's no warning unless you give the room's.
 - A new thickness is refused if the locks leave nothing to take it up, so unlock something first. It's also refused if the new spacing would break a rule about joints or grooves, even where other spacing would do. Move the board or change the joint first.
 - Boards that are in line stay so through a new stock, alcove, gap or plinth, even if that squeezes an unlocked opening down to 0.1. If the locks or the room force them apart, the screen says so until the next key.
+- `e` and `E` leave a locked opening in the sum as it is, and even out the others. They're refused if a lock outside the sum is in the way. A board that runs on into another bay changes the openings there too.
 - Sag is for new wood, with each row of things wherever in its opening it bends that span most. It ignores grooves, so a grooved shelf may sag more than it says.
 - If two shelves both run past a divider between them, the upper one passes no load down it. The upper one will then sag less than it says, and the lower one more.
 
 ## What's proved and what's tested
 Proved, for calls that return. That the program never stops with an error is only tested.
-- A design has at least one opening, and a board's thickness between any two. Along any line across or up it, the openings and board thicknesses add up exactly to the case's outside size. Adding and removing a board are proved to keep this. After a move, a resize or loading a file, it's checked on every call.
-- The case, the back, the plinth and the gaps add up exactly to the alcove: across, up, and front to back. A new alcove or fitting that's accepted has just the figures that were asked for, and moves no board unless the case's width or height changes. Choosing a joint, sizing an opening, and adding, moving or removing a board leave the alcove and the fitting as they were. Passing on the figures from the forms is only tested.
+- A design has at least one opening, and a board's thickness between any two. Along any line across or up it, the openings and board thicknesses add up exactly to the case's outside size. Adding and removing a board are proved to keep this. After a move, a resize, evening out or loading a file, it's checked on every call.
+- The case, the back, the plinth and the gaps add up exactly to the alcove: across, up, and front to back. A new alcove or fitting that's accepted has just the figures that were asked for, and moves no board unless the case's width or height changes. Choosing a joint, sizing an opening, evening out, and adding, moving or removing a board leave the alcove and the fitting as they were. Passing on the figures from the forms is only tested.
 - The ceiling that's needed is the lowest, to a tenth, that the case clears both as it's tipped up and on its plinth. A ceiling is found too low just when one is given and the case wouldn't clear it. Wording and showing the warning are only tested.
 - The back's panels cover the case's width exactly. Each is the widest that comes out of a sheet, or if none does, it ends at the next join or the edge. Finding the joins, and marking a panel TOO BIG, are only tested.
 - Every panel, rail, bearer and filler has some length and width, and a bearer with two rails is as deep as the boards. Their other sizes, and where the bearers go, are only tested.
-- Changing the stock, the alcove or the fitting, sizing an opening, and adding, moving or removing a board leave every locked size as it was.
+- Changing the stock, the alcove or the fitting, sizing an opening, evening out, and adding, moving or removing a board leave every locked size as it was.
+- When evening out is accepted, the unlocked openings in that sum differ by 0.1 at most. Things stay in their openings, evening out heights changes no width, and evening out widths changes no height. Where the odd tenths fall, and which other boards move, are only tested.
 - Adding or removing a board leaves the other joints as they were chosen. That they go along with a board that moves is only tested.
 - An upright and a level board are never both cut to run through one joint.
 - There are boards all along every side of every opening. Each end of a board is cut to touch the board that it butts against, to reach the floor of its groove, or to be flush with the board that it runs past.
@@ -56,6 +58,7 @@ Checked on every change, and on loading a file:
 Only tested:
 - The case as a whole. On generated designs, a test builds it from nothing but the printed cut list, grooves and assembly order. Each board has to be in one piece, and with the openings they have to fill the case exactly once. The sheets have to warn of just the boards that come out weak. It then fixes the back, the plinth and the fillers, each part once, and with the gaps they have to make up the alcove.
 - That a change is accepted unless a rule is against it. A separate model says which, on generated designs, up to the thickest stock that the locks allow.
+- That evening out the same sum again changes nothing, and that an evened bay is just like one that's freshly divided. On generated designs, every sum is evened out and compared with a model that carries each board to its place.
 - That unlocked openings share a difference in proportion, that the hardest hit loses no more than it must, and that boards in line, whether or not they meet, only part where the locks or the room force it, and that the screen says when they do. The proofs would let an unlocked opening be any size.
 - Sag, and which shelves are held up, against the textbook formulas and a model that follows every load down, for generated designs and stock. The model tries each row at every tenth of its opening, and no span may sag more than its estimate when the rows are slid at random. It's an estimate, and hasn't been compared with real shelves.
 - Saving, through power cuts, a failing disk and two copies at once, and opening a file from before there were gaps.

@@ -538,11 +538,14 @@ fn faults_when_evened(design: Design, index: Size, axis: Axis) -> List<Refusal> 
 }
 
 fn expect_evened(design: Design, index: Size, axis: Axis) {
-  expect_verdict(design, faults_when_evened(design, index, axis), changed => {
-    changed.even_out(index, axis)
-    expect changed.layout == evened(design, index, axis)
+  layout = evened(design, index, axis) catch refusal {
+    return expect_verdict(design, [refusal], changed => changed.even_out(index, axis))
+  }
 
-    layout = changed.layout
+  expect_verdict(design, faults_when_moved(design, layout, design.stock), changed => {
+    changed.even_out(index, axis)
+    expect changed.layout == layout
+
     sizes = walk_sum(layout, index, axis)
       .filter(each => not layout.openings[each].is_locked.on(axis))
       .map(each => layout.openings[each].size(axis))

@@ -29,25 +29,28 @@ In a form, a field that's left blank keeps the value that it shows. In the fitti
 - A new thickness is refused if the locks leave nothing to take it up, so unlock something first. It's also refused if the new spacing would break a rule about joints or grooves, even where other spacing would do. Move the board or change the joint first.
 - Boards that are in line stay so through a new stock, alcove, gap or plinth, even if that squeezes an unlocked opening down to 0.1. If the locks or the room force them apart, the screen says so until the next key.
 - `e` and `E` leave a locked opening in the sum as it is, and even out the others. They're refused if a lock outside the sum is in the way. A board that runs on into another bay changes the openings there too.
-- Sag is for new wood, with each row of things wherever in its opening it bends that span most. It ignores grooves, so a grooved shelf may sag more than it says.
+- Sag is at the middle of a span, for new wood, with each row of things wherever in its opening it bends that span most. It ignores grooves, so a grooved shelf may sag more than it says.
 - If two shelves both run past a divider between them, the upper one passes no load down it. The upper one will then sag less than it says, and the lower one more.
 
 ## What's proved and what's tested
-Proved, for calls that return. That the program never stops with an error is only tested.
+The proofs are about the figures that the program works out. Taking your figures from the keys and forms, and putting the answers and warnings on the screen and the sheets, are only tested. So is that the program never stops with an error.
+
+Proved:
 - A design has at least one opening, and a board's thickness between any two. Along any line across or up it, the openings and board thicknesses add up exactly to the case's outside size. Adding and removing a board are proved to keep this. After a move, a resize, evening out or loading a file, it's checked on every call.
-- The case, the back, the plinth and the gaps add up exactly to the alcove: across, up, and front to back. A new alcove or fitting that's accepted has just the figures that were asked for, and moves no board unless the case's width or height changes. Choosing a joint, sizing an opening, evening out, and adding, moving or removing a board leave the alcove and the fitting as they were. Passing on the figures from the forms is only tested.
-- The ceiling that's needed is the lowest, to a tenth, that the case clears both as it's tipped up and on its plinth. A ceiling is found too low just when one is given and the case wouldn't clear it. Wording and showing the warning are only tested.
-- The back's panels cover the case's width exactly. Each is the widest that comes out of a sheet, or if none does, it ends at the next join or the edge. Finding the joins, and marking a panel TOO BIG, are only tested.
-- Every panel, rail, bearer and filler has some length and width, and a bearer with two rails is as deep as the boards. Their other sizes, and where the bearers go, are only tested.
+- The case, the back, the plinth and the gaps add up exactly to the alcove: across, up, and front to back.
+- A new alcove or fitting that's accepted has just the figures that were asked for, and moves no board unless the case's width or height changes. Choosing a joint, sizing an opening, evening out, and adding, moving or removing a board leave the alcove and the fitting as they were.
+- The ceiling that's needed is the lowest, to a tenth, that the case clears both as it's tipped up and on its plinth. A ceiling is found too low just when one is given and the case wouldn't clear it.
+- The back is divided into panels that cover the case's width exactly. Each is the widest that comes out of a sheet, or if none does, it ends at the next join or the edge. Finding where panels may join, carrying their widths into the cut list, and marking one TOO BIG are only tested.
+- No panel, rail, bearer or filler has a length or width of 0, and a bearer with two rails is as deep as the boards. That none of these parts is missing, their other sizes, and where the bearers go are only tested.
 - Changing the stock, the alcove or the fitting, sizing an opening, evening out, and adding, moving or removing a board leave every locked size as it was.
-- When evening out is accepted, the unlocked openings in that sum differ by 0.1 at most. Things stay in their openings, evening out heights changes no width, and evening out widths changes no height. Where the odd tenths fall, and which other boards move, are only tested.
+- After evening out an opening's Up or Across sum, unless it's refused, the unlocked openings in that sum differ by 0.1 at most. Things stay in their openings. Evening out heights changes no width, and evening out widths changes no height. Where the odd tenths fall, and what happens to openings outside the sum, are only tested.
 - Adding or removing a board leaves the other joints as they were chosen. That they go along with a board that moves is only tested.
 - An upright and a level board are never both cut to run through one joint.
-- There are boards all along every side of every opening. Each end of a board is cut to touch the board that it butts against, to reach the floor of its groove, or to be flush with the board that it runs past.
-- Each end that doesn't run through is fixed to one board, which has wood all across that joint, and its mark or groove on that board is just where it has to go. This and the lengths stop at the parts that the sheets and the screen are written from.
-- The assembly order has every board once, fixes each such end in just one step, and fixes none before both of its boards are in.
-- Things fit just when their widths together and each one's height are within the opening, and none is deeper than the alcove less the back. This stops at the verdict, before it's worded or drawn.
-- Wherever grooves leave less than a quarter of a board's thickness, alone or from both faces, that board is found to be weak, and no other is. The least wood that's found is what's really left. This is the search for weak places. Giving it the stock's figures, and wording and drawing what it finds, are only tested.
+- There are boards all along every side of every opening. Each end of a board is cut to touch the board that it butts against, to reach the floor of its groove, or to be flush with the board that it runs past. That there's no board too many is only tested.
+- Each end that doesn't run through is fixed to one board. That board has wood all across the joint, and the mark or groove on it is just where the end has to go.
+- The assembly order has every board once. It fixes each end that doesn't run through in just one step, and never before both boards are in.
+- Things fit just when their widths together and each one's height are within the opening, and none is deeper than the alcove less the back.
+- A board is found to be weak just when grooves leave less than a quarter of its thickness, alone or from both faces. The least wood that's found in it is what's really left. Giving this search the stock's thickness and groove depth is only tested.
 - A refused change leaves the design and its undo history as they were.
 
 Checked on every change, and on loading a file:
@@ -60,6 +63,6 @@ Only tested:
 - That a change is accepted unless a rule is against it. A separate model says which, on generated designs, up to the thickest stock that the locks allow.
 - That evening out the same sum again changes nothing, and that an evened bay is just like one that's freshly divided. On generated designs, every sum is evened out and compared with a model that carries each board to its place.
 - That unlocked openings share a difference in proportion, that the hardest hit loses no more than it must, and that boards in line, whether or not they meet, only part where the locks or the room force it, and that the screen says when they do. The proofs would let an unlocked opening be any size.
-- Sag, and which shelves are held up, against the textbook formulas and a model that follows every load down, for generated designs and stock. The model tries each row at every tenth of its opening, and no span may sag more than its estimate when the rows are slid at random. It's an estimate, and hasn't been compared with real shelves.
+- Sag, and which shelves are held up, against the textbook formulas and a model that follows every load down, for generated designs and stock. The model tries each row at every tenth of its opening, and the middle of a span may never sag more than its estimate when the rows are slid at random. It's an estimate, and hasn't been compared with real shelves.
 - Saving, through power cuts, a failing disk and two copies at once, and opening a file from before there were gaps.
-- The screen, the keys, the forms, the wording of the sheets, and that each name and size in their picture can be read.
+- The screen, the keys, undo and redo, the forms, the wording of the sheets, and that each name and size in their picture can be read.

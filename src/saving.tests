@@ -15,6 +15,11 @@ fn open_editor(keys: Str) -> HostProcess {
   editor
 }
 
+fn set_width(editor: HostProcess, width: Str) {
+  editor.type_text("a{width}\r")
+  _ = tasks.sleep(1s)
+}
+
 fn printed_width() -> Text {
   run_command("hall.json --print").stdout.trim_prefix("Alcove ").cut(' ').0
 }
@@ -72,6 +77,49 @@ test "of two editors that change one file at once, one saves and the other says 
     winner = codes.find(0) else panic("neither saved")
     expect printed_width() == "80{winner}" and codes[1 - winner] == 1
     expect editors[1 - winner].terminal_output().contains("another program has changed the file")
+  })
+}
+
+test "a copy that says Not saved goes on saying so, whatever the other one saves" with scenarios {
+  scenarios.run(program.main, autostart: false, () => {
+    (a, b) = (open_editor("\r"), open_editor(""))
+
+    // B ends with a design that A couldn't save, or with the one that A opened.
+    last = each("900", "1200")
+    set_width(b, "1000")
+    set_width(a, "900")
+    set_width(a, "950")
+    set_width(b, last)
+    b.type_text("q")
+    expect b.wait_for_exit(5s) == 0
+
+    a.type_text("q")
+    expect a.wait_for_exit(5s) == 1 and a.terminal_output().contains(`"outside":{"x":950.0`)
+    expect printed_width() == last
+  })
+}
+
+test "a copy whose design another has saved doesn't get to write over that" with scenarios {
+  scenarios.run(program.main, autostart: false, () => {
+    (a, b) = (open_editor("\r"), open_editor(""))
+    set_width(b, "900")
+    set_width(a, "900")
+    (last, exit_code) = each(("900", 0), ("950", 1))
+    set_width(a, last)
+    a.type_text("q")
+    expect a.wait_for_exit(5s) == exit_code and printed_width() == "900"
+  })
+}
+
+test "two copies that start on a missing file at once can each be the one that goes on"
+    with scenarios {
+  scenarios.run(program.main, autostart: false, () => {
+    editors = List.filled_by(2, _ => start_command("hall.json", has_terminal: true))
+    _ = tasks.sleep(1s)
+    for editor in editors { editor.type_text("\r") }
+    set_width(editors[each(0, 1)], "1000")
+    for editor in editors { editor.type_text("q") }
+    expect editors.all(editor => editor.wait_for_exit(5s) == 0) and printed_width() == "1000"
   })
 }
 

@@ -1,3 +1,4 @@
+import random
 import system { FakeDisk }
 import ./design { Joint }
 import ./samples { Edit, empty_case, fitted_gallery, four_square, jointed, new_file }
@@ -70,4 +71,54 @@ test "a file that can't be read isn't taken for a new design" {
   io.save("hall.json", encode(four_square()))
   Fs.denied = ["hall.json"]
   expect Store.open("hall.json") fails Problem { .. }
+}
+
+// One of several copies that have the file open. `base` is the design that it opened or last wrote,
+// until it finds that someone else has saved.
+data OpenCopy { store: Store, base: Design? }
+
+fn open_copy() -> OpenCopy {
+  store = Store.open("hall.json")
+  OpenCopy { store, base: store.design }
+}
+
+fn OpenCopy.save(edit self, design: Design) -> Bool {
+  @store.save("hall.json", design) catch _ { return false }
+  true
+}
+
+fn in_file() -> Design? { Store.open("hall.json").design }
+
+// There are so few designs that the copies keep arriving at each other's.
+test "whatever copies save, and whatever fails, each only ever replaces its own work" (seed: u32) {
+  run_as_written()
+  designs = [empty_case(), four_square(), new_file(900, 2100)]
+  var rng = random.new(seed)
+  for _ in 0..30 {
+    io.save("hall.json", encode(designs[0]))
+    var copies = [open_copy(), open_copy()]
+    for _ in 0..10 {
+      edit one = copies[rng.below(2)]
+      if rng.chance(0.1) { one = open_copy() }
+      if rng.chance(0.05) { io.remove("hall.json") }
+      design = designs[rng.below(3)]
+      if one.store.design == design { continue }
+
+      (before, is_failing) = (in_file(), rng.chance(0.4))
+      if is_failing { Fs.failing_changes = [rng.below(8)] }
+      is_saved = one.save(design)
+      Fs.failing_changes = []
+
+      after = in_file()
+      if is_saved { expect after == design }
+      if before is none or before == one.base {
+        expect is_saved or (is_failing and (after == before or after == design))
+        if after == design { one.base = design }
+      } else {
+        // The editor tries again, and by then the disk works.
+        expect one.save(design) == (before == design) and in_file() == before
+        one.base = none
+      }
+    }
+  }
 }

@@ -20,6 +20,7 @@
 14. No part is left with no length or width. A change that would do that is refused, with the reason.
 15. Openings that were evened out differ by 0.1 at most.
 16. Evening out the same sum again changes nothing.
+17. No copy ever writes over what another has saved.
 
 ## Other rules
 - Lengths are millimetres, exact to a tenth, and at most 100 m.
@@ -54,3 +55,4 @@
 - If boards end on each other in a ring, the assembly order says which one to prop.
 - Only the last digit from 2 to 9 counts before `s` or `d`, so `12s` adds two shelves.
 - A file that's damaged, or that another program has changed, is never written over. One that's deleted while it's open is only written again after a change. If the last save fails, the design is printed as JSON.
+- A copy only replaces the contents that it read or last wrote, or a new file's starting design. Once it has found the file changed, it writes nothing more while that file is there, even if the old contents come back. It says "Not saved" unless the file holds the very design that it shows.

@@ -2,6 +2,7 @@
 import io
 import json { Json }
 import sha256
+import ./app
 import ./design { Design, Joints, Stock }
 import ./fitting { Fitting }
 import ./geometry { Length, Pair }
@@ -37,16 +38,21 @@ fn decode(bytes: [u8]) -> Design {
 
 // What this run knows of its file.
 pub type Store {
-  // What the file holds, if that's known.
+  // What this run read from the file or last wrote to it, unless it has tried another since.
   pub readonly design: Design? = none,
-  // The hashes of the contents that it may replace. A save that fails may still have been written,
-  // so there can be several.
-  replaceable: List<[u8; 32]> = [],
+  // The hash of the only contents that it may replace, which are those that it read or last wrote.
+  // It's none once the file has been found changed, since even the same contents would then be
+  // someone else's work.
+  replaceable: [u8; 32]?,
 }
 
 pub fn Store.open(path: Path) -> Store {
   bytes = io.read(path) catch e {
-    if e.reason is :missing { return Store {} }
+    if e.reason is :missing {
+      // Another copy may be starting too, and be the first to save the design that both begin with.
+      return Store { replaceable: sha256.sha256(encode(app.starting_design())) }
+    }
+
     fail Problem { message: "can't read {e}" }
   }
 
@@ -59,26 +65,40 @@ pub fn Store.open(path: Path) -> Store {
     fail Problem { message: "that file doesn't hold a valid design: {reason}" }
   }
 
-  Store { design, replaceable: [sha256.sha256(bytes)] }
+  Store { design, replaceable: sha256.sha256(bytes) }
 }
 
-// Refuses to write over what someone else has saved in the meantime.
+// Refuses to write over what someone else has saved in the meantime. If that's this very design,
+// there's nothing to write.
 pub fn Store.save(edit self, path: Path, design: Design) {
   if @design == design { return }
 
   text = encode(design)
   hash = sha256.sha256(text)
   @design = none
-  @replaceable.push_unique(hash)
+  var may_write = false
   io.update(path, contents => {
-    if contents is some(bytes) and not @replaceable.has(sha256.sha256(bytes)) {
-      fail Problem { message: "another program has changed the file" }
+    may_write = contents is not some(bytes) or @replaceable == sha256.sha256(bytes)
+    if not may_write {
+      @replaceable = none
+      if contents != text.bytes {
+        fail Problem { message: "another program has changed the file" }
+      }
     }
 
     copy text.bytes
   }) catch io.Error(error) {
+    // A save that fails may still have been written. Only looking now can tell, since later the
+    // same contents may be another copy's.
+    if may_write and is_in_file(path, text) { @replaceable = hash }
     fail Problem { message: "{error}" }
   }
 
-  self = Store { design, replaceable: [hash] }
+  if may_write { self = Store { design, replaceable: hash } }
+}
+
+// False if the file can't be read, since it's then not known to hold this text.
+fn is_in_file(path: Path, text: Str) -> Bool {
+  bytes = io.read(path) catch _ { return false }
+  bytes == text.bytes
 }

@@ -1,6 +1,8 @@
 import ./design { Joint, Stock }
 import ./plan { Mode }
-import ./samples { fitted_gallery, four_square, gallery, grooved_crossing, point }
+import ./samples {
+  fitted_gallery, four_square, gallery, grooved_crossing, point, staggered_grooves,
+}
 import ./things { Thing, catalogue }
 
 const brackets = ascii_set("[]")
@@ -66,6 +68,15 @@ test "the panels of a weak board and its weak joints say how much is left, and n
     expect text.contains("WEAK") == weak.has(target)
     expect text.contains("WEAK: grooves leave only 0.7 of U2.") == weak.has(target)
   }
+}
+
+test "a weak joint's panel gives the least that's left in its board" {
+  // The groove for a third shelf, far below the other two, leaves 4.
+  var design = staggered_grooves(14, 1061)
+  design.divide(1, :y)
+  design.set_joint(point(591, 520.5), Joint { through: :y, is_grooved: true })
+  at: Mm = each(520.5, 1041, 1061)
+  expect panel(Plan(design), :joint(point(591, at))).contains("WEAK: grooves leave only 2 of U2.")
 }
 
 test "an opening's panel gives the sag of its own shelf alone" {

@@ -1,6 +1,8 @@
 import ./design { Design, Joint }
 import ./geometry { Mm }
-import ./samples { Edit, empty_case, four_square, gallery, grooved_crossing, jointed, point }
+import ./samples {
+  Edit, empty_case, four_square, gallery, grooved_crossing, jointed, point, staggered_grooves,
+}
 import ./things
 
 test "the picture shows joints, locks, things and sag" {
@@ -47,6 +49,11 @@ fn red_text(design: Design) -> List<Text> {
 
 test "a weak joint is red" {
   expect red_text(grooved_crossing(15.9)) == ["╫"] and red_text(grooved_crossing(16)).is_empty()
+}
+
+test "so are both joints whose grooves only just miss each other" {
+  expect red_text(staggered_grooves(9, 1061)) == ["╢", "╟"]
+  expect red_text(staggered_grooves(9, 1063.5)).is_empty()
 }
 
 test "an upright's name doesn't hide the warning that a thing doesn't fit" {

@@ -2,6 +2,7 @@ import ./design { Joint, Stock }
 import ./geometry { Length }
 import ./samples {
   empty_case, fitted_gallery, four_square, gallery, grooved_crossing, new_file, point,
+  staggered_grooves,
 }
 import ./things { Thing, catalogue }
 
@@ -59,6 +60,32 @@ test "so are staggered grooves, as long as they overlap or touch" {
   design.move(:x, design.layout.openings[0].clear.y.high, shelf, step * each(1, -1))
   expect groove_warnings(design)
     == if is_weak { ["WEAK: grooves leave only 0.7 of U2."] } else { [] }
+}
+
+test "so are grooves that only just miss each other, with the wood between them" {
+  (depth, at, left): (Length, Mm, Str?) = each(
+    (9, 1059.1, "0.1"),
+    (9, 1061, "2"),
+    (9, 1063.4, "4.4"),
+    (9, 1063.5, none),
+    (6, 1061, none),
+    (7, 1061, "4"),
+    (14, 1061, "2"),
+    (14, 1069, "4"),
+  )
+
+  expect groove_warnings(staggered_grooves(depth, at))
+    == if left is some(amount) { ["WEAK: grooves leave only {amount} of U2."] } else { [] }
+}
+
+test "half-depth grooves that would touch are refused" {
+  var design = staggered_grooves(9, 1061)
+  expect design.move(
+    :x,
+    1061,
+    design.layout.bounds(design.layout.openings[0], :x),
+    -2,
+  ) fails :grooves_meet
 }
 
 // A shelf across the case, whose left end is in a groove.

@@ -37,6 +37,14 @@ pub fn grooved_crossing(thickness: Length) -> Design {
   design
 }
 
+// The same in 18 mm stock, with the right shelf at 1041 and the left one at another height.
+pub fn staggered_grooves(groove_depth: Length, left_shelf: Mm) -> Design {
+  var design = grooved_crossing(18)
+  design.move(:x, 1041, design.layout.bounds(design.layout.openings[0], :x), left_shelf - 1041)
+  design.refit(design.layout.outside, 18, Stock { groove_depth })
+  design
+}
+
 // Sizes are multiples of 5 mm, so that boards often line up or nearly do.
 pub type Edit =
   | divide(opening: u8, Axis, count: u8)

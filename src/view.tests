@@ -1,6 +1,6 @@
 import unicode
 import ./design { Stock }
-import ./samples { empty_case, gallery }
+import ./samples { empty_case, gallery, staggered_grooves }
 import ./things { Thing }
 
 const up = "\x1b[A"
@@ -90,6 +90,11 @@ test "a weak board is shown whatever is selected, until it's mended" {
   weak = "ds{right}s\t\tg\tt12.7\r"
   expect screen_after(weak + each("", "n", "\t", "\t\t", "3", "Wd")).contains("only 0.7 of U2.")
   expect not screen_after(weak + each("u", "t16\r")).contains("WEAK")
+}
+
+test "so is a divider that's held together by 2 mm between its grooves" {
+  var state = State(staggered_grooves(9, 1061)), session = ui.Session.new((80, 24))
+  expect render(edit session, edit state).contains("WEAK: grooves leave only 2 of U2.")
 }
 
 test "no keys can break the screen" (choices: List<u8>, size: (u8, u8)) {

@@ -30,13 +30,16 @@ fn Piece.wood(self) -> List<Rect> {
 }
 
 // The least wood that joins one end of a board to the other. Two stretches are only joined by the
-// wood that they both have.
+// wood that they both have, or by that which lies between them along the board.
 pub fn Piece.thinnest(self) -> Mm {
-  across = @wood().map(stretch => stretch.on(@axis.other()))
-  var least = across[0].size()
-  for number in 1..across.size {
-    (one, other) = (across[number - 1], across[number])
-    least = min(least, min(one.high, other.high) - max(one.low, other.low))
+  wood = @wood()
+  var least = @outline.on(@axis.other()).size()
+  for number, later in wood {
+    for earlier in wood[..=number] {
+      (one, other) = (earlier.on(@axis.other()), later.on(@axis.other()))
+      in_common = min(one.high, other.high) - max(one.low, other.low)
+      least = min(least, max(in_common, later.on(@axis).low - earlier.on(@axis).high))
+    }
   }
 
   least

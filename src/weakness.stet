@@ -5,12 +5,20 @@ import ./geometry { Length, Mm, Point, Side }
 // A groove, by its board's index and its joint, and the least wood that's left behind it.
 pub data Weakness { board: Size, point: Point, left: Mm }
 
-// The wood at a distance from a board's end, in tenths. A groove's edges count as part of it, since
-// two that only touch still leave a neck between them.
-spec fn wood_at(fixings: [Fixing], thickness: Length, depth: Length, board: Int, at: Int) -> Int {
-  low = if is_grooved_at(fixings, thickness, board, :low, at) { depth.units } else { 0 }
-  high = if is_grooved_at(fixings, thickness, board, :high, at) { depth.units } else { 0 }
-  thickness.units - low - high
+// The wood that has to break, in tenths, for a board to part between a place on its low face and
+// one on its high face. That's the distance along the board or the thickness that the grooves there
+// leave, whichever is more. A groove's edges count as part of it.
+spec fn wood_between(
+  fixings: [Fixing],
+  thickness: Length,
+  depth: Length,
+  board: Int,
+  low_at: Int,
+  high_at: Int,
+) -> Int {
+  low = if is_grooved_at(fixings, thickness, board, :low, low_at) { depth.units } else { 0 }
+  high = if is_grooved_at(fixings, thickness, board, :high, high_at) { depth.units } else { 0 }
+  max((high_at - low_at).abs(), thickness.units - low - high)
 }
 
 spec fn is_grooved_at(
@@ -30,18 +38,18 @@ spec fn is_grooved_at(
 
 // The weak grooves, board by board.
 pub fn find_weaknesses(fixings: [Fixing], thickness: Length, depth: Length) -> List<Weakness> {
-  // Wherever a board is too thin, it's listed, with no more wood than it has there.
-  claim every board: Int, at: Int {
-    wood = wood_at(fixings, thickness, depth, board, at)
+  // Wherever too little wood holds a board together, it's listed, with no more than it has there.
+  claim every board: Int, low_at: Int, high_at: Int {
+    wood = wood_between(fixings, thickness, depth, board, low_at, high_at)
     if wood * 4 < thickness.units {
       any found in result { found.board == board and found.left.units <= wood }
     }
   }
 
-  // Each one that's listed is too thin, and really has just that much wood at some groove's edge.
+  // Each one that's listed is too thin, and really has just that much wood somewhere.
   claim every found in result {
-    found.left.units * 4 < thickness.units and any fixing in fixings {
-      wood_at(fixings, thickness, depth, found.board, fixing.offset.units) == found.left.units
+    found.left.units * 4 < thickness.units and any low_at: Int, high_at: Int {
+      wood_between(fixings, thickness, depth, found.board, low_at, high_at) == found.left.units
     }
   }
 

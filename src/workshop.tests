@@ -1,10 +1,11 @@
 // Builds a case from nothing but the words on its printed sheets, as a carpenter would.
+import random
 import ./bench { Groove, Piece, expect_to_fill }
 import ./design { Design, Joint, Stock }
 import ./geometry { Axis, Mm, Point, Side, Span, mm, pair }
 import ./plan { Plan }
 import ./report
-import ./samples { Edit, fitted_gallery, gallery, jointed, point }
+import ./samples { Edit, fitted_gallery, gallery, jointed, new_file, point }
 
 const punctuation = ascii_set("().")
 
@@ -327,4 +328,30 @@ test "the sheets warn of just the boards that grooves leave weak, on either side
       }
     }
   }
+}
+
+// A divider with three boards on each side, which pass each other by about a thickness. All the
+// joints that can be are grooved.
+fn staggered(edit rng: random.Rng) -> Design {
+  var design = new_file(1200, 1200)
+  axis = Axis.all[rng.below(2)]
+  design.divide(0, axis.other())
+  for bay in [0, 1] { design.divide(bay, axis, 3) }
+  for board in Plan(design).parts.boards.filter(each => each.axis != axis and each.span.low > 0) {
+    distance = Mm.units(160 + rng.below(100)) * [-1, 1][rng.below(2)]
+    design.move(board.axis, board.at, board.span, distance)
+  }
+
+  stock = Stock { groove_depth: Mm.units(1 + rng.below(179)) }
+  design.refit(design.layout.outside, 18, stock)
+  for at, joint in copy design.joints {
+    design.set_joint(at, Joint { ..joint, is_grooved: true }) catch _ {}
+  }
+
+  design
+}
+
+test "they do for grooves of any depth that overlap, touch or just miss each other" (seed: u32) {
+  var rng = random.new(seed)
+  for _ in 0..20 { expect_to_build(staggered(edit rng)) }
 }

@@ -13,7 +13,7 @@
 7. A saved design is never lost, and a refused change leaves the design as it was.
 8. Wherever the rows of things are slid within their openings, no span sags more than its estimate.
 9. A new stock, alcove, gap or plinth never parts boards that were in line, unless the locks or the room force it, and then the screen says so.
-10. No board is grooved to less than a quarter of its thickness without a warning.
+10. No board is left with under a quarter of its thickness, behind a groove or between opposite ones, without a warning.
 11. The case, back, plinth and gaps add up exactly to the alcove: across, up, and front to back.
 12. No case is too tall for the given ceiling without a warning.
 13. With the gaps, plinth, back and ceiling all at 0, the case is the alcove's size, and has no parts but its boards.
@@ -46,7 +46,7 @@
 - A locked size can't be typed over, divided or joined to another until it's unlocked.
 - A new board butts against those that were there, unless it lines up with a joint on the far face. Then it shares that joint, and so may sit in a groove, or become one with the board beyond. A board can't be removed while another ends on it, unless that one is in line with a board on the far face, and then the two become one.
 - Grooves all have one depth and run from front to back. They may not cut a board in two, alone or from both faces.
-- A board is weak where less than a quarter of its thickness is left, behind one groove or between grooves in opposite faces that overlap or touch. That's a warning and not a refusal. GROOVES ends with a line for each weak board, giving the least that's left. The screen lists them on a line under the picture, and draws their weak joints in red. The details of such a board or joint say how much is left.
+- A board is weak where less than a quarter of its thickness is left, behind one groove or between grooves in opposite faces. Between two, what's left is the gap along the board, or the thickness less both depths, whichever is more. That's a warning and not a refusal. GROOVES ends with a line for each weak board, giving the least that's left. The screen lists them on a line under the picture, and draws their weak joints in red. The details of such a board or joint give the least that's left in the board.
 - A board can't be cut at a joint that's within a thickness of another on its far side, and two joints only line up into a crossing if they're made alike.
 - Things stand side by side, and are never turned or stacked. One that doesn't fit stays, with a warning. When an opening is divided, they go in its left or lower part.
 - Sag is for new wood on simple supports. The bottom board lies on the floor, and a plinth counts as the floor. A divider that doesn't reach the floor is a load and not a support, and so is whatever stands on top of it. It rests on the lowest shelf that runs past it and is held up. If there's none, the shelves that end on it aren't held up, and get a warning in place of an estimate.

@@ -50,7 +50,7 @@ Proved:
 - Each end that doesn't run through is fixed to one board. That board has wood all across the joint, and the mark or groove on it is just where the end has to go.
 - The assembly order has every board once. It fixes each end that doesn't run through in just one step, and never before both boards are in.
 - Things fit just when their widths together and each one's height are within the opening, and none is deeper than the alcove less the back.
-- A board is found to be weak just when grooves leave less than a quarter of its thickness, alone or from both faces. The least wood that's found in it is what's really left. Giving this search the stock's thickness and groove depth is only tested.
+- A board is found to be weak just when grooves leave less than a quarter of its thickness, behind one or between two in opposite faces, even if those miss each other. The least wood that's found in it is what's really left. Giving this search the stock's thickness and groove depth is only tested.
 - A refused change leaves the design and its undo history as they were.
 
 Checked on every change, and on loading a file:

@@ -8,7 +8,7 @@ import ./layout { Opening }
 import ./plan { Plan, Target }
 import ./report { side_name }
 import ./sag { Estimate }
-import ./weakness { Weakness, weakest }
+import ./weakness { weakest }
 
 pub fn show(plan: Plan, target: Target) {
   match target {
@@ -65,8 +65,8 @@ fn show_sag(plan: Plan, estimate: Estimate) {
   ui.text(text, style: if estimate.is_fine() { good } else { bad })
 }
 
-fn show_weakest(plan: Plan, weaknesses: [Weakness]) {
-  if weakest(weaknesses) is some(weakness) {
+fn show_weakest(plan: Plan, board: Size) {
+  if weakest(plan.weaknesses.filter(each => each.board == board)) is some(weakness) {
     ui.text(report.weak_warning(plan.parts, [weakness]), style: bad)
   }
 }
@@ -83,7 +83,7 @@ fn show_board(plan: Plan, index: Size) {
       "Left face {mm(board.at)} from {if fitting.left_gap > 0 { "case's left" } else { "left" }}"
     }
   )
-  show_weakest(plan, plan.weaknesses.filter(each => each.board == index))
+  show_weakest(plan, index)
   for estimate in plan.sags.filter(each => each.board == index) { show_sag(plan, estimate) }
 
   ui.separator()
@@ -121,7 +121,7 @@ fn show_joint(plan: Plan, point: Point) {
     ui.text("{parts.names[fixing.board]} {how}")
   }
 
-  show_weakest(plan, plan.weaknesses.filter(each => each.point == point))
+  if plan.weaknesses.any(each => each.point == point) { show_weakest(plan, host) }
   ui.separator()
   for index in [host] + fixings.map(fixing => fixing.board) {
     ui.label("{parts.names[index]} is cut to {mm(parts.boards[index].length())}")

@@ -53,13 +53,14 @@ test "grooves in both faces are warned of if they leave less than a quarter" {
   expect grooved_crossing(12) fails :grooves_meet
 }
 
-test "so are staggered grooves, as long as they overlap or touch" {
-  (step, is_weak): (Mm, Bool) = each((0.1, true), (12.7, true), (12.8, false))
+test "so are staggered grooves, until they're a quarter of the thickness apart" {
+  (step, left): (Mm, Str?) =
+    each((0.1, "0.7"), (12.7, "0.7"), (12.8, "0.7"), (15.8, "3.1"), (15.9, none))
   var design = grooved_crossing(12.7)
   shelf = design.layout.bounds(design.layout.openings[0], :x)
   design.move(:x, design.layout.openings[0].clear.y.high, shelf, step * each(1, -1))
   expect groove_warnings(design)
-    == if is_weak { ["WEAK: grooves leave only 0.7 of U2."] } else { [] }
+    == if left is some(amount) { ["WEAK: grooves leave only {amount} of U2."] } else { [] }
 }
 
 test "so are grooves that only just miss each other, with the wood between them" {

@@ -2,7 +2,7 @@
 import ./boards { Fixing }
 import ./geometry { Length, Mm, Point, Side }
 
-// A groove, by its board's index and its joint, and the least wood that's left behind it.
+// A groove, by its board's index and its joint, and the least wood that it leaves.
 pub data Weakness { board: Size, point: Point, left: Mm }
 
 // The wood that has to break, in tenths, for a board to part between a place on its low face and
@@ -38,6 +38,8 @@ spec fn is_grooved_at(
 
 // The weak grooves, board by board.
 pub fn find_weaknesses(fixings: [Fixing], thickness: Length, depth: Length) -> List<Weakness> {
+  proved require depth < thickness
+
   // Wherever too little wood holds a board together, it's listed, with no more than it has there.
   claim every board: Int, low_at: Int, high_at: Int {
     wood = wood_between(fixings, thickness, depth, board, low_at, high_at)
@@ -57,20 +59,51 @@ pub fn find_weaknesses(fixings: [Fixing], thickness: Length, depth: Length) -> L
   for groove in fixings {
     if not groove.is_grooved { continue }
 
-    is_opposed = fixings.any(other => {
-      other.host == groove.host
-        and other.is_grooved
-        and other.face() != groove.face()
-        and (other.offset - groove.offset).abs() <= thickness
-    })
-
-    left = thickness - if is_opposed { depth * 2 } else { depth }
+    left = wood_left(fixings, thickness, depth, groove)
     if left * 4 < thickness {
       weaknesses.push(Weakness { board: groove.host, point: groove.point, left })
     }
   }
 
   weaknesses.sorted_by(weakness => weakness.board)
+}
+
+// The least wood behind a groove, or between it and one in the opposite face.
+fn wood_left(fixings: [Fixing], thickness: Length, depth: Length, groove: Fixing) -> Mm {
+  proved require depth < thickness and groove.is_grooved and fixings.has(groove)
+  claim every low_at: Int, high_at: Int {
+    at = if groove.face() is :low { low_at } else { high_at }
+    if groove.offset.units <= at <= groove.offset.units + thickness.units {
+      result.units <= wood_between(fixings, thickness, depth, groove.host, low_at, high_at)
+    }
+  }
+
+  claim any low_at: Int, high_at: Int {
+    wood_between(fixings, thickness, depth, groove.host, low_at, high_at) == result.units
+  }
+
+  opposite = fixings.filter(other => {
+    other.host == groove.host and other.is_grooved and other.face() != groove.face()
+  })
+
+  spec start = groove.offset.units
+  some(nearest) = opposite.min_by(other => (other.offset - groove.offset).abs()) else {
+    prove wood_between(fixings, thickness, depth, groove.host, start, start)
+      == thickness.units - depth.units
+    return thickness - depth
+  }
+
+  gap = max((nearest.offset - groove.offset).abs() - thickness, 0)
+  left = min(thickness - depth, max(gap, thickness - depth * 2))
+
+  // The board breaks where the two grooves come closest, unless it does behind this one.
+  spec near = nearest.offset.units.clamp(start, start + thickness.units)
+  spec far = near.clamp(nearest.offset.units, nearest.offset.units + thickness.units)
+  spec low_at = if groove.face() is :low { near } else { far }
+  spec high_at = if groove.face() is :low { far } else { near }
+  prove wood_between(fixings, thickness, depth, groove.host, low_at, high_at) == left.units
+    or wood_between(fixings, thickness, depth, groove.host, start, start) == left.units
+  left
 }
 
 pub fn weakest(weaknesses: [Weakness]) -> Weakness? { weaknesses.min_by(weakness => weakness.left) }

@@ -1,5 +1,5 @@
 import ./design { Joint, Stock }
-import ./geometry { Length }
+import ./geometry { Length, Span }
 import ./samples {
   empty_case, fitted_gallery, four_square, gallery, grooved_crossing, new_file, point,
   staggered_grooves,
@@ -157,12 +157,30 @@ test "the sheets and the picture say that things fit just when they do" (seed: u
   }
 }
 
-test "the sag table quotes the user's figures, and warns of any sag over his limit" (seed: u32) {
+// Whether the sheets have an upright fixed to a span, anywhere but at its ends.
+fn has_divider(plan: Plan, estimate: Estimate) -> Bool {
+  plan.parts.fixings.any(fixing => {
+    foot = Span { low: fixing.point.x, high: fixing.point.x + plan.design.layout.thickness }
+    fixing.host == estimate.board and foot.overlaps(estimate.span)
+  })
+}
+
+test "the sag table quotes the user's figures, and only passes a span that it can vouch for" (
+  seed: u32,
+) {
   for design in gallery(seed) {
     plan = Plan(design)
     lines = sag_table(plan).lines()
     expect lines[0].contains("{design.stock.stiffness} N/mm² and {design.stock.density} kg/m³")
-    expect lines[2..].map(row => row.contains("within"))
-      == plan.sags.map(estimate => (estimate.sag else F64.infinity()) <= estimate.allowed)
+
+    (rows, rest) = (lines[2..2 + plan.sags.size], lines[2 + plan.sags.size..])
+    for index, estimate in plan.sags {
+      is_under = (estimate.sag else F64.infinity()) <= estimate.allowed
+      expect rows[index].contains("within") == (is_under and not has_divider(plan, estimate))
+      expect rows[index].contains("unsure") == (is_under and has_divider(plan, estimate))
+    }
+
+    expect rest.map(line => line.starts_with("Unsure: "))
+      == if rows.any(row => row.contains("unsure")) { [true] } else { [] }
   }
 }

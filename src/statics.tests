@@ -4,6 +4,7 @@ import ./boards { Parts }
 import ./design { Design, Joint, Stock }
 import ./geometry { Axis, Length, Mm, Span }
 import ./lines { Line, find_lines }
+import ./report
 import ./sag { Estimate }
 import ./samples { Edit, empty_case, fitted_gallery, gallery, jointed, point }
 import ./things { Thing }
@@ -11,9 +12,13 @@ import ./things { Thing }
 // A shelf between two supports, with the kilograms on it and its sag times EI / g.
 data Stretch { level: Mm, clear: Span, kg: F64 = 0, bending: F64 = 0, is_held: Bool = true }
 
+// Which shelf takes a divider's load, and how far along each span its sag is measured.
+data Setup { loads_highest: Bool = false, along: F64 = 0.5 }
+
 // `waiting` is what each upright has yet to pass on, `landed` is what has reached the floor, and
 // `fallen` is what was left in mid-air.
 data Model {
+  setup: Setup,
   thickness: Mm,
   uprights: List<Line>,
   stretches: List<Stretch>,
@@ -34,7 +39,7 @@ fn is_near(found: F64, wanted: F64) -> Bool { (found - wanted).abs() <= wanted *
 
 fn sags(design: Design) -> List<Estimate> { sag.estimates(design, Parts(design).boards) }
 
-fn Model.new(design: Design) -> Model {
+fn Model.new(design: Design, setup: Setup = Setup {}) -> Model {
   (thickness, uprights) = (design.layout.thickness, find_lines(design.layout, :y))
   var stretches = List<Stretch>()
   for board in Parts(design).boards.filter(board => board.axis is :x and board.at > 0) {
@@ -47,7 +52,7 @@ fn Model.new(design: Design) -> Model {
     }
   }
 
-  Model { thickness, uprights, stretches, waiting: List.filled(uprights.size, 0.0) }
+  Model { setup, thickness, uprights, stretches, waiting: List.filled(uprights.size, 0.0) }
 }
 
 fn Model.upright_at(self, at: Mm, level: Mm) -> Size {
@@ -59,9 +64,9 @@ fn Model.load_upright(edit self, at: Mm, level: Mm, kg: F64) {
 }
 
 // The textbook's point load.
-fn point_bending(length: F64, from_left: F64) -> F64 {
-  near = min(from_left, length - from_left)
-  near * (3 * length * length - 4 * near * near) / 48
+fn point_bending(length: F64, from_left: F64, along: F64 = 0.5) -> F64 {
+  (left, right) = (min(from_left, length * along), length - max(from_left, length * along))
+  left * right * (length * length - left * left - right * right) / (6 * length)
 }
 
 // The supports share a load by the law of the lever.
@@ -69,7 +74,7 @@ fn Model.load_point(edit self, index: Size, from_left: F64, kg: F64) {
   Stretch { level, clear, .. } = @stretches[index]
   length = real(clear.size())
   @stretches[index].kg += kg
-  @stretches[index].bending += kg * point_bending(length, from_left)
+  @stretches[index].bending += kg * point_bending(length, from_left, @setup.along)
   @load_upright(clear.low - @thickness, level, kg * (length - from_left) / length)
   @load_upright(clear.high, level, kg * from_left / length)
 }
@@ -83,11 +88,12 @@ fn Model.spread(edit self, level: Mm, over: Span, kg: F64) {
     if @stretches[index].level != level { continue }
     supports.extend([clear.low - @thickness, clear.high])
 
-    // Simpson's rule is exact on each half, where a point load's effect is a cubic.
-    half = real(clear.size()) / 2
-    for start in [0.0, half] {
-      from = real(over.low - clear.low).clamp(start, start + half)
-      to = real(over.high - clear.low).clamp(start, start + half)
+    // Simpson's rule is exact on each side of the place that's measured, where a point load's
+    // effect is a cubic.
+    length = real(clear.size())
+    for (start, end) in [(0.0, length * @setup.along), (length * @setup.along, length)] {
+      from = real(over.low - clear.low).clamp(start, end)
+      to = real(over.high - clear.low).clamp(start, end)
       for (at, sixths) in [(from, 1.0), ((from + to) / 2, 4.0), (to, 1.0)] {
         if from < to { @load_point(index, at, per_mm * (to - from) * sixths / 6) }
       }
@@ -100,7 +106,8 @@ fn Model.spread(edit self, level: Mm, over: Span, kg: F64) {
   }
 }
 
-// The lowest shelf that runs past an upright that's off the floor. One that's held up comes first.
+// The lowest or highest shelf that runs past an upright that's off the floor. One that's held up
+// comes first.
 fn Model.carrier(self, upright: Line) -> Stretch? {
   if upright.span.low == 0 { return none }
   @stretches
@@ -108,7 +115,9 @@ fn Model.carrier(self, upright: Line) -> Stretch? {
       upright.has(point(upright.at, stretch.level))
         and stretch.clear.low - @thickness < upright.at < stretch.clear.high
     })
-    .min_by(stretch => (not stretch.is_held, stretch.level))
+    .min_by(
+      stretch => (not stretch.is_held, stretch.level * if @setup.loads_highest { -1 } else { 1 })
+    )
 }
 
 fn Model.is_held(self, at: Mm, level: Mm) -> Bool {
@@ -142,8 +151,8 @@ fn Model.settle(edit self) {
 }
 
 // The model of a design with nothing in it, which bears its own wood.
-fn unstocked(design: Design) -> Model {
-  var model = Model(design)
+fn unstocked(design: Design, setup: Setup = Setup {}) -> Model {
+  var model = Model(design, setup)
   model.give_way()
   kg_per_mm = board_width(design) * real(model.thickness) * F64(design.stock.density) / 1e9
   model.waiting = model.uprights.map(upright => real(upright.span.size()) * kg_per_mm)
@@ -348,6 +357,26 @@ test "wherever the rows are slid, no span sags more than its estimate" (seed: u3
       loaded = model.bearing(rows(design).map(row => (row, row.any_place(edit rng))))
       for index, estimate in found {
         sag = estimate.sag else continue
+        expect loaded.stretches[index].bending * 9.81 / rigidity(design) <= sag * (1 + 1e-6)
+      }
+    }
+  }
+}
+
+test "a span that says within sags no more anywhere, whichever shelf takes a divider's load" (
+  seed: u32,
+) {
+  var rng = random.new(seed)
+  for drawn in gallery(seed) + List.filled_by(10, number => stacked(Int(seed) * 10 + number)) {
+    design = stocked(drawn, seed)
+    found = sags(design)
+    for number in 0..8 {
+      model =
+        unstocked(design, Setup { loads_highest: number % 2 == 0, along: 0.3 + rng.float() * 0.4 })
+      loaded = model.bearing(rows(design).map(row => (row, row.any_place(edit rng))))
+      for index, estimate in found {
+        if not report.sag_verdict(estimate).contains("within") { continue }
+        sag = estimate.sag else panic("it has a figure")
         expect loaded.stretches[index].bending * 9.81 / rigidity(design) <= sag * (1 + 1e-6)
       }
     }

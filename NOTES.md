@@ -11,7 +11,7 @@
 5. The assembly order has every part once, and never fixes one to a part that isn't there yet.
 6. Nothing is said to fit an opening that's too small for it.
 7. A saved design is never lost, and a refused change leaves the design as it was.
-8. Wherever the rows of things are slid within their openings, no span sags more than its estimate.
+8. A span that says "within" sags no more than its figure, wherever the rows of things are slid within their openings.
 9. A new stock, alcove, gap or plinth never parts boards that were in line, unless the locks or the room force it, and then the screen says so.
 10. No board is left with under a quarter of its thickness, behind a groove or between opposite ones, without a warning.
 11. The case, back, plinth and gaps add up exactly to the alcove: across, up, and front to back.
@@ -50,7 +50,8 @@
 - A board can't be cut at a joint that's within a thickness of another on its far side, and two joints only line up into a crossing if they're made alike.
 - Things stand side by side, and are never turned or stacked. One that doesn't fit stays, with a warning. When an opening is divided, they go in its left or lower part.
 - Sag is for new wood on simple supports. The bottom board lies on the floor, and a plinth counts as the floor. A divider that doesn't reach the floor is a load and not a support, and so is whatever stands on top of it. It rests on the lowest shelf that runs past it and is held up. If there's none, the shelves that end on it aren't held up, and get a warning in place of an estimate.
-- Sag ignores grooves, and a shelf passes no load through a divider to the shelf below if both run past it.
+- The figures for sag ignore grooves, and a shelf passes no load through a divider to the shelf below if both run past it.
+- A span is unsure if a divider meets it between its supports, from above or below. In place of "sags 0.49, within 1.47" it says "about 0.49, unsure, limit 1.47", in neither green nor red, and it gets no ▼. "SAGS" and "NOT HELD UP" take precedence. If any span says "unsure", SAG ends with a line that says why.
 - For each span, each row of things is taken wherever in its opening it bends that span most, whether it stands on the span or its weight comes down through dividers. It counts once on a span, and is placed without regard to the other rows. The span's kg is its load with the rows placed so, and one row may count in full on several spans.
 - If boards end on each other in a ring, the assembly order says which one to prop.
 - Only the last digit from 2 to 9 counts before `s` or `d`, so `12s` adds two shelves.

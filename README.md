@@ -29,8 +29,9 @@ In a form, a field that's left blank keeps the value that it shows. In the fitti
 - A new thickness is refused if the locks leave nothing to take it up, so unlock something first. It's also refused if the new spacing would break a rule about joints or grooves, even where other spacing would do. Move the board or change the joint first.
 - Boards that are in line stay so through a new stock, alcove, gap or plinth, even if that squeezes an unlocked opening down to 0.1. If the locks or the room force them apart, the screen says so until the next key.
 - `e` and `E` leave a locked opening in the sum as it is, and even out the others. They're refused if a lock outside the sum is in the way. A board that runs on into another bay changes the openings there too.
-- Sag is at the middle of a span, for new wood, with each row of things wherever in its opening it bends that span most. It ignores grooves, so a grooved shelf may sag more than it says.
-- If two shelves both run past a divider between them, the upper one passes no load down it. The upper one will then sag less than it says, and the lower one more.
+- Sag is at the middle of a span, for new wood, with each row of things wherever in its opening it bends that span most.
+- A span that a divider meets between its supports, from above or below, never says "within". It says "unsure", unless it SAGS or is NOT HELD UP, and it may sag several times its figure, and past its limit. The figures put a divider's load on the lowest shelf that runs past it and is held up, pass no load down it from the shelves above, and ignore its grooves. How it really shares the load depends on how you fix it, so an upper shelf and a lower one can each sag more than they say. Take the divider down to the floor to be sure.
+- A span's figure is measured from its own two ends. If one is on a divider that doesn't reach the floor, the span also goes down with that divider.
 
 ## What's proved and what's tested
 The proofs are about the figures that the program works out. Taking your figures from the keys and forms, and putting the answers and warnings on the screen and the sheets, are only tested. So is that the program never stops with an error.
@@ -63,6 +64,6 @@ Only tested:
 - That a change is accepted unless a rule is against it. A separate model says which, on generated designs, up to the thickest stock that the locks allow.
 - That evening out the same sum again changes nothing, and that an evened bay is just like one that's freshly divided. On generated designs, every sum is evened out and compared with a model that carries each board to its place.
 - That unlocked openings share a difference in proportion, that the hardest hit loses no more than it must, and that boards in line, whether or not they meet, only part where the locks or the room force it, and that the screen says when they do. The proofs would let an unlocked opening be any size.
-- Sag, and which shelves are held up, against the textbook formulas and a model that follows every load down, for generated designs and stock. The model tries each row at every tenth of its opening, and the middle of a span may never sag more than its estimate when the rows are slid at random. It's an estimate, and hasn't been compared with real shelves.
+- Sag, and which shelves are held up, against the textbook formulas and a model that follows every load down, for generated designs and stock. The model tries each row at every tenth of its opening, and the middle of a span may never sag more than its estimate when the rows are slid at random. A span that says "within" has to have no divider fixed between its supports, and to stay under its figure away from its middle too, whether dividers load the lowest shelf or the highest. It's an estimate, and hasn't been compared with real shelves.
 - Saving, through power cuts, a failing disk and two copies at once, and opening a file from before there were gaps.
 - The screen, the keys, undo and redo, the forms, the wording of the sheets, and that each name and size in their picture can be read.

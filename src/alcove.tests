@@ -323,7 +323,7 @@ test "a shelf that's grooved for a divider is unsure, on the screen too" {
     == ["S2 about 1.24, unsure, limit 1.47", "S3 about 0.21, unsure, limit 1.47", unsure_line]
 
   screen = typing(keys).screen
-  expect screen.contains("S2 about 1.24, unsure,") and screen.contains("limit 1.47")
+  expect screen.contains("│S2 about 1.24, unsure, limit│") and screen.contains("│1.47 ")
   expect not screen.contains("within") and not screen.contains("S2▼")
 }
 

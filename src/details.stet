@@ -62,7 +62,13 @@ fn sum_through(design: Design, opening: Opening, axis: Axis) -> Text {
 
 fn show_sag(plan: Plan, estimate: Estimate) {
   text = "{plan.parts.names[estimate.board]} {report.sag_verdict(estimate)}"
-  ui.text(text, style: if estimate.is_fine() { good } else { bad })
+  style = match estimate.verdict() {
+    :within(_) => good
+    :unsure(_) => Style {}
+    :over(_) | :not_held => bad
+  }
+
+  ui.text(text, style: style)
 }
 
 fn show_weakest(plan: Plan, board: Size) {

@@ -77,7 +77,9 @@ fn draw_board(edit frame: Frame, plan: Plan, grid: Grid, index: Size, style: Sty
   }
 
   // Its name goes in the longest stretch between two joints.
-  is_sagging = plan.sags.any(estimate => estimate.board == index and not estimate.is_fine())
+  is_sagging = plan.sags.any(
+    estimate => estimate.board == index and estimate.verdict() is :over(_) | :not_held
+  )
   name = if is_sagging { "{plan.parts.names[index]}▼" } else { plan.parts.names[index] }
   stretches = List.filled_by(stops.size - 1, at => (stops[at], stops[at + 1]))
   (from, to) = stretches.max_by(((low, high)) => high - low) else panic("a board has two ends")

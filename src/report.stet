@@ -259,12 +259,13 @@ fn fit_table(plan: Plan) -> Text {
 }
 
 pub fn sag_verdict(estimate: Estimate) -> Text {
-  sag = estimate.sag else return "NOT HELD UP at one end"
-  if estimate.is_fine() {
-    return "sags {sag.to_fixed(2)}, within {estimate.allowed.to_fixed(2)}"
+  allowed = estimate.allowed.to_fixed(2)
+  match estimate.verdict() {
+    :within(sag) => "sags {sag.to_fixed(2)}, within {allowed}"
+    :unsure(sag) => "about {sag.to_fixed(2)}, unsure, limit {allowed}"
+    :over(sag) => "SAGS {sag.to_fixed(2)}, over {allowed}"
+    :not_held => "NOT HELD UP at one end"
   }
-
-  "SAGS {sag.to_fixed(2)}, over {estimate.allowed.to_fixed(2)}"
 }
 
 fn sag_table(plan: Plan) -> Text {
@@ -280,9 +281,15 @@ fn sag_table(plan: Plan) -> Text {
   }
 
   stock = plan.design.stock
-  "Estimated for {stock.stiffness} N/mm² and {stock.density} kg/m³, when new. Shelves creep further with age.\n"
+  var text = "Estimated for {stock.stiffness} N/mm² and {stock.density} kg/m³, when new. Shelves creep further with age.\n"
     + tabulate(
       [("Shelf", :left), ("From left", :right), ("Span", :right), ("kg", :right), ("Sag", :left)],
       rows,
     )
+
+  if plan.sags.any(estimate => estimate.verdict() is :unsure(_)) {
+    text.add("Unsure: a divider meets that span and doesn't reach the floor, so it may sag more.\n")
+  }
+
+  text
 }

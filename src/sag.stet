@@ -19,9 +19,24 @@ const tenth: Mm = 0.1
 const negligible_share = 1e-9
 
 // The sag at the middle of a shelf's span. It's none if nothing holds one of its ends up.
-pub data Estimate { board: Size, span: Span, kg: F64, sag: F64?, allowed: F64 }
+pub data Estimate {
+  board: Size,
+  span: Span,
+  kg: F64,
+  sag: F64?,
+  allowed: F64,
+  // Whether a divider meets it between its supports, from above or below.
+  has_divider: Bool,
+}
 
-pub fn Estimate.is_fine(self) -> Bool { @sag is some(sag) and sag <= @allowed }
+pub type Verdict = within(sag: F64) | unsure(sag: F64) | over(sag: F64) | not_held
+
+// How a divider shares its load depends on how it's fixed, so a span that one meets is never
+// passed.
+pub fn Estimate.verdict(self) -> Verdict {
+  sag = @sag else return :not_held
+  if sag > @allowed { :over(sag) } else if @has_divider { :unsure(sag) } else { :within(sag) }
+}
 
 // A force that's spread evenly over `width`, anywhere in its room. `under` has the indexes of the
 // beams that it may be on.
@@ -66,6 +81,7 @@ pub fn estimates(design: Design, boards: [Board]) -> List<Estimate> {
       kg: total.force / gravity,
       sag: if beam.is_held { total.bending / rigidity } else { none },
       allowed: real(design.stock.allowed_sag) * beam.length() / 1000,
+      has_divider: uprights.any(upright => beam.passes(upright)),
     }
   })
 }

@@ -35,8 +35,8 @@ test "a spread load and a point load match the textbook" {
   design.drop_in(1, fifty_kg(width))
   [shelf, top] = sags(design) else panic("there are two spans")
   expect is_near(shelf.sag, wanted + spread_sag(own_kg)) and is_near(shelf.kg, 50 + own_kg)
-  expect is_near(shelf.allowed, 1.666) and not shelf.is_fine()
-  expect is_near(top.sag, spread_sag(own_kg)) and top.is_fine()
+  expect is_near(shelf.allowed, 1.666) and shelf.verdict() is :over(_)
+  expect is_near(top.sag, spread_sag(own_kg)) and top.verdict() is :within(_)
 }
 
 test "stiffer stock sags less" {
@@ -78,7 +78,8 @@ test "shelves that end on a divider in mid-air aren't held up" {
   expect sags(design).all(estimate => estimate.sag is not none)  // It hangs from the top.
 
   design.set_joint(point(500, 1000), Joint { through: :y })
-  expect sags(design).count(estimate => estimate.sag is none and not estimate.is_fine()) == 4
+  expect sags(design).count(estimate => estimate.sag is none and estimate.verdict() is :not_held)
+    == 4
 }
 
 test "adding a load never lessens any sag" (steps: List<Edit>, joints: [Joint; 7], opening: u8) {
@@ -93,8 +94,18 @@ test "adding a load never lessens any sag" (steps: List<Edit>, joints: [Joint; 7
 }
 
 test "a sag is fine up to the limit, and no further" {
-  at_limit = Estimate { board: 0, span: Span { low: 0, high: 1000 }, kg: 1, sag: 1.7, allowed: 1.7 }
-  expect at_limit.is_fine() and not Estimate { ..at_limit, sag: 1.701 }.is_fine()
+  at_limit = Estimate {
+    board: 0,
+    span: Span { low: 0, high: 1000 },
+    kg: 1,
+    sag: 1.7,
+    allowed: 1.7,
+    has_divider: false,
+  }
+
+  expect at_limit.verdict() is :within(_)
+  expect Estimate { ..at_limit, has_divider: true }.verdict() is :unsure(_)
+  expect Estimate { ..at_limit, sag: 1.701, has_divider: each(false, true) }.verdict() is :over(_)
 }
 
 // The shelf at 500 is cut by a short divider in mid-air at 750, as is the one above it. A tall
@@ -120,7 +131,7 @@ test "a shelf isn't held up by a divider that only stands on one which isn't" {
 
 test "such a divider hangs from the top, if that runs past it" {
   top = sags(on_unheld_shelf()).last() else panic("there's a top")
-  expect top.span.size() == 980 and top.kg > 25 + own_kg and not top.is_fine()
+  expect top.span.size() == 980 and top.kg > 25 + own_kg and top.verdict() is :over(_)
 }
 
 test "two shelves that each carry the divider that the other ends on are held up" {
@@ -151,7 +162,7 @@ test "a row between two dividers isn't counted against both" {
   design.divide(1, :x, 2)
   design.divide(3, :y)
   design.drop_in(4, Thing { ..catalogue[5], weight: 5 })
-  expect verdicts(design)[0] == "15.3 kg, sags 1.44, within 1.54"
+  expect verdicts(design)[0] == "15.3 kg, about 1.44, unsure, limit 1.54"
 }
 
 // Spans in a row, on supports that are 1 mm thick.

@@ -331,3 +331,23 @@ test "SAG has no last line if the only span that a divider meets says that it SA
   expect typing("a900\rt\t\t\t\t0.1\rs{up}d").sags().map(line => line.contains("SAGS"))
     == [true, true]
 }
+
+test "a shelf stays selected through a new alcove or plinth" {
+  shelf = "5s\tn"
+  expect typing(shelf).screen.contains("Underside 1388 from floor")
+  (keys, place) = each(
+    ("a\t2400\r", "Underside 1588 from floor"),
+    ("a\t2400\ruf\t\t\t300\r", "Underside 1188 from plinth"),
+  )
+
+  screen = typing(shelf + keys).screen
+  expect screen.contains("S5, cut to") and screen.contains(place)
+}
+
+test "so does a joint" {
+  joint = "5s\tn\t"
+  for keys in [joint, joint + "a\t1500\r"] {
+    screen = typing(keys).screen
+    expect screen.contains("U1 runs through") and screen.contains("S5 butts against it")
+  }
+}

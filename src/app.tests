@@ -1,7 +1,8 @@
+import random
 import ./boards { Board }
 import ./design { Joint }
 import ./geometry { Length, Span }
-import ./samples { empty_case, point }
+import ./samples { Edit, apply, empty_case, gallery, point }
 
 fn App.board(self) -> Board {
   :board(index) = @selected else panic("a board is selected")
@@ -72,4 +73,77 @@ test "a shelf that's moved or extended into a longer one isn't lost for a divide
   }
 
   expect app.board().axis is :x and app.board().span == Span { low: 0, high: 1000 }
+}
+
+// The openings whose low or high side a board's wood lies against.
+fn faces(plan: Plan, board: Board) -> Set<(Size, Side)> {
+  var found = Set<(Size, Side)>()
+  for index, opening in plan.design.layout.openings {
+    across = opening.clear.on(board.axis.other())
+    if not plan.place(:opening(index)).on(board.axis).overlaps(board.span) { continue }
+    if across.low == board.at + plan.design.layout.thickness { found.add((index, :low)) }
+    if across.high == board.at { found.add((index, :high)) }
+  }
+
+  found
+}
+
+// The corners of openings that are at a joint.
+fn corners(plan: Plan, at: Point) -> Set<(Size, Side, Side)> {
+  var found = Set<(Size, Side, Side)>()
+  for index in 0..plan.design.layout.openings.size {
+    place = plan.place(:opening(index))
+    for x in Side.all {
+      for y in Side.all {
+        if point(place.x.end(x), place.y.end(y)) == at { found.add((index, x, y)) }
+      }
+    }
+  }
+
+  found
+}
+
+// Openings keep their indexes while boards only move, so they tell one board or joint from another.
+fn expect_same(before: Plan, was: Target, after: Plan, now: Target) {
+  match (was, now) {
+    (:board(old_index), :board(new_index)) => {
+      (first, second) = (before.parts.boards[old_index], after.parts.boards[new_index])
+      wanted = faces(before, first)
+      (index, side) = wanted.keys()[0]
+      expect second.axis == first.axis
+        and second.at == after.place(:opening(index)).on(first.axis.other()).end(side)
+
+      // No board has them all if others that cut it, or that end on it, have passed its end.
+      heirs = after.parts.boards.filter(
+        board => board.axis == first.axis and faces(after, board).has_all(wanted)
+      )
+      expect heirs.is_empty() or heirs == [second]
+    }
+    (:joint(from), :joint(to)) => expect corners(before, from).has_any(corners(after, to))
+    else => expect now == was
+  }
+}
+
+test "whatever is selected stays so, wherever the boards go" (seed: u32) {
+  var rng = random.new(seed)
+  for design in gallery(seed) {
+    start = App(design)
+    for _ in 0..3 {
+      (growth, choice) =
+        (Pair { x: i8(rng.below(256) - 128), y: i8(rng.below(256) - 128) }, u8(rng.below(256)))
+      step: Edit = if rng.chance(0.7) {
+        :refit(growth, choice)
+      } else {
+        :move(choice, growth.x / 8)
+      }
+
+      var moved = copy design
+      apply(edit moved, step) catch _ { continue }
+      for target in Mode.all.flat_map(mode => start.plan.targets(mode)) {
+        var app = App { ..start, selected: target }
+        app.change(edited => { edited = copy moved })
+        expect_same(start.plan, target, app.plan, app.selected)
+      }
+    }
+  }
 }

@@ -39,6 +39,7 @@
 - Unlocked openings share a change of stock or alcove in proportion to their sizes. Where bays side by side can't all do that, the opening that's hardest hit loses as little as it can, and each bay shares out what it's left with.
 - Shelves at one height, and dividers one above the other, move as one through a change of stock or alcove, whether or not they meet. If some have to part, the others still stay in line. Where there's a choice, boards that meet are kept together first, and then a board goes with the leftmost shelf or the lowest divider that it can. The screen says that some had to part until the next key.
 - Staying in line may cost any amount. Boards only part when there's no room at all, so one that follows a locked board may squeeze an unlocked opening down to 0.1.
+- After a new alcove, fitting or stock, the same piece of wood, or the same meeting of boards, is selected, even if its name has changed. So is a board that's moved or extended. If it has become one with another, that one is selected. If a crossing has parted, one of its two joints is, and if the piece between two cuts is gone, one of those beside it.
 - Sizing an opening moves the board above it or to its right, or the other one if that can't move. A moved board takes along any that locked openings tie to it. Moving a board gives no notice that boards went out of line.
 - With an opening selected, `e` evens out the unlocked heights in its Up sum, and `E` the unlocked widths in its Across sum. Odd tenths fall as they do for `s` and `d`. The keys do nothing on a board or a joint.
 - Evening out moves the boards between those openings all at once, and only the result has to be buildable, or else it's refused with the reason. Each moves as it would by hand: whole, with its joints and any boards that locks tie to it, and without those that are only in line with it. There's no notice, and things stay in their openings.

@@ -1,6 +1,6 @@
 // The design that's being drawn, with its selection and history. It knows nothing of the screen.
 import ./design { Design }
-import ./geometry { Axis, Mm, Pair, Point, Side }
+import ./geometry { Axis, Mm, Pair, Side }
 import ./plan { Mode, Plan, Target }
 import ./refusal { Refusal }
 
@@ -36,30 +36,24 @@ pub fn App.next_mode(edit self) {
   @selected = @plan.nearest(mode, @plan.centre(@selected))
 }
 
-// Makes a change that can be undone. Since that may renumber everything, it then selects whatever
-// is nearest to `focus`, or to where the selection was.
-pub fn App.change(edit self, focus: Point? = none, apply: fn(edit Design) fails Refusal) {
+// Makes a change that can be undone, and takes the selection along.
+pub fn App.change(edit self, apply: fn(edit Design) fails Refusal) {
   claim if fails { identical(self, old self) }
 
   var design = copy @plan.design
   apply(edit design)
   if design == @plan.design { return }
 
-  centre = focus else @plan.centre(@selected)
-  has_same_openings = design.layout.openings.size == @plan.design.layout.openings.size
+  plan = Plan(design)
   @past.push(@version())
   @undone.clear()
-  @plan = Frozen.of(Plan(design))
-  if not (@selected is :opening(_) and has_same_openings) {
-    @selected = @plan.nearest(@selected.mode(), centre)
-  }
+  @selected = plan.follow(@plan, @selected)
+  @plan = Frozen.of(plan)
 }
 
 pub fn App.move_board(edit self, index: Size, distance: Mm) {
   board = @plan.parts.boards[index]
-  var centre = @plan.centre(:board(index))
-  centre.on(board.axis.other()) += distance
-  @change(centre, design => design.move(board.axis, board.at, board.span, distance))
+  @change(design => design.move(board.axis, board.at, board.span, distance))
 }
 
 pub fn App.undo(edit self) {

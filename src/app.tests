@@ -1,7 +1,7 @@
 import random
 import ./boards { Board }
 import ./design { Joint }
-import ./geometry { Length, Span }
+import ./geometry { Length, Point, Span }
 import ./samples { Edit, apply, empty_case, gallery, point }
 
 fn App.board(self) -> Board {

@@ -128,7 +128,7 @@ spec fn keeps_fitting(before: Design, after: Design) -> Bool {
 }
 
 // Four points for each opening, in the order of the openings.
-fn corners(layout: Layout) -> List<Point> {
+pub fn corners(layout: Layout) -> List<Point> {
   var points = List<Point>()
   for opening in layout.openings {
     (across, up) = (layout.bounds(opening, :x), layout.bounds(opening, :y))

@@ -1,6 +1,6 @@
 // A design together with what's worked out from it, and the parts of it that can be selected.
-import ./boards { Parts }
-import ./design { Design }
+import ./boards { Board, Parts }
+import ./design { Design, corners }
 import ./geometry { Axis, Mm, Pair, Point, Rect, Side, Span, pair }
 import ./sag { Estimate }
 import ./weakness { Weakness, find_weaknesses, weakest }
@@ -81,6 +81,59 @@ pub fn Plan.nearest(self, mode: Mode, point: Point) -> Target {
   }) else panic("a design has openings, boards and joints")
 }
 
+// What a target in the plan before a change has become. Boards and joints may have any new name or
+// place, so they're found by the openings around them, which keep their indexes until two are
+// joined. In place of a board that's removed, or an opening that's divided, it's the nearest.
+pub fn Plan.follow(self, before: Plan, target: Target) -> Target {
+  (was, now) = (before.design.layout, @design.layout)
+  added = now.openings.size - was.openings.size
+  match target {
+    :opening(_) if added == 0 => target
+    :board(index) if added >= 0 => :board(@follow_board(before, before.parts.boards[index]))
+    :joint(point) if added == 0 => {
+      corner = corners(was).find(point) else panic("a joint is at the corner of an opening")
+      :joint(corners(now)[corner])
+    }
+    else => @nearest(target.mode(), before.centre(target))
+  }
+}
+
+// The board that reaches both of the joints that were at this one's ends. There's none if another
+// cut has come between those, and then it's the one that lies against most of the same openings.
+fn Plan.follow_board(self, before: Plan, board: Board) -> Size {
+  var edges = List<Edge>(), ends = List<Point>()
+  for opening in 0..before.design.layout.openings.size {
+    for side in Side.all {
+      edge = Edge { opening, axis: board.axis, side }
+      if not before.lies_against(board, edge) { continue }
+      edges.push(edge)
+      for end in Side.all {
+        if before.corner(edge, end) == board.end(end) { ends.push(@corner(edge, end)) }
+      }
+    }
+  }
+
+  @parts.boards.find_max_by(other => {
+    reaches_ends = other.axis == board.axis and ends.all(end => other.reaches(end))
+    (reaches_ends, edges.count(edge => @lies_against(other, edge)))
+  }) else panic("a design has boards")
+}
+
+// One of the two sides of an opening that run along `axis`.
+data Edge { opening: Size, axis: Axis, side: Side }
+
+fn Plan.corner(self, edge: Edge, end: Side) -> Point {
+  place = @place(:opening(edge.opening))
+  pair(edge.axis, place.on(edge.axis).end(end), place.on(edge.axis.other()).end(edge.side))
+}
+
+fn Plan.lies_against(self, board: Board, edge: Edge) -> Bool {
+  place = @place(:opening(edge.opening))
+  board.axis == edge.axis
+    and board.at == place.on(edge.axis.other()).end(edge.side)
+    and board.span.overlaps(place.on(edge.axis))
+}
+
 // The target that an arrow key leads to, favouring those that are straight ahead.
 pub fn Plan.neighbour(self, from: Target, axis: Axis, side: Side) -> Target? {
   start = @centre(from)
@@ -110,10 +163,7 @@ pub fn Plan.neighbour(self, from: Target, axis: Axis, side: Side) -> Target? {
 
 // The board to the left of an opening (x) or under it (y), at its bottom left corner.
 pub fn Plan.board_before(self, opening: Size, axis: Axis) -> Size {
-  place = @place(:opening(opening))
-  @parts.boards.find_where(board => {
-    board.axis != axis
-      and board.at == place.on(axis).low
-      and board.span.overlaps(place.on(board.axis))
-  }) else panic("an opening has a board on every side")
+  edge = Edge { opening, axis: axis.other(), side: :low }
+  @parts.boards.find_where(board => @lies_against(board, edge))
+    else panic("an opening has a board on every side")
 }

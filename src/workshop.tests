@@ -2,6 +2,7 @@
 import random
 import ./bench { Groove, Piece, expect_to_fill }
 import ./design { Design, Joint, Stock }
+import ./fitting { Alcove }
 import ./geometry { Axis, Mm, Point, Side, Span, mm, pair }
 import ./plan { Plan }
 import ./report
@@ -38,9 +39,14 @@ fn rows(sheets: Str, title: Str) -> List<Str> {
   copy lines[min(3, lines.size)..]
 }
 
+// The cut list's table, without the warnings below it.
+fn part_rows(sheets: Str) -> List<Str> {
+  rows(sheets, "CUT LIST").filter(row => not row.contains("TOO BIG"))
+}
+
 // The cut list's rows of boards, which come before those of the other parts.
 fn board_rows(sheets: Str) -> List<Str> {
-  all = rows(sheets, "CUT LIST")
+  all = part_rows(sheets)
   copy all[..all.count(row => row.words().last()?.get(0) is some('U' | 'S'))]
 }
 
@@ -160,17 +166,12 @@ fn put_together(blanks: Map<Text, Blank>, joinings: [Joining]) -> Map<Text, Poin
 }
 
 // A part that isn't a board, as it's cut.
-data Cutting { length: Mm, width: Mm, thickness: Mm, is_too_big: Bool = false }
+data Cutting { length: Mm, width: Mm, thickness: Mm }
 
 fn cut_extras(sheets: Str) -> Map<Text, Cutting> {
   var cuttings = Map<Text, Cutting>()
-  for row in rows(sheets, "CUT LIST")[board_rows(sheets).size..] {
+  for row in part_rows(sheets)[board_rows(sheets).size..] {
     words = row.words().list()
-    if row.ends_with(" is TOO BIG for a sheet.") {
-      cuttings[words[0]].is_too_big = true
-      continue
-    }
-
     expect words[0].to_int() == words.size - 4
     for name in words[4..] {
       expect not cuttings.has(name)
@@ -218,9 +219,6 @@ fn expect_to_install(design: Design, sheets: Str, pieces: [Piece]) {
     expect number(length.trim_chars(punctuation)) == part.length and part.length > 0
     expect number(wide.trim_chars(punctuation)) == part.width and part.width > 0
     expect part.thickness == if verb == "Fix" { fitting.back } else { thickness }
-    fits =
-      (part.length <= 2440 and part.width <= 1220) or (part.length <= 1220 and part.width <= 2440)
-    expect part.is_too_big == (verb == "Fix" and not fits)
     match words[5..] {
       ["behind", "the", "boards,", at, ..] => {
         expect number(at) == covered and part.length == height
@@ -253,6 +251,19 @@ fn expect_to_install(design: Design, sheets: Str, pieces: [Piece]) {
     == if fitting.plinth > 0 { feet.map(piece => piece.outline.x.low).sorted() } else { [] }
 }
 
+// The cut list ends with a line for each part that won't come out of a sheet, in the same order.
+fn expect_size_warnings(sheets: Str) {
+  var warnings = List<Text>()
+  for row in part_rows(sheets) {
+    words = row.words().list()
+    (length, width) = (number(words[1]), number(words[2]))
+    if (length <= 2440 and width <= 1220) or (length <= 1220 and width <= 2440) { continue }
+    for name in words[4..] { warnings.push("{name} is TOO BIG for a sheet.") }
+  }
+
+  expect rows(sheets, "CUT LIST")[part_rows(sheets).size..].map(row => "{row}") == warnings
+}
+
 fn expect_to_build(design: Design) {
   sheets = report.sheets(Plan(design))
   blanks = cut(sheets, design.alcove.depth - design.fitting.back)
@@ -266,6 +277,7 @@ fn expect_to_build(design: Design) {
 
   expect_to_fill(design.layout, pieces)
   expect_to_install(design, sheets, pieces)
+  expect_size_warnings(sheets)
 
   // GROOVES ends with a warning for just those boards that are left with less than a quarter.
   var warnings = List<Text>()
@@ -299,6 +311,18 @@ test "the sheets for a crowded design build just that case" (seed: u32) {
 
 test "the sheets for a design with gaps, a plinth and a back fill just its alcove" (seed: u32) {
   for design in fitted_gallery(seed) { expect_to_build(design) }
+}
+
+test "the sheets warn of just the parts that are too big, in an alcove of about a sheet's size" (
+  seed: u32,
+) {
+  var rng = random.new(seed), designs = fitted_gallery(seed)
+  for edit design in designs {
+    sizes = List.filled_by(3, _ => Mm([1200, 2420][rng.below(2)] + rng.below(120)))
+    alcove = Alcove { width: sizes[0], height: sizes[1], depth: sizes[2] }
+    design.fit_into(alcove, design.fitting) catch _ {}
+    expect_to_build(design)
+  }
 }
 
 test "the sheets for any drawn design build just that case" (

@@ -29,10 +29,11 @@
 - The gaps, plinth, back and ceiling are saved, and 0 means none, as in a file that doesn't have them. They're applied together, as one step to undo, and a new alcove keeps them. If they change the case's size, it's refitted or refused as for a new alcove. The back and the ceiling move no board.
 - The screen and the sheets give the alcove's size and the case's. The screen's sums include the gaps and the plinth.
 - The back is fixed behind the boards and covers the case. Every board is narrower by its thickness, and fit and sag use that width. Sag ignores the back itself.
-- The back is cut in panels of the case's height, so it stops above the plinth. They're B1, B2… from the left. They join only behind an unbroken line of dividers from the bottom to the top, at its middle, rounded down to a tenth. From the left, each is the widest that comes out of a 2440 × 1220 sheet, either way round. If none does, it ends at the next join or the case's edge, and the cut list says that it's TOO BIG.
+- The back is cut in panels of the case's height, so it stops above the plinth. They're B1, B2… from the left. They join only behind an unbroken line of dividers from the bottom to the top, at its middle, rounded down to a tenth. From the left, each is the widest that comes out of a 2440 × 1220 sheet, either way round. If none does, it ends at the next join or the case's edge.
 - The plinth is a frame on edge, as wide as the case and as deep as its boards, and stands right under them. P1 and P2 are its front and rear rails. Bearers P3, P4… from the left butt between them, one squarely under each side and each divider that reaches the bottom board.
 - A filler, FL, FR or FT, covers each gap, and is cut 10 wider for scribing. FL and FR are as long as the alcove is high, and FT as the case is wide.
 - The back, the plinth and the fillers follow the boards in the cut list. All but the back are of the stock's thickness.
+- The cut list ends with a TOO BIG line for every part that won't come out of a 2440 × 1220 sheet, either way round and as it's cut, in the order of its rows. That's a warning, and no part is split for it.
 - After the boards, the assembly order checks the diagonals, fixes the back, makes and sets the plinth, puts the case in, and fits the fillers. It gives the mark for each bearer's left face from the rails' left end, and how far the plinth and the case stand from the left wall.
 - The case needs a ceiling as high as the diagonal of its side, back included, rounded up to a tenth, or as its top when it's on the plinth, if that's more. The sheets always give that figure. If the ceiling is lower, they say WON'T STAND UP, and so does the screen, whatever is selected. That's a warning and not a refusal. A ceiling that's lower than the alcove has no warning of its own.
 - A thickness is refused if the locks leave nothing to take it up, or if the spacing would break a rule about joints or grooves. No other spacing is tried.

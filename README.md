@@ -24,7 +24,8 @@ In a form, a field that's left blank keeps the value that it shows. In the fitti
 - Lengths are in millimetres, to a tenth. There are no inches.
 - There's one stock, so every board has the same thickness, depth and material. The plinth and the fillers are of its thickness too.
 - Until you set gaps with `f`, the case is exactly the alcove's size. Positions are from the case's corner, so add the plinth to get a height above the floor.
-- The back's panels are as high as the case, and only join behind dividers that are in line from the bottom to the top. One that won't come out of a 2440 × 1220 sheet is marked TOO BIG. No other part is checked against a sheet.
+- The back's panels are as high as the case, and only join behind dividers that are in line from the bottom to the top.
+- Any part that won't come out of a 2440 × 1220 sheet, either way round, is marked TOO BIG at the end of the cut list. It isn't split for you.
 - The ceiling that's needed has no clearance added, and there's no warning unless you give the room's.
 - A new thickness is refused if the locks leave nothing to take it up, so unlock something first. It's also refused if the new spacing would break a rule about joints or grooves, even where other spacing would do. Move the board or change the joint first.
 - Boards that are in line stay so through a new stock, alcove, gap or plinth, even if that squeezes an unlocked opening down to 0.1. If the locks or the room force them apart, the screen says so until the next key.
@@ -41,7 +42,7 @@ Proved:
 - The case, the back, the plinth and the gaps add up exactly to the alcove: across, up, and front to back.
 - A new alcove or fitting that's accepted has just the figures that were asked for, and moves no board unless the case's width or height changes. Choosing a joint, sizing an opening, evening out, and adding, moving or removing a board leave the alcove and the fitting as they were.
 - The ceiling that's needed is the lowest, to a tenth, that the case clears both as it's tipped up and on its plinth. A ceiling is found too low just when one is given and the case wouldn't clear it.
-- The back is divided into panels that cover the case's width exactly. Each is the widest that comes out of a sheet, or if none does, it ends at the next join or the edge. Finding where panels may join, carrying their widths into the cut list, and marking one TOO BIG are only tested.
+- The back is divided into panels that cover the case's width exactly. Each is the widest that comes out of a sheet, or if none does, it ends at the next join or the edge. Finding where panels may join, carrying their widths into the cut list, and marking a panel or any other part TOO BIG are only tested.
 - No panel, rail, bearer or filler has a length or width of 0, and a bearer with two rails is as deep as the boards. That none of these parts is missing, their other sizes, and where the bearers go are only tested.
 - Changing the stock, the alcove or the fitting, sizing an opening, evening out, and adding, moving or removing a board leave every locked size as it was.
 - After evening out an opening's Up or Across sum, unless it's refused, the unlocked openings in that sum differ by 0.1 at most. Things stay in their openings. Evening out heights changes no width, and evening out widths changes no height. Where the odd tenths fall, and what happens to openings outside the sum, are only tested.
@@ -60,7 +61,7 @@ Checked on every change, and on loading a file:
 - No groove goes through its board, grooves from both faces leave wood between them, and no board is cut within a thickness of another joint. It's proved that no design gets past these checks. Finding which faces of a joint have a board on them is only tested.
 
 Only tested:
-- The case as a whole. On generated designs, a test builds it from nothing but the printed cut list, grooves and assembly order. Each board has to be in one piece, and with the openings they have to fill the case exactly once. The sheets have to warn of just the boards that come out weak. It then fixes the back, the plinth and the fillers, each part once, and with the gaps they have to make up the alcove.
+- The case as a whole. On generated designs, a test builds it from nothing but the printed cut list, grooves and assembly order. Each board has to be in one piece, and with the openings they have to fill the case exactly once. The sheets have to warn of just the boards that come out weak, and just the parts that are too big for a sheet. It then fixes the back, the plinth and the fillers, each part once, and with the gaps they have to make up the alcove.
 - That a change is accepted unless a rule is against it. A separate model says which, on generated designs, up to the thickest stock that the locks allow.
 - That evening out the same sum again changes nothing, and that an evened bay is just like one that's freshly divided. On generated designs, every sum is evened out and compared with a model that carries each board to its place.
 - That unlocked openings share a difference in proportion, that the hardest hit loses no more than it must, and that boards in line, whether or not they meet, only part where the locks or the room force it, and that the screen says when they do. The proofs would let an unlocked opening be any size.

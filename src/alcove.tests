@@ -188,7 +188,9 @@ fn Sitting.section(self, title: Str) -> List<Text> {
 
 // The cut list's lines that name a part whose name begins with this letter.
 fn Sitting.cuts(self, letter: Str) -> List<Text> {
-  @section("CUT LIST")[2..].filter(line => line.words().any(word => word.starts_with(letter)))
+  @section("CUT LIST")[2..].filter(line => {
+    line.words().any(word => word.starts_with(letter) and word != "BIG")
+  })
 }
 
 test "the back is cut in the widest panels that come out of a sheet" {

@@ -12,10 +12,6 @@ pub type Role = panel(at: Mm) | front_rail | rear_rail | bearer(at: Mm) | filler
 
 pub data Extra { name: Text, role: Role, length: Mm, width: Mm, thickness: Mm }
 
-pub fn Extra.is_too_big(self) -> Bool {
-  @role is :panel(_) and not back.fits_sheet(@length, @width)
-}
-
 // In the order of the cut list.
 pub fn find_extras(design: Design) -> List<Extra> {
   // Every part has a length and a width.

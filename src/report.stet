@@ -1,6 +1,7 @@
 // The sheets that go to the workshop, and the wording that the screen shares with them.
 import unicode { Align }
 import ./assembly { Step }
+import ./back { fits_sheet }
 import ./boards { Fixing, Parts }
 import ./ceiling
 import ./design { Design }
@@ -62,41 +63,48 @@ fn tabulate(columns: [(Str, Align)], rows: List<List<Text>>) -> Text {
   unicode.format_table([titles] + rows, columns.map(column => column.1))
 }
 
-// The boards from the longest down, and then the other parts. Those of one size share a row.
-fn cut_list(plan: Plan) -> Text {
+// Parts of one size, which share a row of the cut list.
+data Batch { names: List<Text>, length: Mm, width: Mm, thickness: Mm }
+
+// The boards from the longest down, and then the other parts.
+fn find_batches(plan: Plan) -> List<Batch> {
   var names = Map<Mm, List<Text>>()
   for index, board in plan.parts.boards {
     names.get_or_insert(board.length(), []).push(plan.parts.names[index])
   }
 
-  var rows = List<List<Text>>()
-  for entry in names.entry_list().sorted_by(each => -each.key) {
-    rows.push(
-      cut_row(entry.value, entry.key, plan.design.stock.depth, plan.design.layout.thickness)
-    )
+  var batches = names.entry_list().sorted_by(each => -each.key).map(entry => Batch {
+    names: entry.value,
+    length: entry.key,
+    width: plan.design.stock.depth,
+    thickness: plan.design.layout.thickness,
+  })
+
+  for (length, width, thickness), alike in find_extras(plan.design)
+      .group_by(extra => (extra.length, extra.width, extra.thickness)) {
+    batches.push(Batch { names: alike.map(extra => extra.name), length, width, thickness })
   }
 
-  others = find_extras(plan.design)
-  for (length, width, thickness), alike in others.group_by(
-    extra => (extra.length, extra.width, extra.thickness)
-  ) {
-    rows.push(cut_row(alike.map(extra => extra.name), length, width, thickness))
-  }
+  batches
+}
 
+fn cut_list(plan: Plan) -> Text {
+  batches = find_batches(plan)
   var text = "Lengths include what sits in grooves, and nothing for the saw's kerf.\n" + tabulate(
     [("Qty", :right), ("Length", :right), ("Width", :right), ("Thick", :right), ("Boards", :left)],
-    rows,
+    batches.map(batch => batch.row()),
   )
 
-  for extra in others {
-    if extra.is_too_big() { text.add("{extra.name} is TOO BIG for a sheet.\n") }
+  for batch in batches {
+    if fits_sheet(batch.length, batch.width) { continue }
+    for name in batch.names { text.add("{name} is TOO BIG for a sheet.\n") }
   }
 
   text
 }
 
-fn cut_row(names: [Text], length: Mm, width: Mm, thickness: Mm) -> List<Text> {
-  ["{names.size}", mm(length), mm(width), mm(thickness), names.join(" ")]
+fn Batch.row(self) -> List<Text> {
+  ["{@names.size}", mm(@length), mm(@width), mm(@thickness), @names.join(" ")]
 }
 
 // The face of its host that a board is fixed to.

@@ -1,7 +1,7 @@
 # Notes
 
 ## Open questions
-- **Should `e` and `E` work around a locked opening?** The ticket doesn't mention locks, and rule 2 outranks it. A locked opening in the sum keeps its size, and the others are evened out in what's left. A lock outside the sum that stands in the way, such as on the width of another opening in the same bay, has the key refused.
+- **Should a copy be refused after another has saved a change and then undone it?** Copies go by the file's contents. If the file is back to just what a copy read or last wrote, and that copy didn't try to save in between, it can't tell, and saves its next change. The design that it replaces is one that it had itself. Telling would take a mark in the file that changes at every save, or the file's time, which a backup or `touch` would trip.
 
 ## Rules that must always hold
 1. Openings and board thicknesses add up exactly to the case's outside size, in both directions.
@@ -43,6 +43,7 @@
 - After a new alcove, fitting or stock, the same piece of wood, or the same meeting of boards, is selected, even if its name has changed. So is a board that's moved or extended. If it has become one with another, that one is selected. If a crossing has parted, one of its two joints is, and if the piece between two cuts is gone, one of those beside it.
 - Sizing an opening moves the board above it or to its right, or the other one if that can't move. A moved board takes along any that locked openings tie to it. Moving a board gives no notice that boards went out of line.
 - With an opening selected, `e` evens out the unlocked heights in its Up sum, and `E` the unlocked widths in its Across sum. Odd tenths fall as they do for `s` and `d`. The keys do nothing on a board or a joint.
+- A locked opening in the sum keeps its size, and the others share the rest. A lock outside the sum that's in the way, such as on the width of another opening in the same bay, has the key refused, with the reason.
 - Evening out moves the boards between those openings all at once, and only the result has to be buildable, or else it's refused with the reason. Each moves as it would by hand: whole, with its joints and any boards that locks tie to it, and without those that are only in line with it. There's no notice, and things stay in their openings.
 - Evening out is one step to undo, or none if no board moves, and the same opening stays selected.
 - A locked size can't be typed over, divided or joined to another until it's unlocked.

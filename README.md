@@ -33,6 +33,8 @@ In a form, a field that's left blank keeps the value that it shows. In the fitti
 - Sag is at the middle of a span, for new wood, with each row of things wherever in its opening it bends that span most.
 - A span that a divider meets between its supports, from above or below, never says "within". It says "unsure", unless it SAGS or is NOT HELD UP, and it may sag several times its figure, and past its limit. The figures put a divider's load on the lowest shelf that runs past it and is held up, pass no load down it from the shelves above, and ignore its grooves. How it really shares the load depends on how you fix it, so an upper shelf and a lower one can each sag more than they say. Take the divider down to the floor to be sure.
 - A span's figure is measured from its own two ends. If one is on a divider that doesn't reach the floor, the span also goes down with that divider.
+- Work that's marked "Not saved" is lost if the terminal is closed. Quit with `q` instead, which prints the design as JSON, and keep that in a file. Once another program or copy has changed the file, this copy won't write over it.
+- Quitting doesn't bring back a file that was deleted while it was open. Only a change to the design writes it again.
 
 ## What's proved and what's tested
 The proofs are about the figures that the program works out. Taking your figures from the keys and forms, and putting the answers and warnings on the screen and the sheets, are only tested. So is that the program never stops with an error.
@@ -66,5 +68,6 @@ Only tested:
 - That evening out the same sum again changes nothing, and that an evened bay is just like one that's freshly divided. On generated designs, every sum is evened out and compared with a model that carries each board to its place.
 - That unlocked openings share a difference in proportion, that the hardest hit loses no more than it must, and that boards in line, whether or not they meet, only part where the locks or the room force it, and that the screen says when they do. The proofs would let an unlocked opening be any size.
 - Sag, and which shelves are held up, against the textbook formulas and a model that follows every load down, for generated designs and stock. The model tries each row at every tenth of its opening, and the middle of a span may never sag more than its estimate when the rows are slid at random. A span that says "within" has to have no divider fixed between its supports, and to stay under its figure away from its middle too, whether dividers load the lowest shelf or the highest. It's an estimate, and hasn't been compared with real shelves.
-- Saving, through power cuts, a failing disk and two copies at once, and opening a file from before there were gaps.
+- Saving, through power cuts, a failing disk and two copies that save in any order, and opening a file from before there were gaps.
+- That the same board or joint stays selected through a new alcove, fitting or stock, or a move.
 - The screen, the keys, undo and redo, the forms, the wording of the sheets, and that each name and size in their picture can be read.

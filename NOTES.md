@@ -55,7 +55,7 @@
 - Sag is for new wood on simple supports. The bottom board lies on the floor, and a plinth counts as the floor. A divider that doesn't reach the floor is a load and not a support, and so is whatever stands on top of it. It rests on the lowest shelf that runs past it and is held up. If there's none, the shelves that end on it aren't held up, and get a warning in place of an estimate.
 - The figures for sag ignore grooves, and a shelf passes no load through a divider to the shelf below if both run past it.
 - A span is unsure if a divider meets it between its supports, from above or below. In place of "sags 0.49, within 1.47" it says "about 0.49, unsure, limit 1.47", in neither green nor red, and it gets no ▼. "SAGS" and "NOT HELD UP" take precedence. If any span says "unsure", SAG ends with a line that says why.
-- For each span, each row of things is taken wherever in its opening it bends that span most, whether it stands on the span or its weight comes down through dividers. It counts once on a span, and is placed without regard to the other rows. The span's kg is its load with the rows placed so, and one row may count in full on several spans.
+- Sag is given to the nearest hundredth. For each span, each row of things is taken wherever in its opening, to a tenth, it bends that span most, whether it stands on the span or its weight comes down through dividers. It counts once on a span, and is placed without regard to the other rows. The span's kg is its load with the rows placed so, and one row may count in full on several spans.
 - If boards end on each other in a ring, the assembly order says which one to prop.
 - Only the last digit from 2 to 9 counts before `s` or `d`, so `12s` adds two shelves.
 - A file that's damaged, or that another program has changed, is never written over. One that's deleted while it's open is only written again after a change. If the last save fails, the design is printed as JSON.

@@ -377,7 +377,10 @@ test "a span that says within sags no more anywhere, whichever shelf takes a div
       for index, estimate in found {
         if not report.sag_verdict(estimate).contains("within") { continue }
         sag = estimate.sag else panic("it has a figure")
-        expect loaded.stretches[index].bending * 9.81 / rigidity(design) <= sag * (1 + 1e-6)
+
+        // Rows are placed to a tenth, so the worst place may be half a tenth from the middle.
+        slack = 1e-6 + (0.2 / real(estimate.span.size())).powi(2)
+        expect loaded.stretches[index].bending * 9.81 / rigidity(design) <= sag * (1 + slack)
       }
     }
   }

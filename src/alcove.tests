@@ -1,75 +1,38 @@
 // Fits cases to alcoves by typing into a new file, and reads the screen and the sheets.
-import extra/term_ui as ui
-import ./app
-import ./design { Design }
+import ./desk { Desk, down, escape, expect_same_result, fit, hall, left, right, typing, up }
 import ./fitting { Fitting }
-import ./geometry { Axis, Mm }
-import ./report
-import ./view { State }
-
-const up = "\x1b[A"
-const down = "\x1b[B"
-const left_arrow = "\x1b[D"
-const right_arrow = "\x1b[C"
-const escape = "\x1b"
-
-data Sitting { design: Design, screen: Text, sheets: Text }
-
-fn typing(keys: Str) -> Sitting {
-  var state = State(app.starting_design()), session = ui.Session.new((80, 24))
-  session.send_keys(keys, uses_alt: false)
-  frame = session.render((edit provider) => with ui.View = edit provider { view.show(edit state) })
-  plan = state.app.plan
-  Sitting { design: plan.design, screen: frame.text(), sheets: report.sheets(plan) }
-}
-
-fn Sitting.sizes(self, axis: Axis) -> List<Mm> {
-  @design.layout.openings.map(opening => opening.size(axis))
-}
-
-// The keys that fill in the form. A figure that's left out keeps its value.
-fn fit(
-  left: Str = "",
-  right: Str = "",
-  top: Str = "",
-  plinth: Str = "",
-  back: Str = "",
-  ceiling: Str = "",
-) -> Text {
-  "f{left}\t{right}\t{top}\t{plinth}\t{back}\t{ceiling}\r"
-}
-
-// Two bays, with all six figures set.
-fn hall() -> Text { "a1200\t2400\rd" + fit("15", "25", "20", "80", "6", "2400") }
+import ./geometry { Mm }
+import ./samples { sizes }
 
 test "the case is the alcove less the gaps and the plinth, and both sizes are given" {
-  sitting = typing(hall())
-  expect sitting.design.fitting
+  desk = typing(hall())
+  expect desk.design().fitting
     == Fitting { left_gap: 15, right_gap: 25, top_gap: 20, plinth: 80, back: 6, ceiling: 2400 }
-  expect sitting.sizes(:x) == [553, 553]
-  for text in [sitting.screen, sitting.sheets] {
+  expect sizes(desk.design(), :x) == [553, 553]
+  for text in [desk.screen, desk.sheets()] {
     expect text.contains("Alcove 1200 wide × 2400 high × 330 deep")
     expect text.contains("Case 1160 wide × 2300 high × 330 deep, in 18 mm stock")
   }
 
-  expect sitting.screen.contains("15 + 18 + 553 + 18 + 553 +")
-    and sitting.screen.contains("18 + 25 = 1200")
-  expect sitting.screen.contains("80 + 18 + 2264 + 18 + 20 =")
+  expect desk.screen.contains("15 + 18 + 553 + 18 + 553 +")
+    and desk.screen.contains("18 + 25 = 1200")
+  expect desk.screen.contains("80 + 18 + 2264 + 18 + 20 =")
 }
 
 test "the form opens whatever is selected, and is one step to undo" {
   before = "d" + each("", "\t", "\t\t")
-  fitted = before + fit(top: "20", plinth: "100")
-  expect typing(fitted).sizes(:y) == [1944, 1944]
-  expect typing(fitted + "u") == typing(before) and typing(fitted + "ur") == typing(fitted)
+  fitted = before + fit(top_gap: "20", plinth: "100")
+  expect sizes(typing(fitted).design(), :y) == [1944, 1944]
+  expect_same_result(fitted + "u", before)
+  expect_same_result(fitted + "ur", fitted)
 }
 
 test "a new alcove or stock keeps the figures, and 0 takes one away" {
-  moved = typing(hall() + "a1300\t\t400\rt20\r").design
-  expect moved.fitting == typing(hall()).design.fitting
+  moved = typing(hall() + "a1300\t\t400\rt20\r").design()
+  expect moved.fitting == typing(hall()).design().fitting
   expect (moved.layout.outside.x, moved.layout.outside.y, moved.stock.depth) == (1260, 2300, 394)
-  expect typing(hall() + each("a\r", "f\r", "t\r")) == typing(hall())
-  expect typing(hall() + fit("0", "0", "0", "0", "0", "0")) == typing("a1200\t2400\rd")
+  expect_same_result(hall() + each("a\r", "f\r", "t\r"), hall())
+  expect_same_result(hall() + fit("0", "0", "0", "0", "0", "0"), "a1200\t2400\rd")
 }
 
 test "positions are from the case's corner, and aren't said to be from the floor or the wall" {
@@ -96,14 +59,18 @@ test "fit and sag use the width that the back leaves" {
 
 fn expect_refusal(before: Str, form: Str, reason: Str) {
   expect typing("{before}{form}").screen.contains(reason)
-  expect typing("{before}{form}{escape}") == typing(before)
+  expect_same_result("{before}{form}{escape}", before)
 }
 
 test "figures that a lock or the room won't allow are refused, and none is kept" {
-  expect_refusal("W", fit(left: "10", plinth: "80"), "A locked opening would have to change")
-  expect_refusal("", fit(left: "600", right: each("564", "600", "100000")), "There's no room")
-  expect_refusal("", fit(top: "100", plinth: each("1964", "2000", "100000")), "There's no room")
-  expect_refusal("", fit(top: each("-1", "0.25", "100000.1")), "Top gap (mm) must be from 0 to")
+  expect_refusal("W", fit(left_gap: "10", plinth: "80"), "A locked opening would have to change")
+  expect_refusal(
+    "",
+    fit(left_gap: "600", right_gap: each("564", "600", "100000")),
+    "There's no room",
+  )
+  expect_refusal("", fit(top_gap: "100", plinth: each("1964", "2000", "100000")), "There's no room")
+  expect_refusal("", fit(top_gap: each("-1", "0.25", "100000.1")), "Top gap (mm) must be from 0 to")
 }
 
 test "a change that would leave a part no length or width is refused" {
@@ -117,20 +84,20 @@ test "a change that would leave a part no length or width is refused" {
 // Three bays, with a shelf at 416.4 in each of the outer two. The left one has three more above,
 // and its lowest opening is locked. Openings 0 and 1 are under those two shelves.
 fn shelves_in_line() -> Text {
-  "a2400\r2d{left_arrow}4s{down}{down}H{right_arrow}{right_arrow}s{down}h398.4\r"
+  "a2400\r2d{left}4s{down}{down}H{right}{right}s{down}h398.4\r"
 }
 
-fn Sitting.shelves(self) -> List<Mm> {
-  @design.layout.openings[..2].map(opening => opening.clear.y.high)
+fn Desk.shelves(self) -> List<Mm> {
+  @design().layout.openings[..2].map(opening => opening.clear.y.high)
 }
 
 test "shelves stay in line over a plinth, and nothing is said" {
-  keys = shelves_in_line() + fit(top: "20", plinth: "100")
-  sitting = typing(keys)
-  expect sitting.shelves() == [416.4, 416.4]
-    and sitting.sizes(:y)[3..7] == [368.4, 368.4, 368.4, 368.4]
-  expect not sitting.screen.contains("out of line")
-  expect typing(keys + "u") == typing(shelves_in_line())
+  keys = shelves_in_line() + fit(top_gap: "20", plinth: "100")
+  desk = typing(keys)
+  expect desk.shelves() == [416.4, 416.4]
+    and sizes(desk.design(), :y)[3..7] == [368.4, 368.4, 368.4, 368.4]
+  expect not desk.screen.contains("out of line")
+  expect_same_result(keys + "u", shelves_in_line())
 }
 
 test "the screen says when locks force them out of line, until the next key" {
@@ -144,8 +111,8 @@ test "the screen says when locks force them out of line, until the next key" {
 }
 
 test "it says nothing when one of them is moved on purpose" {
-  sitting = typing(shelves_in_line() + "h500\r")
-  expect sitting.shelves() == [416.4, 518] and not sitting.screen.contains("out of line")
+  desk = typing(shelves_in_line() + "h500\r")
+  expect desk.shelves() == [416.4, 518] and not desk.screen.contains("out of line")
 }
 
 test "the sheets say what ceiling the case needs, and with the screen they warn of a lower one" {
@@ -160,18 +127,18 @@ test "the sheets say what ceiling the case needs, and with the screen they warn 
       "WON'T STAND UP: needs a ceiling of 2422.6, and has 2422.5.",
     ),
     (
-      tall + fit(top: "22", ceiling: "2400"),
+      tall + fit(top_gap: "22", ceiling: "2400"),
       "WON'T STAND UP: needs a ceiling of 2400.8, and has 2400.",
     ),
-    (tall + fit(top: "23", ceiling: "2400"), "Needs a ceiling of 2399.8."),
+    (tall + fit(top_gap: "23", ceiling: "2400"), "Needs a ceiling of 2399.8."),
     (deep + fit(ceiling: "2050"), "Needs a ceiling of 2050."),
     (deep + fit(ceiling: "2049.9"), "WON'T STAND UP: needs a ceiling of 2050, and has 2049.9."),
     ("a\t100000\t100000\r", "Needs a ceiling of 141421.4."),
   )
 
-  sitting = typing(keys)
-  expect sitting.sheets.lines().filter(line => line.contains("ceiling")) == [verdict]
-  expect sitting.screen.contains(verdict) == verdict.starts_with("WON'T")
+  desk = typing(keys)
+  expect desk.sheets().lines().filter(line => line.contains("ceiling")) == [verdict]
+  expect desk.screen.contains(verdict) == verdict.starts_with("WON'T")
 }
 
 test "the screen's warning stays whatever is selected, and beside a refusal" {
@@ -179,16 +146,9 @@ test "the screen's warning stays whatever is selected, and beside a refusal" {
   expect typing(keys).screen.contains("WON'T STAND UP")
 }
 
-// The lines of a section below its title, with single spaces between their words.
-fn Sitting.section(self, title: Str) -> List<Text> {
-  part = @sheets.split_text("\n\n").first_where(each => each.starts_with(title))
-    else panic("there's no {title}")
-  part.lines()[1..].map(line => line.words().list().join(" "))
-}
-
 // The cut list's lines that name a part whose name begins with this letter.
-fn Sitting.cuts(self, letter: Str) -> List<Text> {
-  @section("CUT LIST")[2..].filter(line => {
+fn Desk.cuts(self, letter: Str) -> List<Text> {
+  @rows("CUT LIST").filter(line => {
     line.words().any(word => word.starts_with(letter) and word != "BIG")
   })
 }
@@ -214,7 +174,7 @@ test "panels only join behind dividers that go from the bottom to the top" {
 }
 
 test "the back, the plinth and the fillers follow the boards in the cut list" {
-  expect typing(hall()).section("CUT LIST")[2..] == [
+  expect typing(hall()).rows("CUT LIST") == [
     "2 2300 324 18 U1 U3",
     "1 2264 324 18 U2",
     "2 1124 324 18 S1 S2",
@@ -228,12 +188,12 @@ test "the back, the plinth and the fillers follow the boards in the cut list" {
 }
 
 test "with no gaps, plinth or back, the cut list has only the boards" {
-  expect typing("a1180\t2400\r" + each("", fit(ceiling: "2400"))).section("CUT LIST")[2..]
+  expect typing("a1180\t2400\r" + each("", fit(ceiling: "2400"))).rows("CUT LIST")
     == ["2 2400 330 18 U1 U2", "2 1144 330 18 S1 S2"]
 }
 
 // Where each bearer goes.
-fn Sitting.marks(self) -> List<Text> {
+fn Desk.marks(self) -> List<Text> {
   @section("ASSEMBLY ORDER").filter_map(line => "{(try line.cut_text("the rails, ").1).cut(' ').0}")
 }
 
@@ -271,7 +231,7 @@ test "after the boards come the diagonals, the back, the plinth, the case and th
 }
 
 test "with no back or plinth, their steps are left out" {
-  expect typing(fit(left: "15")).section("ASSEMBLY ORDER").last_items(4) == [
+  expect typing(fit(left_gap: "15")).section("ASSEMBLY ORDER").last_items(4) == [
     "5. Check that the diagonals match.",
     "6. Stand the case up, and slide it into the alcove, 15 from the left wall.",
     "7. Scribe the fillers, and fit them.",
@@ -283,22 +243,22 @@ const unsure_line =
   "Unsure: a divider meets that span and doesn't reach the floor, so it may sag more."
 
 // Each span's shelf and verdict, and any lines that follow them.
-fn Sitting.sags(self) -> List<Text> {
-  @section("SAG")[2..].map(line => {
+fn Desk.sags(self) -> List<Text> {
+  @rows("SAG").map(line => {
     words = line.words().list()
     if line.starts_with("S") { "{words[0]} {words[4..].join(" ")}" } else { line }
   })
 }
 
 test "a shelf under a divider is unsure" {
-  sitting = typing("a900\r2sd{up}i\r150\r")
-  expect sitting.sags() == [
+  desk = typing("a900\r2sd{up}i\r150\r")
+  expect desk.sags() == [
     "S2 about 0.49, unsure, limit 1.47",
     "S3 SAGS 2.93, over 1.47",
     "S4 sags 0.21, within 1.47",
     unsure_line,
   ]
-  expect sitting.sheets.contains("S3▼") and not sitting.sheets.contains("S2▼")
+  expect desk.sheets().contains("S3▼") and not desk.sheets().contains("S2▼")
 }
 
 test "it isn't once the divider reaches the floor" {
@@ -319,9 +279,9 @@ test "shelves further up a line of dividers are unsure, and not one that ends on
 
 test "a shelf that's grooved for a divider is unsure, on the screen too" {
   keys = "a900\rs{up}di\r25\rt\t13.5\r"
-  sitting = typing(keys + "\t\tg")
-  expect sitting.section("GROOVES")[2..] == ["S2 top left end 423 441 13.5 U2"]
-  expect sitting.sags()
+  desk = typing(keys + "\t\tg")
+  expect desk.rows("GROOVES") == ["S2 top left end 423 441 13.5 U2"]
+  expect desk.sags()
     == ["S2 about 1.24, unsure, limit 1.47", "S3 about 0.21, unsure, limit 1.47", unsure_line]
 
   screen = typing(keys).screen
@@ -355,14 +315,14 @@ test "so does a joint" {
 }
 
 // The names in the lines that end the cut list.
-fn Sitting.too_big(self) -> List<Text> {
+fn Desk.too_big(self) -> List<Text> {
   lines = @section("CUT LIST")
   last = lines.last_items(lines.count(line => line.contains("TOO BIG")))
   last.map(line => "{line.trim_suffix(" is TOO BIG for a sheet.")}")
 }
 
 test "every part that's longer than a sheet is TOO BIG" {
-  fitted = fit(left: "20", back: "6")
+  fitted = fit(left_gap: "20", back: "6")
   expect typing("a900\t{each("2700", "2440.1")}\r{fitted}").too_big() == ["U1", "U2", "B1", "FL"]
   expect typing("a900\t2440\r{fitted}").too_big().is_empty()
 }
@@ -373,6 +333,6 @@ test "so is one that's too wide either way round, or only too long with its groo
 }
 
 test "they're warned of in the order of the cut list" {
-  expect typing("a2500\t2450\r3d" + fit(top: "5", plinth: "1", back: "6")).too_big()
+  expect typing("a2500\t2450\r3d" + fit(top_gap: "5", plinth: "1", back: "6")).too_big()
     == ["S1", "S2", "U1", "U5", "B1", "B4", "B2", "B3", "P1", "P2", "FT"]
 }

@@ -1,15 +1,11 @@
-import ./samples { Edit, apply, empty_case, four_square, new_file, point, sitting }
+import ./samples { Edit, apply, empty_case, four_square, new_file, point, sitting, sizes }
 
 const left_bay = Span { low: 0, high: 500 }
-
-fn Design.sizes(self, axis: Axis) -> List<Mm> {
-  @layout.openings.map(opening => opening.size(axis))
-}
 
 test "boards are spaced evenly, to the nearest tenth" {
   var design = empty_case()
   design.divide(0, :y, 2)
-  expect design.sizes(:y) == [313.3, 313.3, 313.4]
+  expect sizes(design, :y) == [313.3, 313.3, 313.4]
 }
 
 test "a new board stops against those that were there" {
@@ -22,12 +18,12 @@ test "a new board stops against those that were there" {
 test "a shelf that stops at a crossing moves alone, and one that runs through moves whole" {
   var design = four_square()
   design.set_size(0, :y, 300)
-  expect design.sizes(:y) == [300, 480, 660, 480]
+  expect sizes(design, :y) == [300, 480, 660, 480]
 
   design = four_square()
   design.set_joint(point(500, 500), Joint { through: :x })
   design.set_size(2, :y, 300)
-  expect design.sizes(:y) == [660, 660, 300, 300]
+  expect sizes(design, :y) == [660, 660, 300, 300]
 }
 
 test "a size isn't set against its own lock or a neighbour's" {
@@ -78,7 +74,7 @@ test "a removed shelf comes back by extending its neighbour" {
   expect design.joints.size == 8
   expect design.extend(:x, point(1000, 500), :high) fails :nothing_beyond
   design.extend(:x, point(500, 500), :low)
-  expect design.joints == four_square().joints and design.sizes(:y) == [480, 480, 480, 480]
+  expect design.joints == four_square().joints and sizes(design, :y) == [480, 480, 480, 480]
 }
 
 test "removing a divider joins the shelves on its two sides" {
@@ -86,7 +82,7 @@ test "removing a divider joins the shelves on its two sides" {
   whole = Span { low: 0, high: 1000 }
   expect design.remove(:y, each(0, 1000), whole) fails :outer_board
   design.remove(:y, 500, whole)
-  expect design.sizes(:x) == [980, 980]
+  expect sizes(design, :x) == [980, 980]
 }
 
 // The opening that one has become. Only removing a board renumbers them, and that moves nothing.
@@ -115,7 +111,7 @@ fn expect_locks_kept(steps: [Edit]) {
     }
 
     if step is :set_size(opening, axis, size) {
-      expect design.sizes(axis)[Int(opening) % design.layout.openings.size].units
+      expect sizes(design, axis)[Int(opening) % design.layout.openings.size].units
         == 50 * (Int(size) + 1)
     }
   }
@@ -184,7 +180,7 @@ test "shelves or dividers on either side of an open bay stay in line in thicker 
 
   thicker = design.in_stock(25)
   expect thicker.boards_after([0, 1], axis) == [415, 415]
-  expect [0, 3, 4, 5, 6].all(index => thicker.sizes(axis)[index] == 390)
+  expect [0, 3, 4, 5, 6].all(index => sizes(thicker, axis)[index] == 390)
 }
 
 test "they stay level in a taller alcove" {
@@ -199,7 +195,7 @@ test "they follow a lock on one of them, and part if both are locked" {
   expect design.in_stock(25).boards_after([0, 1], :y) == [423.4, 423.4]
 
   design.toggle_lock(7, :y)
-  expect design.sizes(:y)[7] == 1647.6
+  expect sizes(design, :y)[7] == 1647.6
   expect design.in_stock(25).boards_after([0, 1], :y) == [423.4, 402.4]
 }
 
@@ -241,11 +237,11 @@ test "evening out leaves behind a shelf that's only in line, and moves one that 
   var through = copy design
   through.set_joint(point(500, 320), Joint { through: :x })
   through.even_out(0, :y)
-  expect through.sizes(:y) == [480, 480, 480, 480]
+  expect sizes(through, :y) == [480, 480, 480, 480]
   expect through.joint(point(500, 500)) == Joint { through: :x }
 
   design.even_out(0, :y)
-  expect design.sizes(:y) == [480, 300, 480, 660]
+  expect sizes(design, :y) == [480, 300, 480, 660]
 }
 
 test "a locked opening keeps its size, and the others share the rest" {
@@ -256,7 +252,7 @@ test "a locked opening keeps its size, and the others share the rest" {
   design.set_size(3, axis, 100)
   design.toggle_lock(3, axis)
   design.even_out(each(0..4), axis)
-  expect design.sizes(axis) == [273.3, 273.3, 273.4, 100]
+  expect sizes(design, axis) == [273.3, 273.3, 273.4, 100]
 }
 
 test "a lock outside the sum takes its far board along, or else has evening out refused" {
@@ -273,7 +269,7 @@ test "a lock outside the sum takes its far board along, or else has evening out 
   expect held.even_out(0, :y) fails :locked
 
   design.even_out(0, :y)
-  expect design.sizes(:y) == [480, 480, 320, 140]
+  expect sizes(design, :y) == [480, 480, 320, 140]
 }
 
 test "evening out takes a joint along, and won't line it up with one that's made differently" {

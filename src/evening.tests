@@ -1,48 +1,13 @@
 // Evens out openings by typing into a new file, and reads the design and the screen.
-import extra/term_ui as ui
-import ./app
 import ./boards { Board }
-import ./design { Design }
+import ./desk { Desk, typing }
 import ./drawing
 import ./geometry { Axis, Length, Mm }
 import ./plan { Target }
-import ./samples { point }
-import ./view { State }
 
-data Desk { state: State, screen: Text = "" }
-
-fn Desk.new(width: Length, height: Length, keys: Str) -> Desk {
-  var desk = Desk { state: State(app.starting_design()) }
-  desk.press("a{width}\t{height}\r{keys}")
-  desk
+fn in_alcove(width: Length, height: Length, keys: Str) -> Desk {
+  typing("a{width}\t{height}\r{keys}")
 }
-
-fn Desk.press(edit self, keys: Str) {
-  var session = ui.Session.new((80, 24))
-  session.send_keys(keys, uses_alt: false)
-  frame = session.render((edit provider) => with ui.View = edit provider { view.show(edit @state) })
-  @screen = frame.text()
-}
-
-fn Desk.select(edit self, target: Target) {
-  while @state.app.selected.mode() != target.mode() { @press("\t") }
-  while @state.app.selected != target { @press("n") }
-}
-
-// Selects the opening that's at a point, and types there.
-fn Desk.press_at(edit self, x: Mm, y: Mm, keys: Str) {
-  @select(@state.app.plan.nearest(:openings, point(x, y)))
-  @press(keys)
-}
-
-// Selects the first shelf that's at a position, and types there.
-fn Desk.press_on_shelf(edit self, at: Mm, keys: Str) {
-  index = @state.app.plan.parts.boards.find_where(board => board.axis is :x and board.at == at)
-  @select(:board(index else panic("there's no shelf at {at}")))
-  @press(keys)
-}
-
-fn Desk.design(self) -> Design { @state.app.plan.design }
 
 // The sizes along a line across the case (x) or up it (y), from the left or the bottom.
 fn Desk.sizes(self, axis: Axis, at: Mm = 20) -> List<Mm> {
@@ -64,13 +29,13 @@ fn Desk.shelf_positions(self) -> List<Mm> { @inner(:x).map(shelf => shelf.at) }
 
 // The keys leave the design, the selection, the history and the screen as they were.
 fn Desk.expect_no_change(edit self, keys: Str) {
-  before = copy self
+  (app, screen) = (copy @state.app, copy @screen)
   @press(keys)
-  expect @state.app == before.state.app and @screen == before.screen
+  expect @state.app == app and @screen == screen
 }
 
 test "e evens out a bay from any of its openings, as one step to undo" {
-  var desk = Desk(900, 2100, "5s")
+  var desk = in_alcove(900, 2100, "5s")
   desk.press_at(100, 100, "h420\r")
   expect desk.sizes(:y) == [420, 238, 329, 329, 329, 329]
 
@@ -89,7 +54,7 @@ test "e evens out a bay from any of its openings, as one step to undo" {
 }
 
 test "a shelf may end up past where its neighbour was, and the keys do nothing on a board or joint" {
-  var desk = Desk(900, 2100, "3s")
+  var desk = in_alcove(900, 2100, "3s")
   desk.press_on_shelf(520.5, "m100\r")
   desk.press_on_shelf(1041, "m200\r")
   desk.press_on_shelf(1561.5, "m300\r")
@@ -105,7 +70,7 @@ test "a shelf may end up past where its neighbour was, and the keys do nothing o
 }
 
 test "E leaves fresh bays alone, and evens out those that a new alcove made drift" {
-  var desk = Desk(1000, 2100, "2d")
+  var desk = in_alcove(1000, 2100, "2d")
   expect desk.sizes(:x) == [309.3, 309.4, 309.3]
   desk.expect_no_change("E")
 
@@ -116,7 +81,7 @@ test "E leaves fresh bays alone, and evens out those that a new alcove made drif
 }
 
 test "E recuts the shelves in the bays, and leaves them at their heights" {
-  var desk = Desk(2400, 2100, "2d")
+  var desk = in_alcove(2400, 2100, "2d")
   desk.press_at(100, 100, "4s")
   desk.press_at(2000, 100, "2s")
   desk.press_at(100, 100, "w600\r")
@@ -130,7 +95,7 @@ test "E recuts the shelves in the bays, and leaves them at their heights" {
 }
 
 test "an evened bay lines up with a fresh one, and its things stay in their opening" {
-  var desk = Desk(1200, 2390, "f\t\t40\t90\rd5s")
+  var desk = in_alcove(1200, 2390, "f\t\t40\t90\rd5s")
   desk.press_at(900, 100, "5s")
   desk.press_at(100, 100, "i\r\rh250\r")
   expect desk.screen.contains("65 too tall")
@@ -142,7 +107,7 @@ test "an evened bay lines up with a fresh one, and its things stay in their open
 }
 
 test "a shelf that runs on into another bay changes the openings there" {
-  var desk = Desk(1200, 2100, "s")
+  var desk = in_alcove(1200, 2100, "s")
   desk.press_at(100, 2000, "ds")
   desk.press_at(900, 2000, "")
   expect desk.sizes(:y, 900) == [1023, 1023]
@@ -154,7 +119,7 @@ test "a shelf that runs on into another bay changes the openings there" {
 }
 
 test "it's refused if a shelf would have to pass one in another bay" {
-  var desk = Desk(1200, 2100, "s")
+  var desk = in_alcove(1200, 2100, "s")
   desk.press_at(100, 2000, "2s")
   desk.press_at(100, 100, "d")
   desk.press_at(900, 100, "s")
@@ -167,7 +132,7 @@ test "it's refused if a shelf would have to pass one in another bay" {
 }
 
 test "a shelf that's only in line stays behind, with no notice" {
-  var desk = Desk(1200, 2100, "ds")
+  var desk = in_alcove(1200, 2100, "ds")
   desk.press_at(100, 100, "h420\r")
   desk.press_at(900, 100, "s")
   desk.press_at(900, 100, "h420\r")
@@ -178,7 +143,7 @@ test "a shelf that's only in line stays behind, with no notice" {
 }
 
 test "a lock in the sum is worked around, and one in the way is given as the reason" {
-  var desk = Desk(2400, 2100, "2d")
+  var desk = in_alcove(2400, 2100, "2d")
   desk.press_at(100, 100, "s")
   desk.press_at(100, 100, "w600\rW")
   desk.press_at(100, 2000, "E")
@@ -190,11 +155,11 @@ test "a lock in the sum is worked around, and one in the way is given as the rea
 }
 
 test "a key that moves nothing leaves what was undone to be redone" {
-  expect Desk(900, 2100, "sh100\ruer").sizes(:y) == [100, 1946]
+  expect in_alcove(900, 2100, "sh100\ruer").sizes(:y) == [100, 1946]
 }
 
 test "the hints show the keys, and still take two lines of 80 columns" {
-  lines = Desk(900, 2100, "").screen.lines().map(line => "{line.trim()}")
+  lines = in_alcove(900, 2100, "").screen.lines().map(line => "{line.trim()}")
   expect lines[21] == drawing.legend
   expect lines[22]
     == "s shelf  3s three  d divider  w/h size  W/H lock  e/E even  i/x drop in/take out"

@@ -8,6 +8,11 @@ import ./things { Kg, Thing }
 
 pub fn point(x: Mm, y: Mm) -> Point { Pair { x, y } }
 
+// The openings' widths (x) or heights (y), in the order of their indexes.
+pub fn sizes(design: Design, axis: Axis) -> List<Mm> {
+  design.layout.openings.map(opening => opening.size(axis))
+}
+
 // The outer boards are at 0 and 1,000 in both directions.
 pub fn empty_case() -> Design { Design.new(Pair { x: 1020, y: 1020 }, 20) }
 

@@ -1,21 +1,14 @@
 import unicode
 import ./design { Stock }
+import ./desk { Desk, down, end_key, escape, left, right, up }
 import ./samples { empty_case, gallery, staggered_grooves }
 import ./things { Thing }
 
-const up = "\x1b[A"
-const right = "\x1b[C"
-const end = "\x1b[F"
-
-fn render(edit session: ui.Session, edit state: State) -> Text {
-  session.render((edit provider) => with ui.View = edit provider { show(edit state) }).text()
-}
-
 // The text on the screen after these keys are typed into an empty case.
 fn screen_after(keys: Str) -> Text {
-  var state = State(empty_case()), session = ui.Session.new((80, 24))
-  session.send_keys(keys, uses_alt: false)
-  render(edit session, edit state)
+  var desk = Desk(empty_case())
+  desk.press(keys)
+  desk.screen
 }
 
 test "boards are added, and the sums are shown" {
@@ -50,7 +43,7 @@ test "undo and redo go through the changes" {
 
 test "p shows the sheets, and Escape goes back" {
   expect screen_after("sp").contains("  3     980    330     20  S1 S2 S3")
-  expect screen_after("spd\x1b") == screen_after("s")
+  expect screen_after("spd{escape}") == screen_after("s")
 }
 
 test "a new thickness changes the other openings, and not the locked one" {
@@ -66,7 +59,7 @@ test "a blank field keeps its value" {
 test "a bad figure is refused, and Escape leaves the design alone" {
   figure = each("0", "-5", "18.25", "wide", "100000.1", "99999999999999999999")
   expect screen_after("a{figure}\r").contains("Width (mm) must be from 0.1")
-  expect screen_after("a{figure}\r\x1b") == screen_after("")
+  expect screen_after("a{figure}\r{escape}") == screen_after("")
 }
 
 test "a board is moved to a typed position" {
@@ -93,18 +86,17 @@ test "a weak board is shown whatever is selected, until it's mended" {
 }
 
 test "so is a divider that's held together by 2 mm between its grooves" {
-  var state = State(staggered_grooves(9, 1061)), session = ui.Session.new((80, 24))
-  expect render(edit session, edit state).contains("WEAK: grooves leave only 2 of U2.")
+  expect Desk(staggered_grooves(9, 1061)).screen.contains("WEAK: grooves leave only 2 of U2.")
 }
 
 test "no keys can break the screen" (choices: List<u8>, size: (u8, u8)) {
-  keys = [up, right, "\x1b[B", "\x1b[D"].map(key => "{key}")
-    + "ssdd230.whimaftWHeEx+-<>gnurp\t\t\r\r\x1b".char_list().map(key => "{key}")
-  var state = State(empty_case()), session = ui.Session.new((size.0 % 120, size.1 % 40))
+  keys = [up, right, down, left].map(key => "{key}")
+    + "ssdd230.whimaftWHeEx+-<>gnurp\t\t\r\r{escape}".char_list().map(key => "{key}")
+  var desk = Desk(empty_case(), (size.0 % 120, size.1 % 40))
   for choice in choices {
-    session.send_keys(keys[Int(choice) % keys.size])
-    _ = render(edit session, edit state)
-    expect state.app.plan.targets(state.app.selected.mode()).has(state.app.selected)
+    desk.press(keys[Int(choice) % keys.size])
+    app = desk.state.app
+    expect app.plan.targets(app.selected.mode()).has(app.selected)
   }
 }
 
@@ -118,12 +110,10 @@ test "records fit an alcove that's as deep as they are, and no shallower one" {
 }
 
 test "each figure that's typed goes where its label says" {
-  var state = State(empty_case()), session = ui.Session.new((80, 24))
-  keys = "a900\t1500\t250\rt19\t7\t9000\t500\t2.5\ri\r3\t40\t50\t60\t7\tJar\r"
-  session.send_keys(keys, uses_alt: false)
-  _ = render(edit session, edit state)
+  var desk = Desk(empty_case())
+  desk.press("a900\t1500\t250\rt19\t7\t9000\t500\t2.5\ri\r3\t40\t50\t60\t7\tJar\r")
 
-  Design { layout, stock, .. } = state.app.plan.design
+  Design { layout, stock, .. } = desk.state.app.plan.design
   expect (layout.outside.x, layout.outside.y, layout.thickness) == (900, 1500, 19)
   expect stock
     == Stock { depth: 250, groove_depth: 7, stiffness: 9000, density: 500, allowed_sag: 2.5 }
@@ -132,7 +122,7 @@ test "each figure that's typed goes where its label says" {
 }
 
 test "the front view of a wide case isn't wrapped on the sheets" {
-  expect screen_after("7dp{end}")
+  expect screen_after("7dp{end_key}")
     .lines()[..20]
     .all(line => line.starts_with(" ║") or line.starts_with(" U1"))
 }
@@ -143,10 +133,9 @@ fn left_edge(text: Str) -> Text {
 
 test "on a screen of any width, the sheets' picture keeps its rows" (seed: u32, width: u8) {
   (design, columns) = (gallery(seed)[0], Int(width) % 100 + 20)
-  var state = State(design), session = ui.Session.new((columns, 16))
-  session.send_keys("p{end}", uses_alt: false)
-  shown = left_edge(render(edit session, edit state))
+  var desk = Desk(design, (columns, 16))
+  desk.press("p{end_key}")
 
   // The picture ends with the case's bottom and the legend.
-  expect shown.contains(left_edge(report.sheets(state.app.plan).lines().last_items(6).join("\n")))
+  expect left_edge(desk.screen).contains(left_edge(desk.sheets().lines().last_items(6).join("\n")))
 }

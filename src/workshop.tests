@@ -5,6 +5,7 @@ import ./design { Design, Joint, Stock }
 import ./fitting { Alcove }
 import ./geometry { Axis, Mm, Point, Side, Span, mm, pair }
 import ./plan { Plan }
+import ./reading { rows }
 import ./report
 import ./samples { Edit, fitted_gallery, gallery, jointed, new_file, point }
 
@@ -31,27 +32,19 @@ fn axis_of(name: Str) -> Axis {
   if name.starts_with("U") { :y } else { :x }
 }
 
-// The lines of a section, below its title and two lines of heading.
-fn rows(sheets: Str, title: Str) -> List<Str> {
-  section = sheets.split_text("\n\n").first_where(part => part.starts_with(title))
-    else panic("there's no {title}")
-  lines = section.lines()
-  copy lines[min(3, lines.size)..]
-}
-
 // The cut list's table, without the warnings below it.
-fn part_rows(sheets: Str) -> List<Str> {
+fn part_rows(sheets: Str) -> List<Text> {
   rows(sheets, "CUT LIST").filter(row => not row.contains("TOO BIG"))
 }
 
 // The cut list's rows of boards, which come before those of the other parts.
-fn board_rows(sheets: Str) -> List<Str> {
+fn board_rows(sheets: Str) -> List<Text> {
   all = part_rows(sheets)
   copy all[..all.count(row => row.words().last()?.get(0) is some('U' | 'S'))]
 }
 
 // The assembly order up to the step that checks the diagonals, and from there on.
-fn assembly_rows(sheets: Str) -> (List<Str>, List<Str>) {
+fn assembly_rows(sheets: Str) -> (List<Text>, List<Text>) {
   all = rows(sheets, "ASSEMBLY ORDER")
   check = all.find_where(row => row.contains("Check that the diagonals match"))
     else panic("they're checked")
@@ -261,7 +254,7 @@ fn expect_size_warnings(sheets: Str) {
     for name in words[4..] { warnings.push("{name} is TOO BIG for a sheet.") }
   }
 
-  expect rows(sheets, "CUT LIST")[part_rows(sheets).size..].map(row => "{row}") == warnings
+  expect rows(sheets, "CUT LIST")[part_rows(sheets).size..] == warnings
 }
 
 fn expect_to_build(design: Design) {
@@ -289,7 +282,7 @@ fn expect_to_build(design: Design) {
   }
 
   grooves = rows(sheets, "GROOVES")
-  expect grooves.last_items(warnings.size).map(row => "{row}").sorted() == warnings.sorted()
+  expect grooves.last_items(warnings.size).sorted() == warnings.sorted()
   expect grooves.count(row => row.contains("WEAK")) == warnings.size
 
   // Each joint is made as it was chosen: the other board only enters it if there's a groove.

@@ -1,10 +1,10 @@
 import random
-import ./boards { Parts }
 import ./design { Joint, Stock }
 import ./geometry { Length }
 import ./report
 import ./samples { Edit, empty_case, four_square, jointed, new_file, point }
 import ./things { Thing, catalogue }
+import ./weighing { fifty_kg, is_near, sags }
 
 // The figures for the samples' 980 mm shelf, for the formulas in any table of beams.
 const rigidity = 8000.0 * 330 * 20 * 20 * 20 / 12
@@ -12,16 +12,6 @@ const own_kg = 0.98 * 0.33 * 0.02 * 650
 
 fn spread_sag(kg: F64) -> F64 { 5 * kg * 9.81 * 980 * 980 * 980 / (384 * rigidity) }
 fn point_sag(kg: F64) -> F64 { kg * 9.81 * 980 * 980 * 980 / (48 * rigidity) }
-
-fn is_near(found: F64?, wanted: F64) -> Bool {
-  found is some(value) and (value - wanted).abs() <= wanted / 1000
-}
-
-fn sags(design: Design) -> List<Estimate> { estimates(design, Parts(design).boards) }
-
-fn fifty_kg(width: Length) -> Thing {
-  Thing { name: "Load", count: 1, width, height: 100, depth: 100, weight: 50 }
-}
 
 fn one_shelf() -> Design {
   var design = empty_case()
@@ -68,7 +58,9 @@ test "a divider that stands on a shelf loads it with what the divider carries" {
 
   // Against the divider, the middle of the load is 430 along its span of 480.
   on_divider = own_kg * 500 / 980 + own_kg * 480 / 980 / 2 + 50.0 * 430 / 480
-  expect is_near(sags(design)[0].sag, point_sag(on_divider) + spread_sag(own_kg))
+
+  // The formula takes the divider's foot for a point, though it's 20 wide.
+  expect is_near(sags(design)[0].sag, point_sag(on_divider) + spread_sag(own_kg), tolerance: 1e-3)
 }
 
 test "shelves that end on a divider in mid-air aren't held up" {

@@ -5,9 +5,8 @@ import ./design { Design, Joint, Stock }
 import ./geometry { Axis, Length, Mm, Span }
 import ./lines { Line, find_lines }
 import ./report
-import ./sag { Estimate }
 import ./samples { Edit, empty_case, fitted_gallery, gallery, jointed, point }
-import ./things { Thing }
+import ./weighing { fifty_kg, is_near, sags }
 
 // A shelf between two supports, with the kilograms on it and its sag times EI / g.
 data Stretch { level: Mm, clear: Span, kg: F64 = 0, bending: F64 = 0, is_held: Bool = true }
@@ -34,10 +33,6 @@ fn real(length: Mm) -> F64 { F64(length.units) / 10 }
 
 // Every board is narrower than the alcove is deep, by the back's thickness.
 fn board_width(design: Design) -> F64 { real(design.alcove.depth - design.fitting.back) }
-
-fn is_near(found: F64, wanted: F64) -> Bool { (found - wanted).abs() <= wanted * 1e-6 }
-
-fn sags(design: Design) -> List<Estimate> { sag.estimates(design, Parts(design).boards) }
 
 fn Model.new(design: Design, setup: Setup = Setup {}) -> Model {
   (thickness, uprights) = (design.layout.thickness, find_lines(design.layout, :y))
@@ -244,10 +239,6 @@ fn Row.worst_place(self, tenths: [F64]) -> Mm {
   }
 
   @room.low + Mm.units(worst)
-}
-
-fn fifty_kg(width: Length) -> Thing {
-  Thing { name: "Load", count: 1, width, height: 100, depth: 100, weight: 50 }
 }
 
 fn rigidity(design: Design) -> F64 {

@@ -11,6 +11,8 @@ pub data Piece { axis: Axis, outline: Rect, grooves: List<Groove> }
 // What's left of a board once its grooves are cut, from one end to the other.
 fn Piece.wood(self) -> List<Rect> {
   along = @outline.on(@axis)
+  expect along.size() > 0
+
   var cuts = Set.of([Mm.units(0), along.size()])
   for groove in @grooves {
     expect 0 <= groove.span.low < groove.span.high <= along.size()

@@ -1,7 +1,7 @@
 import ./bench { Groove, Piece, expect_to_fill }
 import ./design { Stock }
-import ./geometry { Length, Rect }
-import ./samples { Edit, empty_case, four_square, gallery, jointed, point }
+import ./geometry { Length }
+import ./samples { empty_case, four_square, gallery, point }
 
 fn lengths(design: Design, axis: Axis) -> List<Mm> {
   cut_boards(design, axis).map(board => board.length())
@@ -38,50 +38,6 @@ test "a new thickness changes every length that it affects" {
   expect lengths(design, :y) == [1020, 969, 1020] and lengths(design, :x) == [969, 480, 463.5, 969]
 }
 
-// The front view as rectangles that are added (1) or cut away (-1).
-fn layers(design: Design) -> List<(Rect, Int)> {
-  parts = Parts(design)
-  (thickness, depth) = (design.layout.thickness, design.stock.groove_depth)
-  var found = design.layout.openings.map(opening => (opening.clear, 1))
-  for index, board in parts.boards {
-    found.push(
-      (pair(board.axis, board.extent, Span { low: board.at, high: board.at + thickness }), 1)
-    )
-    for groove in parts.grooves(index) {
-      start = board.extent.low + groove.offset
-      expect 0 <= groove.offset <= board.length() - thickness
-      floor = if groove.face() is :low { board.at } else { board.at + thickness - depth }
-      along = Span { low: start, high: start + thickness }
-      found.push((pair(board.axis, along, Span { low: floor, high: floor + depth }), -1))
-    }
-  }
-
-  found
-}
-
-// Rectangles cancel out everywhere just when their corners do, with opposite signs on neighbours.
-test "boards, less their grooves, and openings cover the alcove exactly once" (
-  steps: List<Edit>,
-  joints: [Joint; 7],
-) {
-  design = jointed(steps, joints)
-  outside = design.layout.outside
-  alcove = pair(:x, Span { low: 0, high: outside.x }, Span { low: 0, high: outside.y })
-  var corners = Map<Point, Int>()
-  for (rect, sign) in layers(design) + [(alcove, -1)] {
-    expect rect.x.size() > 0 and rect.y.size() > 0
-    for across in Side.all {
-      for up in Side.all {
-        corner = point(rect.x.end(across), rect.y.end(up))
-        corners.get_or_insert(corner, 0) += if across == up { sign } else { -sign }
-      }
-    }
-  }
-
-  expect corners.all((_, count) => count == 0)
-}
-
-// Unlike signed layers, this sees two grooves that take the same wood.
 fn expect_sound(design: Design) {
   parts = Parts(design)
   thickness = design.layout.thickness

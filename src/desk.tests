@@ -14,6 +14,7 @@ pub const down = "\x1b[B"
 pub const right = "\x1b[C"
 pub const left = "\x1b[D"
 pub const end_key = "\x1b[F"
+pub const delete = "\x1b[3~"
 pub const escape = "\x1b"
 
 // `screen` is the text that's shown after the last key.

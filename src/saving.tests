@@ -3,6 +3,7 @@ import tasks
 import server/scenarios { HostProcess, becomes_true, run_command, start_command }
 import ./main as program
 import ./plan { Plan }
+import ./reading
 import ./report
 import ./samples { drawn, sitting }
 import ./storage
@@ -68,6 +69,42 @@ test "the gaps, plinth, back and ceiling are the same when the file is opened ag
   })
 }
 
+test "q on the sheets doesn't end the program, and q on the drawing exits with 0" with scenarios {
+  scenarios.run(program.main, autostart: false, () => {
+    editor = open_editor("\rpqpp")
+    expect editor.exit_code() is none
+    editor.type_text("q")
+    expect editor.wait_for_exit(5s) == 0
+  })
+}
+
+test "quitting doesn't bring back a file that was deleted" with scenarios {
+  scenarios.run(program.main, autostart: false, () => {
+    editor = open_editor("900\r")
+    expect printed_width() == "900"
+    scenarios.remove_file("hall.json")
+    editor.type_text("q")
+    expect editor.wait_for_exit(5s) == 0 and scenarios.read_file("hall.json") is none
+
+    ran = run_command("hall.json --print")
+    expect ran.exit_code == 1
+      and ran.stdout == ""
+      and ran.stderr == "shelves: there's no such file\n"
+  })
+}
+
+test "a change brings back a file that was deleted" with scenarios {
+  scenarios.run(program.main, autostart: false, () => {
+    editor = open_editor("900\r")
+    scenarios.remove_file("hall.json")
+    editor.type_text("sq")
+    expect editor.wait_for_exit(5s) == 0
+
+    sheets = run_command("hall.json --print").stdout
+    expect reading.rows(sheets, "CUT LIST").has("3 864 330 18 S1 S2 S3")
+  })
+}
+
 test "of two editors that change one file at once, one saves and the other says it can't"
     with scenarios {
   scenarios.run(program.main, autostart: false, () => {
@@ -108,6 +145,23 @@ test "a copy whose design another has saved doesn't get to write over that" with
     set_width(a, last)
     a.type_text("q")
     expect a.wait_for_exit(5s) == exit_code and printed_width() == "900"
+  })
+}
+
+test "a change that another copy saved and undid, unseen, doesn't stop a save" with scenarios {
+  scenarios.run(program.main, autostart: false, () => {
+    (a, b) = (open_editor("\r"), open_editor(""))
+    set_width(b, "1000")
+    expect printed_width() == "1000"
+    b.type_text("u")
+    _ = tasks.sleep(1s)
+    b.type_text("q")
+    expect b.wait_for_exit(5s) == 0
+
+    set_width(a, "950")
+    a.type_text("q")
+    expect a.wait_for_exit(5s) == 0 and not a.terminal_output().contains("Not saved")
+    expect printed_width() == "950"
   })
 }
 

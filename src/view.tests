@@ -1,7 +1,7 @@
 import unicode
 import ./design { Stock }
-import ./desk { Desk, down, end_key, escape, left, right, up }
-import ./samples { empty_case, gallery, staggered_grooves }
+import ./desk { Desk, delete, down, end_key, escape, left, right, typing, up }
+import ./samples { empty_case, gallery, point, sizes, staggered_grooves }
 import ./things { Thing }
 
 // The text on the screen after these keys are typed into an empty case.
@@ -18,6 +18,17 @@ test "boards are added, and the sums are shown" {
   expect screen_after("3{up}s").contains("Opening 980 × 480")
 }
 
+test "only the last digit counts before s, and plain shelves have no grooves and nothing on them" {
+  var desk = typing("a900\r12")
+  expect desk.screen.contains("Add 2 shelves (s) or dividers (d)?")
+
+  desk.press("s")
+  expect sizes(desk.design(), :x) == [864; 3] and sizes(desk.design(), :y) == [676; 3]
+  expect desk.rows("CUT LIST") == ["2 2100 330 18 U1 U2", "4 864 330 18 S1 S2 S3 S4"]
+  expect desk.section("GROOVES") == ["None. Every joint is butted."]
+  expect desk.section("FIT") == ["Nothing is stored."]
+}
+
 test "a refusal is shown until the next key" {
   expect screen_after("Wd").contains("A locked opening would have to change")
   expect screen_after("Wd{up}") == screen_after("W")
@@ -28,6 +39,33 @@ test "a board stays selected as it moves, and can be extended and removed" {
   shelf = "s\t{up}"
   expect screen_after("{shelf}+++-").contains("Underside 520 from floor")
   expect screen_after("{shelf}x").contains("980×980")
+}
+
+test "a shelf that's extended stays selected, so > only goes one bay further" {
+  var desk = typing("a2400\r2d")
+  desk.press_at(100, 100, "s")
+  desk.press_on_shelf(1041, ">")
+  expect desk.rows("CUT LIST").has("2 776 330 18 S2 S3")
+  expect sizes(desk.design(), :y) == [1023, 2064, 1023, 1023, 1023]  // The right bay is second.
+  expect desk.screen.contains("S2, cut to 776")
+
+  desk.press(">")
+  expect desk.screen.contains("There's no opening past that end.")
+}
+
+test "= moves a board, Delete removes it, and Space swaps which board runs through" {
+  var desk = typing("s")
+  desk.press_on_shelf(1041, "=")
+  expect desk.screen.contains("Underside 1051 from floor")
+
+  desk.press(delete)
+  expect desk.design() == typing("").design()
+
+  desk.select(:joint(point(0, 0)))
+  expect desk.screen.contains("U1 runs through") and desk.screen.contains("S1 butts against it")
+  desk.press(" ")
+  expect desk.rows("CUT LIST")
+    == ["1 2100 330 18 U2", "1 2082 330 18 U1", "1 1182 330 18 S1", "1 1164 330 18 S2"]
 }
 
 test "a joint's choices change the cutting lengths" {
@@ -46,6 +84,17 @@ test "p shows the sheets, and Escape goes back" {
   expect screen_after("spd{escape}") == screen_after("s")
 }
 
+test "q and p go back from the sheets to the drawing, and only there does q quit" {
+  var desk = typing("p")
+  expect desk.screen.contains("CUT LIST")
+
+  desk.press(each("q", "p"))
+  expect desk.screen == typing("").screen and not desk.session.has_quit()
+
+  desk.press("q")
+  expect desk.session.has_quit()
+}
+
 test "a new thickness changes the other openings, and not the locked one" {
   expect screen_after("sh330\rHt25\r").contains("25 + [330] + 25 + 615 + 25 =")
   expect screen_after("Wt25\r").contains("A locked opening would have to change")
@@ -62,6 +111,26 @@ test "a bad figure is refused, and Escape leaves the design alone" {
   expect screen_after("a{figure}\r{escape}") == screen_after("")
 }
 
+test "a bad count, weight or stiffness is refused with its range, and leaves nothing to undo" {
+  var desk = typing("")
+  for (keys, problem) in [
+    ("i\r0\r", "How many must be a whole number from 1 to 100000."),
+    (
+      "i\r\t\t\t\t0.0001\r",
+      "Weight (kg) must be from 0 to 100000, with three decimal places at most.",
+    ),
+    ("t\t\t8000.5\r", "Stiffness, E (N/mm²) must be a whole number from 1 to 1000000."),
+  ] {
+    desk.press(keys)
+    expect desk.state.dialog is some(:form(form)) and form.problem == problem
+    expect desk.screen.contains(problem.first_bytes(36))  // The rest wraps to the next line.
+    desk.press(escape)
+  }
+
+  desk.press("u")
+  expect desk.screen.contains("There's nothing to undo.")
+}
+
 test "a board is moved to a typed position" {
   expect screen_after("ds\tm612.5\r").contains("Underside 612.5 from floor")
 }
@@ -71,6 +140,26 @@ test "things are dropped in, checked and taken out" {
   expect screen_after("i\r200\r").contains("20 too wide")
   expect screen_after("i\r1\t400\t990\t\t9\tAmplifier\r").contains("10 too tall")
   expect screen_after("i\r\rx") == screen_after("")
+}
+
+test "several things share an opening's row in FIT, and x takes them out from the last" {
+  var desk = typing("a600\ri\r\ri{down}{down}\r\r")
+  both = "S1 U1 Records ×50, Paperbacks ×10 fits, 94 spare across, 1749 above"
+  expect desk.section("FIT")[1..] == [both]
+
+  desk.press("i{down}{down}{down}\r\r")
+  expect desk.section("FIT")[1..]
+    == ["S1 U1 Records ×50, Paperbacks ×10, Hardbacks ×10 256 too wide"]
+
+  desk.press("x")
+  expect desk.section("FIT")[1..] == [both]
+
+  desk.press("xx")
+  expect desk.section("FIT") == ["Nothing is stored."]
+  expect not desk.screen.contains("There's nothing in this opening.")
+
+  desk.press("x")
+  expect desk.screen.contains("There's nothing in this opening.")
 }
 
 test "sag follows the material's figures" {

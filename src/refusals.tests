@@ -2,56 +2,17 @@
 // NOTES.md, which changes have to be accepted.
 import random
 import ./boards { Board, Parts }
-import ./design { Design, Joint, Joints, Stock }
+import ./design { Design, Joint, Stock }
+import ./faults { corner, expect_verdict, faults_when_moved, joint_faults, tied_to, wall }
 import ./fitting { Alcove, Fitting }
-import ./geometry { Axis, Length, Mm, Pair, Point, Side, Span, pair }
-import ./layout { Layout, Opening }
+import ./geometry { Axis, Length, Mm, Pair, Side, Span, pair }
+import ./layout { Layout }
 import ./refusal { Refusal }
 import ./resize
+import ./room { can_fit, thickest_stock }
 import ./samples {
-  Edit, alcove_for, any_fitting, apply, four_square, gallery, in_bays, point, sitting,
+  Edit, alcove_for, any_fitting, apply, four_square, gallery, in_bays, locked_gallery, sitting,
   thickness_for,
-}
-
-// The rules that these joints break, found by comparing the corners of openings that face each
-// other across a board.
-fn joint_faults(layout: Layout, stock: Stock, joints: Joints) -> List<Refusal> {
-  thickness = layout.thickness
-  var faults = List<Refusal>()
-  if stock.groove_depth >= thickness { faults.push(:groove_too_deep) }
-  for axis in Axis.all {
-    for before in layout.openings {
-      at = before.clear.on(axis.other()).high
-      for after in layout.openings {
-        if after.clear.on(axis.other()).low != at + thickness { continue }
-        for one in [before.clear.on(axis).low - thickness, before.clear.on(axis).high] {
-          for other in [after.clear.on(axis).low - thickness, after.clear.on(axis).high] {
-            if (one - other).abs() > thickness { continue }
-
-            both = [joints[pair(axis, one, at)], joints[pair(axis, other, at)]]
-            if both.any(joint => joint.through != axis) {
-              if one != other { faults.push(:joints_clash) }
-            } else if both.all(joint => joint.is_grooved) and stock.groove_depth * 2 >= thickness {
-              faults.push(:grooves_meet)
-            }
-          }
-        }
-      }
-    }
-  }
-
-  faults
-}
-
-// A change has to be accepted if there's no reason against it, and else refused for one of them.
-fn expect_verdict(design: Design, reasons: [Refusal], change: fn(edit Design) fails Refusal) {
-  var changed = copy design
-  change(edit changed) catch refusal {
-    expect reasons.has(refusal)
-    return
-  }
-
-  expect reasons.is_empty()
 }
 
 test "a joint is only refused if it would spoil a board" (seed: u32, joint: Joint) {
@@ -63,100 +24,6 @@ test "a joint is only refused if it would spoil a board" (seed: u32, joint: Join
       expect_verdict(design, faults, changed => changed.set_joint(point, joint))
     }
   }
-}
-
-fn corner(layout: Layout, opening: Opening, across: Side, up: Side) -> Point {
-  point(layout.bounds(opening, :x).end(across), layout.bounds(opening, :y).end(up))
-}
-
-// The same, once each joint has gone with its opening to another layout.
-fn faults_when_moved(design: Design, layout: Layout, stock: Stock) -> List<Refusal> {
-  var joints = Joints(), faults = List<Refusal>()
-  for index, was in design.layout.openings {
-    for across in Side.all {
-      for up in Side.all {
-        joint = design.joints[corner(design.layout, was, across, up)]
-        now = corner(layout, layout.openings[index], across, up)
-        if joints.get_or_insert(now, joint) != joint { faults.push(:joints_differ) }
-      }
-    }
-  }
-
-  faults + joint_faults(layout, stock, joints)
-}
-
-// The indexes of the boards that make up one side of an opening.
-fn wall(layout: Layout, boards: [Board], opening: Opening, axis: Axis, side: Side) -> List<Int> {
-  List.filled_by(boards.size, index => index).filter(index => {
-    board = boards[index]
-    board.axis != axis
-      and board.at == layout.bounds(opening, axis).end(side)
-      and board.span.overlaps(layout.bounds(opening, board.axis))
-  })
-}
-
-// The boards that are placed along an axis, and so run across it.
-fn boards_across(design: Design, axis: Axis) -> List<Board> {
-  Parts(design).boards.filter(board => board.axis != axis)
-}
-
-// Two of those boards that were in line, and whether they still are after a change.
-data Alignment { one: Size, other: Size, meets: Bool, is_kept: Bool }
-
-// Whether the boards can be placed along an axis at all. This finds the most that each can be past
-// each other, in tenths, by the Floyd-Warshall algorithm, and looks for a contradiction.
-// The boards in `held` have to stay in line, and each unlocked opening has to keep the percentage
-// of its size that's in `kept`.
-fn can_fit(
-  design: Design,
-  axis: Axis,
-  outside: Length,
-  thickness: Length,
-  held: [Alignment] = [],
-  kept: Int = 0,
-) -> Bool {
-  layout = design.layout
-  boards = boards_across(design, axis)
-  var most = List.filled(boards.size, List.filled(boards.size, outside.units))
-  for alignment in held { limit(edit most, alignment.one, alignment.other, 0, 0) }
-  for one, first in boards {
-    for other, second in boards {
-      if first.at == 0 and second.at == layout.last_position(axis) {
-        limit(edit most, one, other, (outside - thickness).units, (outside - thickness).units)
-      }
-    }
-  }
-
-  for opening in layout.openings {
-    size = opening.size(axis).units
-    (least, largest) = if opening.is_locked.on(axis) {
-      (size, size)
-    } else {
-      (max(1, (size * kept).ceil_div(100)), outside.units)
-    }
-
-    walls = Side.all.map(side => wall(layout, boards, opening, axis, side))
-    limit(edit most, walls[0][0], walls[1][0], least + thickness.units, largest + thickness.units)
-    for straight in walls {
-      for board in straight { limit(edit most, straight[0], board, 0, 0) }
-    }
-  }
-
-  for by in 0..boards.size {
-    for from in 0..boards.size {
-      for to in 0..boards.size {
-        most[from][to] = min(most[from][to], most[from][by] + most[by][to])
-        if from == to and most[from][to] < 0 { return false }
-      }
-    }
-  }
-
-  true
-}
-
-fn limit(edit most: List<List<Int>>, from: Size, to: Size, least: Int, largest: Int) {
-  most[from][to] = min(most[from][to], largest)
-  most[to][from] = min(most[to][from], -least)
 }
 
 fn expect_refit(design: Design, outside: Pair<Length>, thickness: Length) {
@@ -174,21 +41,6 @@ fn expect_refit(design: Design, outside: Pair<Length>, thickness: Length) {
   }
 
   expect_verdict(design, reasons, changed => changed.refit(outside, thickness, stock))
-}
-
-// The gallery and some designs in bays, with up to half of the sizes locked besides.
-fn locked_gallery(seed: u32) -> List<Design> {
-  var designs = gallery(seed) + List.filled_by(6, number => in_bays(Int(seed) * 6 + number))
-  var rng = random.new(seed)
-  for number, edit design in designs {
-    for index in 0..design.layout.openings.size {
-      for axis in Axis.all {
-        if rng.below(10) < number % 6 { design.toggle_lock(index, axis) }
-      }
-    }
-  }
-
-  designs
 }
 
 test "an alcove and a thickness are accepted if the locks and the joints allow them" (
@@ -240,21 +92,6 @@ test "gaps, a plinth and a back are accepted if the case can be refitted and no 
   }
 }
 
-fn thickest_stock(design: Design) -> Mm {
-  outside = design.layout.outside
-  var fits: Mm = design.layout.thickness, too_thick: Mm = outside.x
-  while too_thick - fits > 0.1 {
-    middle = (fits + too_thick).div(2, :down)
-    if Axis.all.all(axis => can_fit(design, axis, outside.on(axis), middle)) {
-      fits = middle
-    } else {
-      too_thick = middle
-    }
-  }
-
-  fits
-}
-
 test "the thickest stock that fits is accepted, and a tenth more is refused" (seed: u32) {
   for design in locked_gallery(seed) {
     fits = thickest_stock(design)
@@ -267,89 +104,6 @@ test "the alcove and the stock that a design already has change nothing" (seed: 
     var changed = copy design
     changed.refit(design.layout.outside, design.layout.thickness, design.stock)
     expect changed == design
-  }
-}
-
-// Every two boards that are in line in a design, and what has become of them in another layout.
-fn alignments(design: Design, after: Layout, axis: Axis) -> List<Alignment> {
-  boards = boards_across(design, axis)
-  var moved_to = Map<Int, Mm>(), found = List<Alignment>()
-  for index, was in design.layout.openings {
-    for side in Side.all {
-      at = after.bounds(after.openings[index], axis).end(side)
-      for board in wall(design.layout, boards, was, axis, side) {
-        expect moved_to.get_or_insert(board, at) == at
-      }
-    }
-  }
-
-  for other, second in boards {
-    for one, first in boards[..other] {
-      if first.at != second.at { continue }
-      meets = first.end(:high) == second.end(:low)
-      found.push(Alignment { one, other, meets, is_kept: moved_to[one] == moved_to[other] })
-    }
-  }
-
-  found
-}
-
-// Two boards may only part if they can't be in line along with all that still are. Two that meet
-// aren't parted for the sake of any that don't. Any parting has to be noticed.
-fn expect_in_line(design: Design, outside: Pair<Length>, thickness: Length) {
-  if not Axis.all.all(axis => can_fit(design, axis, outside.on(axis), thickness)) { return }
-
-  breaks = Pair { x: design.stops(:x), y: design.stops(:y) }
-  layout = resize.refit(design.layout, outside, thickness, breaks)
-  expect resize.has_parted(design.layout, layout)
-    == Axis.all.any(axis => alignments(design, layout, axis).any(each => not each.is_kept))
-  for axis in Axis.all {
-    pairs = alignments(design, layout, axis)
-    for parted in pairs.filter(each => not each.is_kept) {
-      held = pairs.filter(each => each.is_kept and (each.meets or not parted.meets)) + [parted]
-      expect not can_fit(design, axis, outside.on(axis), thickness, held)
-    }
-  }
-}
-
-test "boards that were in line only part where the locks or the room force it" (
-  seed: u32,
-  growth: Pair<i8>,
-  tenths: u8,
-) {
-  for design in locked_gallery(seed) {
-    expect_in_line(design, alcove_for(growth), thickness_for(tenths))
-    expect_in_line(design, design.layout.outside, thickness_for(tenths))
-    expect_in_line(design, design.layout.outside, thickest_stock(design))
-  }
-}
-
-// The percentage of its size that the hardest-hit opening has kept, or would with a tenth more.
-fn least_kept(before: Layout, after: Layout, axis: Axis) -> Int {
-  List
-      .filled_by(before.openings.size, index => {
-        (after.openings[index].size(axis).units + 1) * 100 / before.openings[index].size(axis).units
-      })
-      .min()
-    else panic("there's an opening")
-}
-
-test "no opening is squeezed harder than the locks and the alcove need" (
-  seed: u32,
-  growth: Pair<i8>,
-  tenths: u8,
-) {
-  (outside, thickness) = (alcove_for(growth), thickness_for(tenths))
-  for design in locked_gallery(seed) {
-    if not Axis.all.all(axis => can_fit(design, axis, outside.on(axis), thickness)) { continue }
-
-    breaks = Pair { x: design.stops(:x), y: design.stops(:y) }
-    layout = resize.refit(design.layout, outside, thickness, breaks)
-    for axis in Axis.all {
-      held = alignments(design, layout, axis).filter(each => each.is_kept)
-      kept = least_kept(design.layout, layout, axis)
-      expect kept >= 100 or not can_fit(design, axis, outside.on(axis), thickness, held, kept + 1)
-    }
   }
 }
 
@@ -406,24 +160,6 @@ fn faults_when_removed(design: Design, board: Board) -> List<Refusal> {
   }
 
   faults
-}
-
-// The boards that have to move with one: the rest of each wall, and the far wall of a locked
-// opening.
-fn tied_to(design: Design, boards: [Board], first: Int) -> Set<Int> {
-  axis = boards[first].axis.other()
-  var groups = List<List<Int>>()
-  for opening in design.layout.openings {
-    walls = Side.all.map(side => wall(design.layout, boards, opening, axis, side))
-    if opening.is_locked.on(axis) { groups.push(walls[0] + walls[1]) } else { groups.append(walls) }
-  }
-
-  var tied = Set.of([first])
-  while groups.find_where(group => group.any(board => tied.has(board))) is some(index) {
-    tied.extend(groups.remove(index))
-  }
-
-  tied
 }
 
 fn faults_when_pushed(design: Design, boards: [Board], index: Int, distance: Mm) -> List<Refusal> {

@@ -222,6 +222,21 @@ pub fn in_bays(seed: Int) -> Design {
   design
 }
 
+// The gallery and some designs in bays, with up to half of the sizes locked besides.
+pub fn locked_gallery(seed: u32) -> List<Design> {
+  var designs = gallery(seed) + List.filled_by(6, number => in_bays(Int(seed) * 6 + number))
+  var rng = random.new(seed)
+  for number, edit design in designs {
+    for index in 0..design.layout.openings.size {
+      for axis in Axis.all {
+        if rng.below(10) < number % 6 { design.toggle_lock(index, axis) }
+      }
+    }
+  }
+
+  designs
+}
+
 test "the gallery has crowded designs, with uncommon stock and dividers that stand on shelves" {
   designs = gallery(0) + gallery(1)
   expect designs.count(design => design.layout.openings.size >= 10) >= 6

@@ -217,69 +217,3 @@ test "a free shelf stays level with one that it doesn't meet, when another has t
   for index in [0, 6] { design.toggle_lock(index, :y) }
   expect design.in_stock(25).boards_after([0, 3, 1], :y) == [1048, 1027, 1048]
 }
-
-test "an evened bay is just as if it were freshly divided" (count: u8, tenths: u8, axis: Axis) {
-  length: Length = 2000 + Mm.units(Int(tenths))
-  var fresh = new_file(length, length)
-  fresh.divide(0, axis, count % 30 + 1)
-
-  var design = copy fresh
-  design.set_size(0, axis, 5)
-  design.even_out(1, axis)
-  expect design == fresh
-}
-
-test "evening out leaves behind a shelf that's only in line, and moves one that runs on whole" {
-  var design = four_square()
-  design.set_size(0, :y, 300)
-  design.set_size(1, :y, 300)
-
-  var through = copy design
-  through.set_joint(point(500, 320), Joint { through: :x })
-  through.even_out(0, :y)
-  expect sizes(through, :y) == [480, 480, 480, 480]
-  expect through.joint(point(500, 500)) == Joint { through: :x }
-
-  design.even_out(0, :y)
-  expect sizes(design, :y) == [480, 300, 480, 660]
-}
-
-test "a locked opening keeps its size, and the others share the rest" {
-  // The openings are 0, 3, 2 and 1, in that order.
-  var design = empty_case()
-  axis = each(Axis.all)
-  design.divide(0, axis, 3)
-  design.set_size(3, axis, 100)
-  design.toggle_lock(3, axis)
-  design.even_out(each(0..4), axis)
-  expect sizes(design, axis) == [273.3, 273.3, 273.4, 100]
-}
-
-test "a lock outside the sum takes its far board along, or else has evening out refused" {
-  // A long shelf at 320. Above it are a divider, and a shelf at 660 to the right of that.
-  var design = empty_case()
-  design.divide(0, :y)
-  design.set_size(0, :y, 300)
-  design.divide(1, :x)
-  design.divide(2, :y)
-  design.toggle_lock(2, :y)
-
-  var held = copy design
-  held.toggle_lock(3, :y)
-  expect held.even_out(0, :y) fails :locked
-
-  design.even_out(0, :y)
-  expect sizes(design, :y) == [480, 480, 320, 140]
-}
-
-test "evening out takes a joint along, and won't line it up with one that's made differently" {
-  var design = four_square()
-  grooved = Joint { through: :y, is_grooved: true }
-  design.set_size(0, :y, 300)
-  design.set_joint(point(500, 320), grooved)
-  expect design.even_out(0, :y) fails :joints_differ
-
-  design.set_size(1, :y, 700)
-  design.even_out(0, :y)
-  expect design.joint(point(500, 500)) == grooved
-}

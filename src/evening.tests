@@ -1,16 +1,18 @@
-// Evens out openings by typing into a new file, and reads the design and the screen.
+// Examples of evening out, by keys and on a design. evening_model.tests has the generated ones.
 import ./boards { Board }
+import ./design { Joint }
 import ./desk { Desk, typing }
 import ./drawing
 import ./geometry { Axis, Length, Mm }
 import ./plan { Target }
+import ./samples { empty_case, four_square, new_file, point, sizes }
 
 fn in_alcove(width: Length, height: Length, keys: Str) -> Desk {
   typing("a{width}\t{height}\r{keys}")
 }
 
 // The sizes along a line across the case (x) or up it (y), from the left or the bottom.
-fn Desk.sizes(self, axis: Axis, at: Mm = 20) -> List<Mm> {
+fn Desk.sizes_along(self, axis: Axis, at: Mm = 20) -> List<Mm> {
   @design().layout.openings
     .filter(
       opening => opening.clear.on(axis.other()).low <= at < opening.clear.on(axis.other()).high
@@ -37,20 +39,20 @@ fn Desk.expect_no_change(edit self, keys: Str) {
 test "e evens out a bay from any of its openings, as one step to undo" {
   var desk = in_alcove(900, 2100, "5s")
   desk.press_at(100, 100, "h420\r")
-  expect desk.sizes(:y) == [420, 238, 329, 329, 329, 329]
+  expect desk.sizes_along(:y) == [420, 238, 329, 329, 329, 329]
 
   selected = Target.opening(each(0..6))
   desk.select(selected)
   desk.press("e")
-  expect desk.sizes(:y) == [329; 6] and desk.state.app.selected == selected
+  expect desk.sizes_along(:y) == [329; 6] and desk.state.app.selected == selected
 
   desk.press("eu")
-  expect desk.sizes(:y) == [420, 238, 329, 329, 329, 329]
+  expect desk.sizes_along(:y) == [420, 238, 329, 329, 329, 329]
 
   desk.press("r")
   desk.press_on_shelf(1735, "x")
   desk.press_at(450, 100, "e")
-  expect desk.sizes(:y) == [398.4; 5]
+  expect desk.sizes_along(:y) == [398.4; 5]
 }
 
 test "a shelf may end up past where its neighbour was, and the keys do nothing on a board or joint" {
@@ -71,13 +73,13 @@ test "a shelf may end up past where its neighbour was, and the keys do nothing o
 
 test "E leaves fresh bays alone, and evens out those that a new alcove made drift" {
   var desk = in_alcove(1000, 2100, "2d")
-  expect desk.sizes(:x) == [309.3, 309.4, 309.3]
+  expect desk.sizes_along(:x) == [309.3, 309.4, 309.3]
   desk.expect_no_change("E")
 
   desk.press("a2772\r")
-  expect desk.sizes(:x) == [899.9, 900.2, 899.9]
+  expect desk.sizes_along(:x) == [899.9, 900.2, 899.9]
   desk.press("E")
-  expect desk.sizes(:x) == [900, 900, 900]
+  expect desk.sizes_along(:x) == [900, 900, 900]
 }
 
 test "E recuts the shelves in the bays, and leaves them at their heights" {
@@ -85,12 +87,12 @@ test "E recuts the shelves in the bays, and leaves them at their heights" {
   desk.press_at(100, 100, "4s")
   desk.press_at(2000, 100, "2s")
   desk.press_at(100, 100, "w600\r")
-  expect desk.sizes(:x) == [600, 952, 776]
+  expect desk.sizes_along(:x) == [600, 952, 776]
 
   positions = desk.shelf_positions()
   desk.select(:opening(each(0..9)))
   desk.press("E")
-  expect desk.sizes(:x) == [776, 776, 776] and desk.shelf_positions() == positions
+  expect desk.sizes_along(:x) == [776, 776, 776] and desk.shelf_positions() == positions
   expect desk.inner(:x).map(shelf => shelf.length()) == [776; 6]
 }
 
@@ -101,7 +103,7 @@ test "an evened bay lines up with a fresh one, and its things stay in their open
   expect desk.screen.contains("65 too tall")
 
   desk.press("e")
-  expect desk.sizes(:y, each(100, 900)) == [355.7, 355.6, 355.7, 355.7, 355.6, 355.7]
+  expect desk.sizes_along(:y, each(100, 900)) == [355.7, 355.6, 355.7, 355.7, 355.6, 355.7]
   expect desk.design().layout.openings[0].things.size == 1
   expect desk.screen.contains("fits, 323 spare across, 40.7")
 }
@@ -110,12 +112,12 @@ test "a shelf that runs on into another bay changes the openings there" {
   var desk = in_alcove(1200, 2100, "s")
   desk.press_at(100, 2000, "ds")
   desk.press_at(900, 2000, "")
-  expect desk.sizes(:y, 900) == [1023, 1023]
+  expect desk.sizes_along(:y, 900) == [1023, 1023]
   desk.expect_no_change("e")
 
   desk.press_at(100, 2000, "e")
-  expect desk.sizes(:y) == [676, 676, 676] and desk.shelf_positions() == [694, 1388]
-  expect desk.sizes(:y, 900) == [676, 1370] and desk.inner(:y)[0].length() == 1370
+  expect desk.sizes_along(:y) == [676, 676, 676] and desk.shelf_positions() == [694, 1388]
+  expect desk.sizes_along(:y, 900) == [676, 1370] and desk.inner(:y)[0].length() == 1370
 }
 
 test "it's refused if a shelf would have to pass one in another bay" {
@@ -148,14 +150,14 @@ test "a lock in the sum is worked around, and one in the way is given as the rea
   desk.press_at(100, 100, "w600\rW")
   desk.press_at(100, 2000, "E")
   expect desk.screen.contains("A locked opening would have to change")
-  expect desk.sizes(:x) == [600, 952, 776]
+  expect desk.sizes_along(:x) == [600, 952, 776]
 
   desk.press_at(100, 100, "E")
-  expect desk.sizes(:x) == [600, 864, 864]
+  expect desk.sizes_along(:x) == [600, 864, 864]
 }
 
 test "a key that moves nothing leaves what was undone to be redone" {
-  expect in_alcove(900, 2100, "sh100\ruer").sizes(:y) == [100, 1946]
+  expect in_alcove(900, 2100, "sh100\ruer").sizes_along(:y) == [100, 1946]
 }
 
 test "the hints show the keys, and still take two lines of 80 columns" {
@@ -164,4 +166,70 @@ test "the hints show the keys, and still take two lines of 80 columns" {
   expect lines[22]
     == "s shelf  3s three  d divider  w/h size  W/H lock  e/E even  i/x drop in/take out"
   expect lines[23].ends_with("q quit")
+}
+
+test "an evened bay is just as if it were freshly divided" (count: u8, tenths: u8, axis: Axis) {
+  length: Length = 2000 + Mm.units(Int(tenths))
+  var fresh = new_file(length, length)
+  fresh.divide(0, axis, count % 30 + 1)
+
+  var design = copy fresh
+  design.set_size(0, axis, 5)
+  design.even_out(1, axis)
+  expect design == fresh
+}
+
+test "evening out leaves behind a shelf that's only in line, and moves one that runs on whole" {
+  var design = four_square()
+  design.set_size(0, :y, 300)
+  design.set_size(1, :y, 300)
+
+  var through = copy design
+  through.set_joint(point(500, 320), Joint { through: :x })
+  through.even_out(0, :y)
+  expect sizes(through, :y) == [480, 480, 480, 480]
+  expect through.joint(point(500, 500)) == Joint { through: :x }
+
+  design.even_out(0, :y)
+  expect sizes(design, :y) == [480, 300, 480, 660]
+}
+
+test "a locked opening keeps its size, and the others share the rest" {
+  // The openings are 0, 3, 2 and 1, in that order.
+  var design = empty_case()
+  axis = each(Axis.all)
+  design.divide(0, axis, 3)
+  design.set_size(3, axis, 100)
+  design.toggle_lock(3, axis)
+  design.even_out(each(0..4), axis)
+  expect sizes(design, axis) == [273.3, 273.3, 273.4, 100]
+}
+
+test "a lock outside the sum takes its far board along, or else has evening out refused" {
+  // A long shelf at 320. Above it are a divider, and a shelf at 660 to the right of that.
+  var design = empty_case()
+  design.divide(0, :y)
+  design.set_size(0, :y, 300)
+  design.divide(1, :x)
+  design.divide(2, :y)
+  design.toggle_lock(2, :y)
+
+  var held = copy design
+  held.toggle_lock(3, :y)
+  expect held.even_out(0, :y) fails :locked
+
+  design.even_out(0, :y)
+  expect sizes(design, :y) == [480, 480, 320, 140]
+}
+
+test "evening out takes a joint along, and won't line it up with one that's made differently" {
+  var design = four_square()
+  grooved = Joint { through: :y, is_grooved: true }
+  design.set_size(0, :y, 300)
+  design.set_joint(point(500, 320), grooved)
+  expect design.even_out(0, :y) fails :joints_differ
+
+  design.set_size(1, :y, 700)
+  design.even_out(0, :y)
+  expect design.joint(point(500, 500)) == grooved
 }

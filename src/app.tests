@@ -1,6 +1,8 @@
+// The selection stays on the same wood through a change.
 import random
 import ./boards { Board }
 import ./design { Joint }
+import ./desk { typing }
 import ./geometry { Length, Point, Span }
 import ./samples { Edit, apply, empty_case, gallery, point }
 
@@ -145,5 +147,25 @@ test "whatever is selected stays so, wherever the boards go" (seed: u32) {
         expect_same(start.plan, target, app.plan, app.selected)
       }
     }
+  }
+}
+
+test "a shelf stays selected through a new alcove or plinth" {
+  shelf = "5s\tn"
+  expect typing(shelf).screen.contains("Underside 1388 from floor")
+  (keys, place) = each(
+    ("a\t2400\r", "Underside 1588 from floor"),
+    ("a\t2400\ruf\t\t\t300\r", "Underside 1188 from plinth"),
+  )
+
+  screen = typing(shelf + keys).screen
+  expect screen.contains("S5, cut to") and screen.contains(place)
+}
+
+test "so does a joint" {
+  joint = "5s\tn\t"
+  for keys in [joint, joint + "a\t1500\r"] {
+    screen = typing(keys).screen
+    expect screen.contains("U1 runs through") and screen.contains("S5 butts against it")
   }
 }

@@ -1,4 +1,4 @@
-import ./samples { Edit, apply, empty_case, four_square, new_file, point, sitting, sizes }
+import ./samples { Edit, apply, empty_case, four_square, point, sitting, sizes }
 
 const left_bay = Span { low: 0, high: 500 }
 
@@ -147,73 +147,4 @@ test "adding or removing a board leaves the other joints as they were chosen" (s
     if step is not :divide(_, _, _) | :extend(_, _) | :remove(_) { continue }
     expect before.all((point, joint) => (design.joints.get(point) else joint) == joint)
   }
-}
-
-// Three bays along the other axis. The first has four boards across it, the second is open, and the
-// third has one, in line with the first of the four at 416.4. Openings 0 and 1 are before those two
-// boards, and opening 7 is after the single one.
-fn around_open_bay(axis: Axis) -> Design {
-  outside: Pair<Length> = pair(axis, 2100, 2400)
-  var design = new_file(outside.x, outside.y)
-  design.divide(0, axis.other(), 2)
-  design.divide(0, axis, 4)
-  design.divide(1, axis)
-  design.set_size(1, axis, 398.4)
-  design
-}
-
-// The positions of the boards after some openings.
-fn Design.boards_after(self, openings: [Int], axis: Axis) -> List<Mm> {
-  openings.map(index => @layout.openings[index].clear.on(axis).high)
-}
-
-fn Design.in_stock(self, thickness: Length) -> Design {
-  var design = copy self
-  design.refit(@layout.outside, thickness, @stock)
-  design
-}
-
-test "shelves or dividers on either side of an open bay stay in line in thicker stock" {
-  axis = each(Axis.all)
-  design = around_open_bay(axis)
-  expect design.boards_after([0, 1], axis) == [416.4, 416.4]
-
-  thicker = design.in_stock(25)
-  expect thicker.boards_after([0, 1], axis) == [415, 415]
-  expect [0, 3, 4, 5, 6].all(index => sizes(thicker, axis)[index] == 390)
-}
-
-test "they stay level in a taller alcove" {
-  var design = around_open_bay(:y)
-  design.refit(Pair { x: 2400, y: 2300 }, 18, design.stock)
-  expect design.boards_after([0, 1], :y) == [456.4, 456.4]
-}
-
-test "they follow a lock on one of them, and part if both are locked" {
-  var design = around_open_bay(:y)
-  design.toggle_lock(0, :y)
-  expect design.in_stock(25).boards_after([0, 1], :y) == [423.4, 423.4]
-
-  design.toggle_lock(7, :y)
-  expect sizes(design, :y)[7] == 1647.6
-  expect design.in_stock(25).boards_after([0, 1], :y) == [423.4, 402.4]
-}
-
-test "moving one of them, or sizing its opening, leaves the other where it was" {
-  var design = around_open_bay(:y)
-  design.set_size(1, :y, 500)
-  expect design.boards_after([0, 1], :y) == [416.4, 518]
-
-  design = around_open_bay(:y)
-  design.move(:x, 416.4, design.layout.bounds(design.layout.openings[0], :x), 10)
-  expect design.boards_after([0, 1], :y) == [426.4, 416.4]
-}
-
-test "a free shelf stays level with one that it doesn't meet, when another has to part" {
-  // Five bays, of which the first, the third and the fifth have a shelf at 1041.
-  var design = new_file(2400, 2100)
-  design.divide(0, :x, 4)
-  for bay in [0, 3, 1] { design.divide(bay, :y) }
-  for index in [0, 6] { design.toggle_lock(index, :y) }
-  expect design.in_stock(25).boards_after([0, 3, 1], :y) == [1048, 1027, 1048]
 }

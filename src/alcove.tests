@@ -18,7 +18,7 @@ test "the case is the alcove less the gaps and the plinth, and both sizes are gi
   expect desk.screen.contains("80 + 18 + 2264 + 18 + 20 =")
 }
 
-test "the form opens whatever is selected, and is one step to undo" {
+test "the fitting form opens whatever is selected, and is one step to undo" {
   before = "d" + each("", "\t", "\t\t")
   fitted = before + fit(top_gap: "20", plinth: "100")
   expect sizes(typing(fitted).design(), :y) == [1944, 1944]
@@ -26,7 +26,7 @@ test "the form opens whatever is selected, and is one step to undo" {
   expect_same_result(fitted + "ur", fitted)
 }
 
-test "a new alcove or stock keeps the figures, and 0 takes one away" {
+test "a new alcove or stock keeps the fitting's figures, and 0 takes one away" {
   moved = typing(hall() + "a1300\t\t400\rt20\r").design()
   expect moved.fitting == typing(hall()).design().fitting
   expect (moved.layout.outside.x, moved.layout.outside.y, moved.stock.depth) == (1260, 2300, 394)
@@ -61,7 +61,7 @@ fn expect_refusal(before: Str, form: Str, reason: Str) {
   expect_same_result("{before}{form}{escape}", before)
 }
 
-test "figures that a lock or the room won't allow are refused, and none is kept" {
+test "a fitting that a lock or the room won't allow is refused, and none of it is kept" {
   expect_refusal("W", fit(left_gap: "10", plinth: "80"), "A locked opening would have to change")
   expect_refusal(
     "",

@@ -52,7 +52,7 @@ test "a piece of a divider stays selected when the shelves that cut it pass each
   expect app.board().at == 500 and app.board().span == Span { low, high }
 }
 
-test "if the piece between them is gone, one of those beside it is selected" {
+test "if the selected piece between two cuts is gone, one of those beside it is selected" {
   var app = with_board(cut_in_three(), :y, point(500, 300))
   app.set_height(620)
   expect app.board().axis is :y and app.board().at == 500
@@ -162,7 +162,7 @@ test "a shelf stays selected through a new alcove or plinth" {
   expect screen.contains("S5, cut to") and screen.contains(place)
 }
 
-test "so does a joint" {
+test "a joint stays selected through a new alcove" {
   joint = "5s\tn\t"
   for keys in [joint, joint + "a\t1500\r"] {
     screen = typing(keys).screen

@@ -19,7 +19,7 @@ test "a panel may be just the size of a sheet, either way round" {
   expect widths(in_four(2440.1, 1220)).size == 2
 }
 
-test "a join is rounded down to a tenth" {
+test "a join between panels is rounded down to a tenth" {
   var design = Design.new(Pair { x: 2000, y: 2000 }, 18.5)
   design.divide(0, :x)
   design.set_size(0, :x, 981.5)

@@ -26,7 +26,7 @@ test "the sheets say what ceiling the case needs, and with the screen they warn 
   expect desk.screen.contains(verdict) == verdict.starts_with("WON'T")
 }
 
-test "the screen's warning stays whatever is selected, and beside a refusal" {
+test "the warning of a low ceiling stays whatever is selected, and beside a refusal" {
   keys = fit(ceiling: "2100") + each("", "\t", "\t\t", "3", "Wd")
   expect typing(keys).screen.contains("WON'T STAND UP")
 }

@@ -51,7 +51,7 @@ test "a weak joint is red" {
   expect red_text(grooved_crossing(15.9)) == ["╫"] and red_text(grooved_crossing(16)).is_empty()
 }
 
-test "so are both joints whose grooves only just miss each other" {
+test "two joints whose grooves only just miss each other are both red" {
   expect red_text(staggered_grooves(9, 1061)) == ["╢", "╟"]
   expect red_text(staggered_grooves(9, 1063.5)).is_empty()
 }

@@ -55,7 +55,7 @@ test "e evens out a bay from any of its openings, as one step to undo" {
   expect desk.sizes_along(:y) == [398.4; 5]
 }
 
-test "a shelf may end up past where its neighbour was, and the keys do nothing on a board or joint" {
+test "e may take a shelf past where its neighbour was, and e and E do nothing on a board or joint" {
   var desk = in_alcove(900, 2100, "3s")
   desk.press_on_shelf(520.5, "m100\r")
   desk.press_on_shelf(1041, "m200\r")
@@ -108,7 +108,7 @@ test "an evened bay lines up with a fresh one, and its things stay in their open
   expect desk.screen.contains("fits, 323 spare across, 40.7")
 }
 
-test "a shelf that runs on into another bay changes the openings there" {
+test "evening out a shelf that runs on into another bay changes the openings there" {
   var desk = in_alcove(1200, 2100, "s")
   desk.press_at(100, 2000, "ds")
   desk.press_at(900, 2000, "")
@@ -120,7 +120,7 @@ test "a shelf that runs on into another bay changes the openings there" {
   expect desk.sizes_along(:y, 900) == [676, 1370] and desk.inner(:y)[0].length() == 1370
 }
 
-test "it's refused if a shelf would have to pass one in another bay" {
+test "evening out is refused if a shelf would have to pass one in another bay" {
   var desk = in_alcove(1200, 2100, "s")
   desk.press_at(100, 2000, "2s")
   desk.press_at(100, 100, "d")
@@ -133,7 +133,7 @@ test "it's refused if a shelf would have to pass one in another bay" {
   expect desk.screen.contains("There's no room for that.") and desk.state.app == before
 }
 
-test "a shelf that's only in line stays behind, with no notice" {
+test "e leaves behind a shelf that's only in line, with no notice" {
   var desk = in_alcove(1200, 2100, "ds")
   desk.press_at(100, 100, "h420\r")
   desk.press_at(900, 100, "s")
@@ -144,7 +144,7 @@ test "a shelf that's only in line stays behind, with no notice" {
   expect desk.shelf_positions() == [438, 1041] and desk.screen.contains(drawing.legend)
 }
 
-test "a lock in the sum is worked around, and one in the way is given as the reason" {
+test "E works around a lock in the sum, and gives one that's in the way as the reason" {
   var desk = in_alcove(2400, 2100, "2d")
   desk.press_at(100, 100, "s")
   desk.press_at(100, 100, "w600\rW")
@@ -156,11 +156,11 @@ test "a lock in the sum is worked around, and one in the way is given as the rea
   expect desk.sizes_along(:x) == [600, 864, 864]
 }
 
-test "a key that moves nothing leaves what was undone to be redone" {
+test "an e that moves nothing leaves what was undone to be redone" {
   expect in_alcove(900, 2100, "sh100\ruer").sizes_along(:y) == [100, 1946]
 }
 
-test "the hints show the keys, and still take two lines of 80 columns" {
+test "the hints show e and E, and take two lines of 80 columns" {
   lines = in_alcove(900, 2100, "").screen.lines().map(line => "{line.trim()}")
   expect lines[21] == drawing.legend
   expect lines[22]
@@ -194,7 +194,7 @@ test "evening out leaves behind a shelf that's only in line, and moves one that 
   expect sizes(design, :y) == [480, 300, 480, 660]
 }
 
-test "a locked opening keeps its size, and the others share the rest" {
+test "evening out keeps a locked opening's size, and has the others share the rest" {
   // The openings are 0, 3, 2 and 1, in that order.
   var design = empty_case()
   axis = each(Axis.all)

@@ -133,7 +133,7 @@ test "evening out moves just the boards that it should, with their joints, and o
   }
 }
 
-test "those designs have sums that are evened out, and others that are refused for each reason" {
+test "the uneven designs have sums that are evened out, and others that are refused for each reason" {
   var faults = Set<Refusal>(), changes = 0
   for design in uneven_designs(0) + uneven_designs(1) + uneven_designs(2) {
     for index in 0..design.layout.openings.size {

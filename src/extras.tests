@@ -85,7 +85,7 @@ test "after the boards come the diagonals, the back, the plinth, the case and th
   }
 }
 
-test "with no back or plinth, their steps are left out" {
+test "with no back or plinth, the assembly order has no steps for them" {
   expect typing(fit(left_gap: "15")).section("ASSEMBLY ORDER").last_items(4) == [
     "5. Check that the diagonals match.",
     "6. Stand the case up, and slide it into the alcove, 15 from the left wall.",

@@ -41,13 +41,13 @@ test "shelves or dividers on either side of an open bay stay in line in thicker 
   expect [0, 3, 4, 5, 6].all(index => sizes(thicker, axis)[index] == 390)
 }
 
-test "they stay level in a taller alcove" {
+test "shelves on either side of an open bay stay level in a taller alcove" {
   var design = around_open_bay(:y)
   design.refit(Pair { x: 2400, y: 2300 }, 18, design.stock)
   expect design.boards_after([0, 1], :y) == [456.4, 456.4]
 }
 
-test "they follow a lock on one of them, and part if both are locked" {
+test "two shelves in line follow a lock on either, and part if both are locked" {
   var design = around_open_bay(:y)
   design.toggle_lock(0, :y)
   expect design.in_stock(25).boards_after([0, 1], :y) == [423.4, 423.4]
@@ -57,7 +57,7 @@ test "they follow a lock on one of them, and part if both are locked" {
   expect design.in_stock(25).boards_after([0, 1], :y) == [423.4, 402.4]
 }
 
-test "moving one of them, or sizing its opening, leaves the other where it was" {
+test "moving one of two shelves in line, or sizing its opening, leaves the other where it was" {
   var design = around_open_bay(:y)
   design.set_size(1, :y, 500)
   expect design.boards_after([0, 1], :y) == [416.4, 518]
@@ -95,7 +95,7 @@ test "shelves stay in line over a plinth, and nothing is said" {
   expect_same_result(keys + "u", shelves_in_line())
 }
 
-test "the screen says when locks force them out of line, until the next key" {
+test "the screen says when locks force shelves out of line, until the next key" {
   locked = shelves_in_line() + "{up}H"
   expect typing(locked).screen.contains("× [1647.6]")
   expect typing(locked + fit(plinth: "100")).shelves() == [416.4, 316.4]
@@ -105,7 +105,7 @@ test "the screen says when locks force them out of line, until the next key" {
   expect not typing(parted + each("n", "u", fit(back: "6"))).screen.contains("out of line")
 }
 
-test "it says nothing when one of them is moved on purpose" {
+test "the screen says nothing when a shelf is moved out of line on purpose" {
   desk = typing(shelves_in_line() + "h500\r")
   expect desk.shelves() == [416.4, 518] and not desk.screen.contains("out of line")
 }

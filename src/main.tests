@@ -37,7 +37,7 @@ test "after SIGTERM, the last change is saved and the terminal is put back" {
   expect saved_openings() == 2
 }
 
-test "it says so if there's no terminal" {
+test "the program says so if there's no terminal" {
   Terminal.attached = false
   expect main() == 1 and Log.lines.any(line => line.contains("can't use the terminal"))
 }

@@ -53,7 +53,7 @@ test "grooves in both faces are warned of if they leave less than a quarter" {
   expect grooved_crossing(12) fails :grooves_meet
 }
 
-test "so are staggered grooves, until they're a quarter of the thickness apart" {
+test "staggered grooves are warned of until they're a quarter of the thickness apart" {
   (step, left): (Mm, Str?) =
     each((0.1, "0.7"), (12.7, "0.7"), (12.8, "0.7"), (15.8, "3.1"), (15.9, none))
   var design = grooved_crossing(12.7)
@@ -63,7 +63,7 @@ test "so are staggered grooves, until they're a quarter of the thickness apart" 
     == if left is some(amount) { ["WEAK: grooves leave only {amount} of U2."] } else { [] }
 }
 
-test "so are grooves that only just miss each other, with the wood between them" {
+test "grooves that only just miss each other are warned of, with the wood between them" {
   (depth, at, left): (Length, Mm, Str?) = each(
     (9, 1059.1, "0.1"),
     (9, 1061, "2"),
@@ -98,7 +98,7 @@ fn one_groove(groove_depth: Length) -> Design {
   design
 }
 
-test "so is one deep groove, and each weak board has one line" {
+test "one deep groove is warned of, and each weak board has one line" {
   expect groove_warnings(one_groove(13.5)).is_empty()
 
   var design = one_groove(13.6)

@@ -121,7 +121,7 @@ test "a shelf isn't held up by a divider that only stands on one which isn't" {
   expect sags(design).all(estimate => estimate.sag is none)
 }
 
-test "such a divider hangs from the top, if that runs past it" {
+test "a divider on a shelf that isn't held up hangs from the top, if that runs past it" {
   top = sags(on_unheld_shelf()).last() else panic("there's a top")
   expect top.span.size() == 980 and top.kg > 25 + own_kg and top.verdict() is :over(_)
 }

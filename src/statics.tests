@@ -282,11 +282,17 @@ test "every span's load and sag match the model's, on crowded designs" (seed: u3
   for design in gallery(seed) { expect_to_match(stocked(design, seed)) }
 }
 
-test "they match with a back, which bears nothing, and a plinth, which is the floor" (seed: u32) {
+test "loads and sag match the model's with a back, which bears nothing, and on a plinth" (
+  seed: u32,
+) {
   for design in fitted_gallery(seed) { expect_to_match(stocked(design, seed)) }
 }
 
-test "they match for any stock" (steps: List<Edit>, joints: [Joint; 7], stock: Stock) {
+test "loads and sag match the model's for any stock" (
+  steps: List<Edit>,
+  joints: [Joint; 7],
+  stock: Stock,
+) {
   var design = jointed(steps, joints)
   groove_depth = design.stock.groove_depth
   design.refit(design.layout.outside, design.layout.thickness, Stock { ..stock, groove_depth })

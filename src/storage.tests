@@ -12,7 +12,7 @@ test "a design reads back as it was" (steps: List<Edit>, joints: [Joint; 7], thi
   expect decode(encode(design)) == design
 }
 
-test "so does one with gaps, a plinth and a back" (seed: u32) {
+test "a design with gaps, a plinth and a back reads back as it was" (seed: u32) {
   for design in fitted_gallery(seed) { expect decode(encode(design)) == design }
 }
 

@@ -23,7 +23,7 @@ test "a shelf under a divider is unsure" {
   expect desk.sheets().contains("S3▼") and not desk.sheets().contains("S2▼")
 }
 
-test "it isn't once the divider reaches the floor" {
+test "a shelf is no longer unsure once its divider reaches the floor" {
   extended = typing("a900\r2sd{up}i\r150\r{down}\tn<").sags()
   expect extended.size == 5 and extended.all(line => line.contains("within"))
   expect extended.count(line => line == "S3 sags 0.17, within 0.72") == 2

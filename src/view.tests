@@ -174,7 +174,7 @@ test "a weak board is shown whatever is selected, until it's mended" {
   expect not screen_after(weak + each("u", "t16\r")).contains("WEAK")
 }
 
-test "so is a divider that's held together by 2 mm between its grooves" {
+test "a divider that's held together by 2 mm between its grooves is shown as weak" {
   expect Desk(staggered_grooves(9, 1061)).screen.contains("WEAK: grooves leave only 2 of U2.")
 }
 

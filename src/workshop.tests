@@ -368,7 +368,9 @@ fn staggered(edit rng: random.Rng) -> Design {
   design
 }
 
-test "they do for grooves of any depth that overlap, touch or just miss each other" (seed: u32) {
+test "the sheets warn of just the weak boards, where grooves overlap, touch or just miss" (
+  seed: u32,
+) {
   var rng = random.new(seed)
   for _ in 0..20 { expect_to_build(staggered(edit rng)) }
 }

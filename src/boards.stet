@@ -1,7 +1,7 @@
 // Cuts a design into boards, with their true lengths and their grooves.
 import ./design { Design, Joint }
 import ./geometry { Axis, Mm, Point, Side, Span, pair }
-import ./layout { Layout }
+import ./layout { Edge, Layout }
 import ./lines { Line, covers, find_lines }
 
 pub data Board {
@@ -20,6 +20,10 @@ pub fn Board.end(self, side: Side) -> Point { pair(@axis, @span.end(side), @at) 
 // Whether a joint is at one of its ends, or between them.
 pub fn Board.reaches(self, point: Point) -> Bool {
   point.on(@axis.other()) == @at and @span.low <= point.on(@axis) <= @span.high
+}
+
+pub fn Board.lies_against(self, edge: Edge) -> Bool {
+  @axis == edge.axis and @at == edge.at and @span.overlaps(edge.span)
 }
 
 // Whether its wood fills the whole square in which two boards meet.

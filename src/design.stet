@@ -2,6 +2,7 @@
 import ./fitting { Alcove, Fitting }
 import ./geometry { Axis, Length, Mm, Pair, Point, Side, Span, first_parts, pair }
 import ./layout { Layout, Opening, is_even, keeps_locks, keeps_locks_in_place, only_moves_along }
+import ./movement { find_moves }
 import ./refusal { Refusal }
 import ./resize
 import ./things { Spare, Thing }
@@ -128,7 +129,7 @@ spec fn keeps_fitting(before: Design, after: Design) -> Bool {
 }
 
 // Four points for each opening, in the order of the openings.
-pub fn corners(layout: Layout) -> List<Point> {
+fn corners(layout: Layout) -> List<Point> {
   var points = List<Point>()
   for opening in layout.openings {
     (across, up) = (layout.bounds(opening, :x), layout.bounds(opening, :y))
@@ -384,10 +385,11 @@ fn Design.resized(self, outside: Pair<Length>, thickness: Length) -> Layout {
 // Carries each joint to its place in a layout that has the same openings.
 fn Design.moved_to(self, layout: Layout, stock: Stock, fitting: Fitting) -> Design {
   var joints = Joints()
-  from = corners(@layout)
-  for index, point in corners(layout) {
-    joint = @joint(from[index])
-    if joints.get_or_insert(point, joint) != joint { fail Refusal.joints_differ }
+  for move in find_moves(@layout, layout, :y) {  // Every joint is at the end of an upright edge.
+    for end in Side.all {
+      joint = @joint(move.was.end(end))
+      if joints.get_or_insert(move.now.end(end), joint) != joint { fail Refusal.joints_differ }
+    }
   }
 
   Design.of(layout, stock, joints, fitting)

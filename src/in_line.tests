@@ -3,6 +3,7 @@
 import ./design { Design }
 import ./desk { Desk, down, expect_same_result, fit, left, right, typing, up }
 import ./geometry { Axis, Length, Mm, Pair, pair }
+import ./movement
 import ./resize
 import ./room { alignments, can_fit, thickest_stock }
 import ./samples { alcove_for, locked_gallery, new_file, sizes, thickness_for }
@@ -117,7 +118,7 @@ fn expect_in_line(design: Design, outside: Pair<Length>, thickness: Length) {
 
   breaks = Pair { x: design.stops(:x), y: design.stops(:y) }
   layout = resize.refit(design.layout, outside, thickness, breaks)
-  expect resize.has_parted(design.layout, layout)
+  expect movement.has_parted(design.layout, layout)
     == Axis.all.any(axis => alignments(design, layout, axis).any(each => not each.is_kept))
   for axis in Axis.all {
     pairs = alignments(design, layout, axis)

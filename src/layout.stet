@@ -1,6 +1,6 @@
 // How the front of the case is divided into openings. Boards aren't stored, since they're simply
 // what lies between the openings. A board's position is that of its left or lower face.
-import ./geometry { Axis, Length, Mm, Pair, Point, Rect, Side, Span }
+import ./geometry { Axis, Length, Mm, Pair, Point, Rect, Side, Span, pair }
 import ./refusal { Refusal }
 import ./things { Thing }
 
@@ -187,6 +187,16 @@ proof fn edges_suffice(
 // The positions of the boards before and after an opening.
 pub fn Layout.bounds(self, opening: Opening, axis: Axis) -> Span {
   Span { low: opening.clear.on(axis).low - @thickness, high: opening.clear.on(axis).high }
+}
+
+// One of an opening's four sides, which runs along `axis`. `at` is the position of the board on
+// that side, and `span` has those of the boards at its ends.
+pub data Edge { axis: Axis, at: Mm, span: Span }
+
+pub fn Edge.end(self, side: Side) -> Point { pair(@axis, @span.end(side), @at) }
+
+pub fn Layout.edge(self, opening: Opening, axis: Axis, side: Side) -> Edge {
+  Edge { axis, at: @bounds(opening, axis.other()).end(side), span: @bounds(opening, axis) }
 }
 
 // The position of the right side, or of the top.

@@ -1,7 +1,9 @@
 // A design together with what's worked out from it, and the parts of it that can be selected.
 import ./boards { Board, Parts }
-import ./design { Design, corners }
+import ./design { Design }
 import ./geometry { Axis, Mm, Pair, Point, Rect, Side, Span, pair }
+import ./layout { Layout }
+import ./movement { find_moves }
 import ./sag { Estimate }
 import ./weakness { Weakness, find_weaknesses, weakest }
 
@@ -89,49 +91,28 @@ pub fn Plan.follow(self, before: Plan, target: Target) -> Target {
   added = now.openings.size - was.openings.size
   match target {
     :opening(_) if added == 0 => target
-    :board(index) if added >= 0 => :board(@follow_board(before, before.parts.boards[index]))
-    :joint(point) if added == 0 => {
-      corner = corners(was).find(point) else panic("a joint is at the corner of an opening")
-      :joint(corners(now)[corner])
-    }
+    :board(index) if added >= 0 => :board(@follow_board(was, before.parts.boards[index]))
+    :joint(point) if added == 0 => :joint(follow_joint(was, now, point))
     else => @nearest(target.mode(), before.centre(target))
   }
 }
 
+// If a crossing has parted, this is the first of its joints.
+fn follow_joint(before: Layout, after: Layout, joint: Point) -> Point {
+  find_moves(before, after, :y).filter_map(move => move.carry(joint)).first()
+    else panic("a joint is at the end of an upright edge")
+}
+
 // The board that reaches both of the joints that were at this one's ends. There's none if another
 // cut has come between those, and then it's the one that lies against most of the same openings.
-fn Plan.follow_board(self, before: Plan, board: Board) -> Size {
-  var edges = List<Edge>(), ends = List<Point>()
-  for opening in 0..before.design.layout.openings.size {
-    for side in Side.all {
-      edge = Edge { opening, axis: board.axis, side }
-      if not before.lies_against(board, edge) { continue }
-      edges.push(edge)
-      for end in Side.all {
-        if before.corner(edge, end) == board.end(end) { ends.push(@corner(edge, end)) }
-      }
-    }
-  }
-
+fn Plan.follow_board(self, before: Layout, board: Board) -> Size {
+  moves =
+    find_moves(before, @design.layout, board.axis).filter(move => board.lies_against(move.was))
+  ends = Side.all.flat_map(end => moves.filter_map(move => move.carry(board.end(end))))
   @parts.boards.find_max_by(other => {
     reaches_ends = other.axis == board.axis and ends.all(end => other.reaches(end))
-    (reaches_ends, edges.count(edge => @lies_against(other, edge)))
+    (reaches_ends, moves.count(move => other.lies_against(move.now)))
   }) else panic("a design has boards")
-}
-
-// One of the two sides of an opening that run along `axis`.
-data Edge { opening: Size, axis: Axis, side: Side }
-
-fn Plan.corner(self, edge: Edge, end: Side) -> Point {
-  place = @place(:opening(edge.opening))
-  pair(edge.axis, place.on(edge.axis).end(end), place.on(edge.axis.other()).end(edge.side))
-}
-
-fn Plan.lies_against(self, board: Board, edge: Edge) -> Bool {
-  place = @place(:opening(edge.opening))
-  board.axis == edge.axis
-    and board.at == place.on(edge.axis.other()).end(edge.side)
-    and board.span.overlaps(place.on(edge.axis))
 }
 
 // The target that an arrow key leads to, favouring those that are straight ahead.
@@ -163,7 +144,7 @@ pub fn Plan.neighbour(self, from: Target, axis: Axis, side: Side) -> Target? {
 
 // The board to the left of an opening (x) or under it (y), at its bottom left corner.
 pub fn Plan.board_before(self, opening: Size, axis: Axis) -> Size {
-  edge = Edge { opening, axis: axis.other(), side: :low }
-  @parts.boards.find_where(board => @lies_against(board, edge))
+  edge = @design.layout.edge(@design.layout.openings[opening], axis.other(), :low)
+  @parts.boards.find_where(board => board.lies_against(edge))
     else panic("an opening has a board on every side")
 }

@@ -90,21 +90,6 @@ fn join_in_line(pieces: [Line], take rules: Rules) -> List<Line> {
   lines.values()
 }
 
-// Whether any boards that were in line are no longer, in a layout that has the same openings.
-pub fn has_parted(before: Layout, after: Layout) -> Bool {
-  Axis.all.any(axis => {
-    var moved_to = Map<Mm, Mm>()
-    for index, opening in before.openings {
-      (was, now) = (before.bounds(opening, axis), after.bounds(after.openings[index], axis))
-      for side in Side.all {
-        if moved_to.get_or_insert(was.end(side), now.end(side)) != now.end(side) { return true }
-      }
-    }
-
-    false
-  })
-}
-
 fn has_room(
   layout: Layout,
   axis: Axis,

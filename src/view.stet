@@ -8,9 +8,9 @@ import ./details
 import ./drawing
 import ./forms { Form, Purpose }
 import ./geometry { Mm, Point }
+import ./movement
 import ./plan { Mode }
 import ./report
-import ./resize
 import ./things { catalogue }
 
 const nudge: Mm = 10
@@ -101,7 +101,7 @@ fn show_form(edit state: State) {
       before = copy state.app.plan
       is_done = form.submit(edit state.app)
       if form.purpose.refits()
-          and resize.has_parted(before.design.layout, state.app.plan.design.layout) {
+          and movement.has_parted(before.design.layout, state.app.plan.design.layout) {
         state.notice = "Boards had to go out of line. The locks or the room left no other way."
       }
     }

@@ -1,8 +1,10 @@
 // The design that's being drawn, with its selection and history. It knows nothing of the screen.
 import ./design { Design }
+import ./following { follow }
 import ./geometry { Axis, Mm, Pair, Side }
-import ./plan { Mode, Plan, Target }
+import ./plan { Plan }
 import ./refusal { Refusal }
+import ./selection { Mode, Target }
 
 data Version { design: Design, selected: Target }
 
@@ -21,19 +23,19 @@ pub fn starting_design() -> Design {
 }
 
 pub fn App.go(edit self, axis: Axis, side: Side) {
-  if @plan.neighbour(@selected, axis, side) is some(next) { @selected = next }
+  if selection.neighbour(@plan, @selected, axis, side) is some(next) { @selected = next }
 }
 
 // Goes through every target in turn, even one that no arrow leads to.
 pub fn App.select_next(edit self) {
-  targets = @plan.targets(@selected.mode())
+  targets = selection.targets(@plan, @selected.mode())
   index = targets.find(@selected) else panic("the selection is part of the plan")
   @selected = targets[(index + 1) % targets.size]
 }
 
 pub fn App.next_mode(edit self) {
   mode = Mode.all[(Int(@selected.mode()) + 1) % Mode.all.size]
-  @selected = @plan.nearest(mode, @plan.centre(@selected))
+  @selected = selection.nearest(@plan, mode, selection.centre(@plan, @selected))
 }
 
 // Makes a change that can be undone, and takes the selection along.
@@ -47,7 +49,7 @@ pub fn App.change(edit self, apply: fn(edit Design) fails Refusal) {
   plan = Plan(design)
   @past.push(@version())
   @undone.clear()
-  @selected = plan.follow(@plan, @selected)
+  @selected = follow(@plan, plan, @selected)
   @plan = Frozen.of(plan)
 }
 

@@ -82,7 +82,7 @@ fn faces(plan: Plan, board: Board) -> Set<(Size, Side)> {
   var found = Set<(Size, Side)>()
   for index, opening in plan.design.layout.openings {
     across = opening.clear.on(board.axis.other())
-    if not plan.place(:opening(index)).on(board.axis).overlaps(board.span) { continue }
+    if not selection.place(plan, :opening(index)).on(board.axis).overlaps(board.span) { continue }
     if across.low == board.at + plan.design.layout.thickness { found.add((index, :low)) }
     if across.high == board.at { found.add((index, :high)) }
   }
@@ -94,7 +94,7 @@ fn faces(plan: Plan, board: Board) -> Set<(Size, Side)> {
 fn corners(plan: Plan, at: Point) -> Set<(Size, Side, Side)> {
   var found = Set<(Size, Side, Side)>()
   for index in 0..plan.design.layout.openings.size {
-    place = plan.place(:opening(index))
+    place = selection.place(plan, :opening(index))
     for x in Side.all {
       for y in Side.all {
         if point(place.x.end(x), place.y.end(y)) == at { found.add((index, x, y)) }
@@ -113,7 +113,7 @@ fn expect_same(before: Plan, was: Target, after: Plan, now: Target) {
       wanted = faces(before, first)
       (index, side) = wanted.keys()[0]
       expect second.axis == first.axis
-        and second.at == after.place(:opening(index)).on(first.axis.other()).end(side)
+        and second.at == selection.place(after, :opening(index)).on(first.axis.other()).end(side)
 
       // No board has them all if others that cut it, or that end on it, have passed its end.
       heirs = after.parts.boards.filter(
@@ -141,7 +141,7 @@ test "whatever is selected stays so, wherever the boards go" (seed: u32) {
 
       var moved = copy design
       apply(edit moved, step) catch _ { continue }
-      for target in Mode.all.flat_map(mode => start.plan.targets(mode)) {
+      for target in Mode.all.flat_map(mode => selection.targets(start.plan, mode)) {
         var app = App { ..start, selected: target }
         app.change(edited => { edited = copy moved })
         expect_same(start.plan, target, app.plan, app.selected)

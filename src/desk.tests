@@ -3,10 +3,10 @@ import extra/term_ui as ui
 import ./app
 import ./design { Design }
 import ./geometry { Mm }
-import ./plan { Target }
 import ./reading
 import ./report
 import ./samples { point }
+import ./selection { Target }
 import ./view { State }
 
 pub const up = "\x1b[A"
@@ -47,7 +47,7 @@ pub fn Desk.select(edit self, target: Target) {
 
 // Selects the opening that's at a point, and types there.
 pub fn Desk.press_at(edit self, x: Mm, y: Mm, keys: Str) {
-  @select(@state.app.plan.nearest(:openings, point(x, y)))
+  @select(selection.nearest(@state.app.plan, :openings, point(x, y)))
   @press(keys)
 }
 

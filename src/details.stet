@@ -5,9 +5,10 @@ import ./design { Design }
 import ./drawing { bad, good, size_label }
 import ./geometry { Axis, Mm, Point, Side, mm }
 import ./layout { Opening }
-import ./plan { Plan, Target }
+import ./plan { Plan }
 import ./report { side_name }
 import ./sag { Estimate }
+import ./selection { Target }
 import ./weakness { weakest }
 
 pub fn show(plan: Plan, target: Target) {

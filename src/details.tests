@@ -1,8 +1,8 @@
 import ./design { Joint, Stock }
-import ./plan { Mode }
 import ./samples {
   fitted_gallery, four_square, gallery, grooved_crossing, point, staggered_grooves,
 }
+import ./selection { Mode }
 import ./things { Thing, catalogue }
 
 const brackets = ascii_set("[]")
@@ -63,7 +63,7 @@ test "the panels of a weak board and its weak joints say how much is left, and n
     :joint(crossing),
     :joint(point(crossing.x, crossing.y + stagger)),
   ]
-  for target in Mode.all.flat_map(mode => plan.targets(mode)) {
+  for target in Mode.all.flat_map(mode => selection.targets(plan, mode)) {
     text = panel(plan, target)
     expect text.contains("WEAK") == weak.has(target)
     expect text.contains("WEAK: grooves leave only 0.7 of U2.") == weak.has(target)

@@ -5,7 +5,8 @@ import ./boards { Board }
 import ./geometry { Axis, Pair, Point, Side, mm, pair }
 import ./grid { Density, Grid }
 import ./layout { Opening }
-import ./plan { Plan, Target }
+import ./plan { Plan }
+import ./selection { Target }
 
 const wood = Style { color: :yellow }
 const highlight = Style { color: :cyan, bold: true, reverse: true }
@@ -148,7 +149,7 @@ fn draw_opening(
   is_selected: Bool,
 ) {
   opening = plan.design.layout.openings[index]
-  place = plan.place(:opening(index))
+  place = selection.place(plan, :opening(index))
   first = grid.cell(Pair { x: place.x.low, y: place.y.high })
   last = grid.cell(Pair { x: place.x.high, y: place.y.low })
   area = Area {
@@ -229,6 +230,6 @@ pub fn on_paper(plan: Plan, room: Pair<Int>) -> Text {
 pub fn on_screen(edit frame: Frame, plan: Plan, selected: Target) {
   room: Pair<Int> = Pair { x: frame.columns, y: frame.rows }
   var grid = Grid(plan.design.layout, plan.parts.boards, room, for_screen(Overhang(plan)))
-  grid.aim(plan.place(selected), room)
+  grid.aim(selection.place(plan, selected), room)
   draw(edit frame, plan, grid, selected)
 }

@@ -35,7 +35,7 @@ test "the selection is on the screen, however small that is" (
   size: (u8, u8),
 ) {
   plan = Plan(jointed(steps, joints))
-  targets = plan.targets(:joints)
+  targets = selection.targets(plan, :joints)
   var frame = Frame.new((size.0 % 90 + 1, size.1 % 40 + 1))
   on_screen(edit frame, plan, targets[Int(choice) % targets.size])
   expect frame.runs().any(row => row.any(run => run.style == highlight))

@@ -4,8 +4,8 @@ import ./design { Joint }
 import ./desk { Desk, typing }
 import ./drawing
 import ./geometry { Axis, Length, Mm }
-import ./plan { Target }
 import ./samples { empty_case, four_square, new_file, point, sizes }
+import ./selection { Target }
 
 fn in_alcove(width: Length, height: Length, keys: Str) -> Desk {
   typing("a{width}\t{height}\r{keys}")

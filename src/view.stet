@@ -9,8 +9,8 @@ import ./drawing
 import ./forms { Form, Purpose }
 import ./geometry { Mm, Point }
 import ./movement
-import ./plan { Mode }
 import ./report
+import ./selection { Mode }
 import ./things { catalogue }
 
 const nudge: Mm = 10

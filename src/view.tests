@@ -185,7 +185,7 @@ test "no keys can break the screen" (choices: List<u8>, size: (u8, u8)) {
   for choice in choices {
     desk.press(keys[Int(choice) % keys.size])
     app = desk.state.app
-    expect app.plan.targets(app.selected.mode()).has(app.selected)
+    expect selection.targets(app.plan, app.selected.mode()).has(app.selected)
   }
 }
 

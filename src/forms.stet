@@ -4,6 +4,7 @@ import ./app { App }
 import ./design { Design, Figure, Stock }
 import ./fitting { Alcove, Allowance, Fitting }
 import ./geometry { Axis, Length, Mm, mm }
+import ./movement { has_parted }
 import ./refusal { Refusal }
 import ./things { Count, Kg, Thing, Weight }
 
@@ -11,7 +12,7 @@ import ./things { Count, Kg, Thing, Weight }
 pub type Purpose = alcove | fitting | stock | size(Size, Axis) | position(Size) | thing(Size, Thing)
 
 // Whether the program chooses where the boards go, and so tries to keep them in line.
-pub fn Purpose.refits(self) -> Bool { self is :alcove | :fitting | :stock }
+fn Purpose.refits(self) -> Bool { self is :alcove | :fitting | :stock }
 
 // A field that's left blank keeps its current value.
 pub data Field { label: Text, current: Text, typed: Text = "" }
@@ -87,18 +88,22 @@ pub fn Form.new(purpose: Purpose, app: App) -> Form {
   Form { purpose, title, fields }
 }
 
-// Makes the change and returns true, or notes what's wrong with it.
-pub fn Form.submit(edit self, edit app: App) -> Bool {
+pub type Outcome = refused | applied | applied_out_of_line
+
+// Makes the change, or notes what's wrong with it.
+pub fn Form.submit(edit self, edit app: App) -> Outcome {
+  before = copy app.plan
   apply(@purpose, @fields, edit app) catch e {
     @problem = match e {
       BadField(bad) => bad.message
       Refusal(refusal) => refusal.message
     }
 
-    return false
+    return :refused
   }
 
-  true
+  is_forced = @purpose.refits() and has_parted(before.design.layout, app.plan.design.layout)
+  if is_forced { :applied_out_of_line } else { :applied }
 }
 
 fn apply(purpose: Purpose, fields: [Field], edit app: App) {

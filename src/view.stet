@@ -8,12 +8,12 @@ import ./details
 import ./drawing
 import ./forms { Form, Purpose }
 import ./geometry { Mm, Point }
-import ./movement
 import ./report
 import ./selection { Mode }
 import ./things { catalogue }
 
 const nudge: Mm = 10
+const out_of_line = "Boards had to go out of line. The locks or the room left no other way."
 
 pub type Dialog = form(Form) | catalogue(opening: Size, choice: Size)
 
@@ -98,12 +98,9 @@ fn show_form(edit state: State) {
     }
 
     if is_submitted {
-      before = copy state.app.plan
-      is_done = form.submit(edit state.app)
-      if form.purpose.refits()
-          and movement.has_parted(before.design.layout, state.app.plan.design.layout) {
-        state.notice = "Boards had to go out of line. The locks or the room left no other way."
-      }
+      outcome = form.submit(edit state.app)
+      is_done = outcome is not :refused
+      if outcome is :applied_out_of_line { state.notice = out_of_line }
     }
 
     if ui.is_pressed(:escape) { is_done = true }

@@ -4,7 +4,7 @@ import ./geometry { Axis, Length, Mm, Pair, Point, Side, Span, first_parts, pair
 import ./layout { Layout, Opening, is_even, keeps_locks, keeps_locks_in_place, only_moves_along }
 import ./movement { find_moves }
 import ./refusal { Refusal }
-import ./resize
+import ./resize { Breaks }
 import ./things { Spare, Thing }
 
 // A figure from a material's data sheet. The limit only keeps the arithmetic in range.
@@ -192,9 +192,14 @@ pub fn Design.joint(self, point: Point) -> Joint {
   @joints.get(point) else panic("every corner of an opening has a joint")
 }
 
-// The joints at which boards that run along `axis` stop.
-pub fn Design.stops(self, axis: Axis) -> Set<Point> {
-  Set.of(@joints.keys().filter(point => @joint(point).through != axis))
+// Every joint is a break in the boards that don't run through it.
+pub fn Design.breaks(self) -> Breaks {
+  var breaks = Breaks {}
+  for point, joint in @joints {
+    if joint.through is :x { breaks.in_uprights.add(point) } else { breaks.in_levels.add(point) }
+  }
+
+  breaks
 }
 
 pub fn Design.set_joint(edit self, point: Point, joint: Joint) {
@@ -303,7 +308,8 @@ pub fn Design.move(edit self, axis: Axis, at: Mm, span: Span, distance: Mm) {
   claim if fails { identical(self, old self) }
 
   index = @layout.opening_before(axis, at, span) else fail Refusal.outer_board
-  layout = resize.shift(@layout, index, axis.other(), :high, distance, @stops(axis))
+  direction = axis.other()  // A shelf moves up or down, and a divider sideways.
+  layout = resize.shift(@layout, index, direction, :high, distance, @breaks())
   self = @moved_to(layout, @stock, @fitting)
 }
 
@@ -323,7 +329,7 @@ pub fn Design.set_size(edit self, index: Size, axis: Axis, size: Length) {
 }
 
 fn Design.stretched(self, index: Size, axis: Axis, side: Side, distance: Mm) -> Design {
-  layout = resize.shift(@layout, index, axis, side, distance, @stops(axis.other()))
+  layout = resize.shift(@layout, index, axis, side, distance, @breaks())
 
   // If locks tie its two boards together, the opening has moved and not grown.
   if layout.openings[index].size(axis) == @layout.openings[index].size(axis) { fail Refusal.locked }
@@ -338,7 +344,7 @@ pub fn Design.even_out(edit self, index: Size, axis: Axis) {
   claim keeps_fitting(old self, self)
   claim if fails { identical(self, old self) }
 
-  layout = resize.even_out(@layout, index, axis, @stops(axis.other()))
+  layout = resize.even_out(@layout, index, axis, @breaks())
   self = @moved_to(layout, @stock, @fitting)
 }
 
@@ -379,7 +385,7 @@ pub fn Design.fit_into(edit self, alcove: Alcove, fitting: Fitting) {
 }
 
 fn Design.resized(self, outside: Pair<Length>, thickness: Length) -> Layout {
-  resize.refit(@layout, outside, thickness, Pair { x: @stops(:x), y: @stops(:y) })
+  resize.refit(@layout, outside, thickness, @breaks())
 }
 
 // Carries each joint to its place in a layout that has the same openings.

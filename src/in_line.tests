@@ -6,7 +6,7 @@ import ./geometry { Axis, Length, Mm, Pair, pair }
 import ./movement
 import ./resize
 import ./room { alignments, can_fit, thickest_stock }
-import ./samples { alcove_for, locked_gallery, new_file, sizes, thickness_for }
+import ./samples { outside_for, locked_gallery, new_file, sizes, thickness_for }
 
 // Three bays along the other axis. The first has four boards across it, the second is open, and the
 // third has one, in line with the first of the four at 416.4. Openings 0 and 1 are before those two
@@ -116,8 +116,7 @@ test "the screen says nothing when a shelf is moved out of line on purpose" {
 fn expect_in_line(design: Design, outside: Pair<Length>, thickness: Length) {
   if not Axis.all.all(axis => can_fit(design, axis, outside.on(axis), thickness)) { return }
 
-  breaks = Pair { x: design.stops(:x), y: design.stops(:y) }
-  layout = resize.refit(design.layout, outside, thickness, breaks)
+  layout = resize.refit(design.layout, outside, thickness, design.breaks())
   expect movement.has_parted(design.layout, layout)
     == Axis.all.any(axis => alignments(design, layout, axis).any(each => not each.is_kept))
   for axis in Axis.all {
@@ -135,7 +134,7 @@ test "boards that were in line only part where the locks or the room force it" (
   tenths: u8,
 ) {
   for design in locked_gallery(seed) {
-    expect_in_line(design, alcove_for(growth), thickness_for(tenths))
+    expect_in_line(design, outside_for(growth), thickness_for(tenths))
     expect_in_line(design, design.layout.outside, thickness_for(tenths))
     expect_in_line(design, design.layout.outside, thickest_stock(design))
   }

@@ -12,7 +12,7 @@ import ./refusal { Refusal }
 import ./resize
 import ./room { can_fit, thickest_stock }
 import ./samples {
-  Edit, alcove_for, any_fitting, apply, four_square, gallery, locked_gallery, sitting,
+  Edit, outside_for, any_fitting, apply, four_square, gallery, locked_gallery, sitting,
   thickness_for,
 }
 
@@ -36,8 +36,7 @@ fn expect_refit(design: Design, outside: Pair<Length>, thickness: Length) {
 
   stock = Stock { ..design.stock, groove_depth: 0.1 }
   if reasons.is_empty() {
-    breaks = Pair { x: design.stops(:x), y: design.stops(:y) }
-    layout = resize.refit(design.layout, outside, thickness, breaks)
+    layout = resize.refit(design.layout, outside, thickness, design.breaks())
     reasons = faults_when_moved(design, layout, stock)
   }
 
@@ -50,7 +49,7 @@ test "an alcove and a thickness are accepted if the locks and the joints allow t
   tenths: u8,
 ) {
   for design in locked_gallery(seed) {
-    expect_refit(design, alcove_for(growth), thickness_for(tenths))
+    expect_refit(design, outside_for(growth), thickness_for(tenths))
     expect_refit(design, design.layout.outside, thickness_for(tenths))
   }
 }

@@ -1,4 +1,5 @@
 // Moves a layout's boards while its locked openings keep their sizes. Openings keep their indexes.
+// Here `axis` is always the direction in which boards move, so the boards themselves run across it.
 import ./geometry { Axis, Length, Mm, Pair, Point, Side, Span, first_parts, pair }
 import ./layout { Layout, Opening, is_even, keeps_locks, only_moves_along, tenths }
 import ./lines { Line, find_lines }
@@ -10,21 +11,24 @@ const smallest_opening: Mm = 0.1
 // How much of its size an opening keeps, beyond the smallest, in thousandths.
 const whole = 1000
 
-// Fits the layout to another alcove or stock. The unlocked openings share the difference in
-// proportion to their sizes, and where they can't all, the hardest hit loses as little as it can.
-// Boards that are in line stay so, whether or not they meet, unless the locks or the room leave no
-// other way. Those that meet can only part at the crossings in `breaks`.
-pub fn refit(
-  layout: Layout,
-  outside: Pair<Length>,
-  thickness: Length,
-  breaks: Pair<Set<Point>>,
-) -> Layout {
+// The joints at which boards that are in line can part, since they stop there.
+pub data Breaks { in_levels: Set<Point> = Set(), in_uprights: Set<Point> = Set() }
+
+// Those in the boards that run across `axis`.
+fn Breaks.across(self, axis: Axis) -> read Set<Point> {
+  if axis is :x { @in_uprights } else { @in_levels }
+}
+
+// Fits the layout to another outside size or thickness. The unlocked openings share the difference
+// in proportion to their sizes, and where they can't all, the hardest hit loses as little as it
+// can. Boards that are in line stay so, whether or not they meet, unless the locks or the room
+// leave no other way. Those that meet can only part at the crossings in `breaks`.
+pub fn refit(layout: Layout, outside: Pair<Length>, thickness: Length, breaks: Breaks) -> Layout {
   claim if succeeds { result.outside == outside and result.thickness == thickness }
   claim if succeeds { keeps_locks(layout.openings, result.openings) }
 
-  widths = refit_axis(layout, :x, outside.x, thickness, breaks.y)
-  heights = refit_axis(layout, :y, outside.y, thickness, breaks.x)
+  widths = refit_axis(layout, :x, outside.x, thickness, breaks)
+  heights = refit_axis(layout, :y, outside.y, thickness, breaks)
   Layout.of(outside, thickness, with_spans(layout.openings, Pair { x: widths, y: heights }))
 }
 
@@ -33,12 +37,12 @@ fn refit_axis(
   axis: Axis,
   outside: Length,
   thickness: Length,
-  breaks: Set<Point>,
+  breaks: Breaks,
 ) -> List<Span> {
   claim if succeeds { suits_locks(layout, axis, result) }
 
   has_locks = layout.openings.any(opening => opening.is_locked.on(axis))
-  partings = needed_breaks(layout, axis, outside, thickness, breaks)
+  partings = needed_breaks(layout, axis, outside, thickness, breaks.across(axis))
     else fail if has_locks { Refusal.locked } else { Refusal.no_room }
 
   pieces = find_lines(layout, axis.other(), partings)
@@ -116,7 +120,7 @@ fn most_kept(layout: Layout, axis: Axis, lines: [Line], outside: Length, thickne
   enough
 }
 
-// What an alcove and a thickness ask of the layout's lines.
+// What an outside size and a thickness ask of the layout's lines.
 fn find_rules(
   layout: Layout,
   axis: Axis,
@@ -131,7 +135,7 @@ fn find_rules(
   }
 }
 
-// The outer boards stay against the alcove, and the others stay between them.
+// The outer boards stay at the case's edges, and the others stay between them.
 fn limit(line: Line, old_last: Mm, last: Mm) -> Span {
   Span {
     low: if line.at == old_last { last } else { 0 },
@@ -147,11 +151,11 @@ pub fn shift(
   axis: Axis,
   side: Side,
   distance: Mm,
-  breaks: Set<Point>,
+  breaks: Breaks,
 ) -> Layout {
   claim if succeeds { keeps_locks(layout.openings, result.openings) }
 
-  lines = find_lines(layout, axis.other(), breaks)
+  lines = find_lines(layout, axis.other(), breaks.across(axis))
   moved = lines.find_where(line => if side is :low {
     line.after.has(index)
   } else {
@@ -170,12 +174,12 @@ pub fn shift(
 
 // Shares the room that the unlocked openings in one's sum have equally among them. Their boards all
 // move at once, each as it would in `shift`.
-pub fn even_out(layout: Layout, index: Size, axis: Axis, breaks: Set<Point>) -> Layout {
+pub fn even_out(layout: Layout, index: Size, axis: Axis, breaks: Breaks) -> Layout {
   claim if succeeds { keeps_locks(layout.openings, result.openings) }
   claim if succeeds { only_moves_along(layout.openings, result.openings, axis) }
   claim if succeeds { is_even(result, index, axis) }
 
-  lines = find_lines(layout, axis.other(), breaks)
+  lines = find_lines(layout, axis.other(), breaks.across(axis))
   var gaps = find_gaps(layout, axis, lines, layout.thickness)
   unlocked = layout.in_sum(layout.openings[index], axis)
     .filter(each => not layout.openings[each].is_locked.on(axis))

@@ -1,10 +1,10 @@
-import ./samples { alcove_for, gallery, in_bays, thickness_for }
+import ./samples { outside_for, gallery, in_bays, thickness_for }
 
-const alcove: Pair<Length> = Pair { x: 900, y: 1080 }
+const case_size: Pair<Length> = Pair { x: 900, y: 1080 }
 
 // Openings of 200, 300 and 500, from the bottom up.
 fn tower(locked: [Size]) -> Layout {
-  var layout = Layout.new(alcove, 20)
+  var layout = Layout.new(case_size, 20)
   layout.split(0, :y, 220)
   layout.split(1, :y, 540)
   for index in locked { layout.toggle_lock(index, :y) }
@@ -14,7 +14,7 @@ fn tower(locked: [Size]) -> Layout {
 fn heights(layout: Layout) -> List<Mm> { layout.openings.map(opening => opening.size(:y)) }
 
 fn restocked(layout: Layout, thickness: Length) -> Layout {
-  refit(layout, alcove, thickness, Pair { x: Set(), y: Set() })
+  refit(layout, case_size, thickness, Breaks {})
 }
 
 test "unlocked openings share a change of thickness in proportion" {
@@ -33,51 +33,51 @@ test "a thickness is refused if nothing can take it up" {
 }
 
 test "shelves stay in line, and part only if the locks need that" {
-  var layout = Layout.new(alcove, 20)
+  var layout = Layout.new(case_size, 20)
   layout.split(0, :x, 400)
   layout.split(0, :y, 540)
   layout.split(1, :y, 540)
   layout.split(0, :y, 220)
   for index in [0, 4] { layout.toggle_lock(index, :y) }
   crossing: Point = Pair { x: 400, y: 540 }
-  breaks = Pair { x: Set.of([crossing]), y: Set<Point>() }
-  expect heights(refit(layout, alcove, 25, breaks)) == [200, 525, 480, 480, 300]
+  breaks = Breaks { in_levels: Set.of([crossing]) }
+  expect heights(refit(layout, case_size, 25, breaks)) == [200, 525, 480, 480, 300]
 
   layout.toggle_lock(1, :y)
-  expect heights(refit(layout, alcove, 25, breaks)) == [200, 520, 480, 485, 300]
+  expect heights(refit(layout, case_size, 25, breaks)) == [200, 520, 480, 485, 300]
   expect restocked(layout, 25) fails :locked
 }
 
 test "shelves that have to part don't take others out of line" {
   // Both bays have shelves at 540 and 800. The left one has another at 220.
-  var layout = Layout.new(alcove, 20)
+  var layout = Layout.new(case_size, 20)
   layout.split(0, :x, 400)
   for bay in [0, 1] { layout.split(bay, :y, 800) }
   for bay in [0, 1] { layout.split(bay, :y, 540) }
   layout.split(0, :y, 220)
   for index in [0, 6, 1] { layout.toggle_lock(index, :y) }
   crossings: List<Point> = [Pair { x: 400, y: 540 }, Pair { x: 400, y: 800 }]
-  fitted = refit(layout, alcove, 25, Pair { x: Set.of(crossings), y: Set() })
+  fitted = refit(layout, case_size, 25, Breaks { in_levels: Set.of(crossings) })
   expect fitted.openings[2].clear.y == fitted.openings[3].clear.y
   expect heights(fitted) == [200, 520, 227.5, 227.5, 227.5, 232.5, 300]
 }
 
 test "a moved shelf takes a locked opening with it" {
-  expect heights(shift(tower([]), 0, :y, :high, 50, Set())) == [250, 250, 500]
-  expect heights(shift(tower([1]), 0, :y, :high, 50, Set())) == [250, 300, 450]
-  expect heights(shift(tower([1]), 2, :y, :low, -50, Set())) == [150, 300, 550]
+  expect heights(shift(tower([]), 0, :y, :high, 50, Breaks {})) == [250, 250, 500]
+  expect heights(shift(tower([1]), 0, :y, :high, 50, Breaks {})) == [250, 300, 450]
+  expect heights(shift(tower([1]), 2, :y, :low, -50, Breaks {})) == [150, 300, 550]
 }
 
-test "a shelf isn't moved against a lock, into another or away from the alcove" {
-  expect shift(tower([1, 2]), 0, :y, :high, 1, Set()) fails :locked
-  expect shift(tower([]), 0, :y, :high, each(300, 500, -200, 9000), Set()) fails :no_room
-  expect shift(tower([]), 0, :y, :low, 1, Set()) fails :outer_board
+test "a shelf isn't moved against a lock, into another or away from the case's edge" {
+  expect shift(tower([1, 2]), 0, :y, :high, 1, Breaks {}) fails :locked
+  expect shift(tower([]), 0, :y, :high, each(300, 500, -200, 9000), Breaks {}) fails :no_room
+  expect shift(tower([]), 0, :y, :low, 1, Breaks {}) fails :outer_board
 }
 
 // Two bays under a shelf at 720. The left one has four openings of 160, and the right one has 600
 // and 80.
 fn two_bays() -> Layout {
-  var layout = Layout.new(alcove, 20)
+  var layout = Layout.new(case_size, 20)
   layout.split(0, :y, 720)
   layout.split(0, :x, 400)
   layout.split(2, :y, 620)
@@ -85,10 +85,10 @@ fn two_bays() -> Layout {
   layout
 }
 
-test "equal openings all grow with the alcove, beside a bay that's mostly locked" {
+test "equal openings all grow with the case, beside a bay that's mostly locked" {
   var layout = two_bays()
   layout.toggle_lock(2, :y)
-  taller = refit(layout, Pair { x: 900, y: 1480 }, 20, Pair { x: Set(), y: Set() })
+  taller = refit(layout, Pair { x: 900, y: 1480 }, 20, Breaks {})
   expect [0, 4, 5, 6].all(index => 179.9 <= heights(taller)[index] <= 180)
 }
 
@@ -138,8 +138,8 @@ test "a board that's free to move keeps its place between its neighbours, to two
   tenths: u8,
 ) {
   for design in gallery(seed) + [in_bays(seed)] {
-    (was, outside, thickness) = (design.layout, alcove_for(growth), thickness_for(tenths))
-    now = refit(was, outside, thickness, Pair { x: Set(), y: Set() }) catch _ { continue }
+    (was, outside, thickness) = (design.layout, outside_for(growth), thickness_for(tenths))
+    now = refit(was, outside, thickness, Breaks {}) catch _ { continue }
     for axis in Axis.all {
       lines = moved_together(was, now, axis)
       for (first, second) in lines.filter_map(line => free_pair(was, lines, line)) {
@@ -151,7 +151,7 @@ test "a board that's free to move keeps its place between its neighbours, to two
   }
 }
 
-test "with nothing locked, a larger alcove makes no opening smaller" (seed: u32, growth: Pair<u8>) {
+test "with nothing locked, a larger case makes no opening smaller" (seed: u32, growth: Pair<u8>) {
   for design in gallery(seed) + [in_bays(seed)] {
     var was = copy design.layout
     for index in 0..was.openings.size {
@@ -165,7 +165,7 @@ test "with nothing locked, a larger alcove makes no opening smaller" (seed: u32,
       y: was.outside.y + Mm(growth.y) * 10,
     }
 
-    now = refit(was, outside, was.thickness, Pair { x: Set(), y: Set() })
+    now = refit(was, outside, was.thickness, Breaks {})
     for index, opening in was.openings {
       expect Axis.all.all(axis => now.openings[index].size(axis) >= opening.size(axis))
     }

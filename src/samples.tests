@@ -64,7 +64,7 @@ pub type Edit =
   | restock(Stock)
   | drop_in(opening: u8, Thing)
 
-pub fn alcove_for(growth: Pair<i8>) -> Pair<Length> {
+pub fn outside_for(growth: Pair<i8>) -> Pair<Length> {
   Pair { x: Mm.units(10_200 + Int(growth.x) * 50), y: Mm.units(10_200 + Int(growth.y) * 50) }
 }
 
@@ -93,7 +93,7 @@ pub fn apply(edit design: Design, step: Edit) {
       board = boards[Int(number) % boards.size]
       design.remove(board.axis, board.at, board.span)
     }
-    :refit(growth, tenths) => design.refit(alcove_for(growth), thickness_for(tenths), design.stock)
+    :refit(growth, tenths) => design.refit(outside_for(growth), thickness_for(tenths), design.stock)
     :restock(stock) => design.refit(design.layout.outside, design.layout.thickness, stock)
     :drop_in(opening, thing) => design.drop_in(Int(opening) % count, thing)
   }

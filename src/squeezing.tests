@@ -3,7 +3,7 @@ import ./geometry { Axis, Pair }
 import ./layout { Layout }
 import ./resize
 import ./room { alignments, can_fit }
-import ./samples { alcove_for, locked_gallery, thickness_for }
+import ./samples { outside_for, locked_gallery, thickness_for }
 
 // The percentage of its size that the hardest-hit opening has kept, or would with a tenth more.
 fn least_kept(before: Layout, after: Layout, axis: Axis) -> Int {
@@ -15,17 +15,16 @@ fn least_kept(before: Layout, after: Layout, axis: Axis) -> Int {
     else panic("there's an opening")
 }
 
-test "no opening is squeezed harder than the locks and the alcove need" (
+test "no opening is squeezed harder than the locks and the case's size need" (
   seed: u32,
   growth: Pair<i8>,
   tenths: u8,
 ) {
-  (outside, thickness) = (alcove_for(growth), thickness_for(tenths))
+  (outside, thickness) = (outside_for(growth), thickness_for(tenths))
   for design in locked_gallery(seed) {
     if not Axis.all.all(axis => can_fit(design, axis, outside.on(axis), thickness)) { continue }
 
-    breaks = Pair { x: design.stops(:x), y: design.stops(:y) }
-    layout = resize.refit(design.layout, outside, thickness, breaks)
+    layout = resize.refit(design.layout, outside, thickness, design.breaks())
     for axis in Axis.all {
       held = alignments(design, layout, axis).filter(each => each.is_kept)
       kept = least_kept(design.layout, layout, axis)

@@ -4,7 +4,7 @@ import ./boards { Board }
 import ./design { Joint }
 import ./desk { typing }
 import ./geometry { Length, Point, Span }
-import ./samples { Edit, apply, empty_case, gallery, point }
+import ./samples { Edit, apply, empty_case, gallery, point, resize_case }
 
 fn App.board(self) -> Board {
   :board(index) = @selected else panic("a board is selected")
@@ -19,7 +19,7 @@ fn with_board(take design: Design, axis: Axis, start: Point) -> App {
 }
 
 fn App.set_height(edit self, height: Length) {
-  @change(design => design.refit(Pair { x: 1020, y: height }, 20, design.stock))
+  @change(design => resize_case(edit design, Pair { x: 1020, y: height }))
 }
 
 // Two shelves cut the divider at 500 in three. The left one is locked at 300, and the right one
@@ -130,13 +130,13 @@ test "whatever is selected stays so, wherever the boards go" (seed: u32) {
   var rng = random.new(seed)
   for design in gallery(seed) {
     start = App(design)
-    for _ in 0..3 {
+    for _ in 0..5 {
       (growth, choice) =
         (Pair { x: i8(rng.below(256) - 128), y: i8(rng.below(256) - 128) }, u8(rng.below(256)))
-      step: Edit = if rng.chance(0.7) {
-        :refit(growth, choice)
-      } else {
-        :move(choice, growth.x / 8)
+      step: Edit = match rng.below(5) {
+        0 | 1 => :resize_case(growth)
+        2 | 3 => :set_thickness(choice)
+        else => :move(choice, growth.x / 8)
       }
 
       var moved = copy design

@@ -34,7 +34,7 @@ test "a groove is measured from the board's cut end, which may itself be in a gr
 test "a new thickness changes every length that it affects" {
   var design = four_square()
   design.toggle_lock(0, :x)
-  design.refit(design.layout.outside, 25.5, design.stock)
+  design.set_stock(25.5, design.stock)
   expect lengths(design, :y) == [1020, 969, 1020] and lengths(design, :x) == [969, 480, 463.5, 969]
 }
 
@@ -68,16 +68,16 @@ test "grooves from both faces are refused just when they'd part the board" {
   var design = four_square()
   design.set_joint(point(500, 500), Joint { through })
   design.move(through.other(), 500, Span { low: 0, high: 500 }, stagger)
-  design.refit(design.layout.outside, 20, Stock { groove_depth: 1 })
+  design.set_stock(20, Stock { groove_depth: 1 })
   for along in [500, 500 + stagger] {
     design.set_joint(pair(through, along, 500), Joint { through, is_grooved: true })
   }
 
   deeper = Stock { groove_depth }
   if groove_depth >= 10 and stagger.abs() <= 20 {
-    expect design.refit(design.layout.outside, 20, deeper) fails :grooves_meet
+    expect design.set_stock(20, deeper) fails :grooves_meet
   } else {
-    design.refit(design.layout.outside, 20, deeper)
+    design.set_stock(20, deeper)
     expect_sound(design)
   }
 }

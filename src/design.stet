@@ -348,21 +348,19 @@ pub fn Design.even_out(edit self, index: Size, axis: Axis) {
   self = @moved_to(layout, @stock, @fitting)
 }
 
-// Changes the case's size or the stock. The gaps, the plinth and the back stay as they are.
-pub fn Design.refit(edit self, outside: Pair<Length>, thickness: Length, stock: Stock) {
-  claim if succeeds {
-    @layout.outside == outside and @layout.thickness == thickness and @stock == stock
-  }
-
-  claim @fitting == old @fitting
+// Changes what the boards are made of. The case keeps its width and height.
+pub fn Design.set_stock(edit self, thickness: Length, stock: Stock) {
+  claim if succeeds { @layout.thickness == thickness and @stock == stock }
+  claim @layout.outside == old @layout.outside and @fitting == old @fitting
   claim keeps_locks(old @layout.openings, @layout.openings)
   claim if fails { identical(self, old self) }
 
-  self = @moved_to(@resized(outside, thickness), stock, @fitting)
+  layout = resize.refit(@layout, @layout.outside, thickness, @breaks())
+  self = @moved_to(layout, stock, @fitting)
 }
 
 // Changes the alcove, or how the case is fitted into it. The case takes whatever room is left.
-pub fn Design.fit_into(edit self, alcove: Alcove, fitting: Fitting) {
+pub fn Design.set_alcove(edit self, alcove: Alcove, fitting: Fitting) {
   claim if succeeds { @alcove == alcove and @fitting == fitting }
   claim @layout.thickness == old @layout.thickness
   claim if @layout.outside == old @layout.outside { @layout == old @layout }
@@ -378,14 +376,10 @@ pub fn Design.fit_into(edit self, alcove: Alcove, fitting: Fitting) {
   layout = if outside == @layout.outside {
     copy @layout
   } else {
-    @resized(outside, @layout.thickness)
+    resize.refit(@layout, outside, @layout.thickness, @breaks())
   }
 
   self = @moved_to(layout, Stock { ..@stock, depth }, fitting)
-}
-
-fn Design.resized(self, outside: Pair<Length>, thickness: Length) -> Layout {
-  resize.refit(@layout, outside, thickness, @breaks())
 }
 
 // Carries each joint to its place in a layout that has the same openings.

@@ -57,11 +57,10 @@ test "a shelf can't cut an upright where a staggered shelf meets it" {
 
 test "grooves never cut a board in two" {
   var design = four_square()
-  outside = design.layout.outside
-  expect design.refit(outside, 6, Stock {}) fails :groove_too_deep
+  expect design.set_stock(6, Stock {}) fails :groove_too_deep
 
   design.set_joint(point(0, 500), Joint { through: :y, is_grooved: true })
-  design.refit(outside, 12, Stock {})
+  design.set_stock(12, Stock {})
   expect design.set_joint(point(504, 504), Joint {
     through: each(:x, :y),
     is_grooved: true,

@@ -43,7 +43,7 @@ test "an opening's sums come to the alcove's size" (seed: u32, axis: Axis) {
 
 test "a joint's panel gives the depth of its groove" {
   var design = four_square()
-  design.refit(design.layout.outside, 20, Stock { groove_depth: 7.5 })
+  design.set_stock(20, Stock { groove_depth: 7.5 })
   design.set_joint(point(0, 500), Joint { through: :y, is_grooved: true })
   text = panel(Plan(design), :joint(point(0, 500)))
   expect text.contains("S2 sits in a groove 7.5 deep") and text.contains("S2 is cut to 487.5")

@@ -2,7 +2,7 @@
 import random
 import ./boards { Parts }
 import ./design { Design, Joint }
-import ./faults { corner, expect_verdict, faults_when_moved, tied_to, wall }
+import ./faults { expect_joints_carried, expect_verdict, faults_when_moved, tied_to, wall }
 import ./geometry { Axis, Mm, Pair, Side }
 import ./layout { Layout }
 import ./refusal { Refusal }
@@ -94,14 +94,7 @@ fn expect_evened(design: Design, index: Size, axis: Axis) {
       .map(each => layout.openings[each].size(axis))
     expect sizes.all(one => sizes.all(other => one - other <= 0.1))
 
-    for number, was in design.layout.openings {
-      for across in Side.all {
-        for up in Side.all {
-          expect changed.joints[corner(layout, layout.openings[number], across, up)]
-            == design.joints[corner(design.layout, was, across, up)]
-        }
-      }
-    }
+    expect_joints_carried(design, changed)
 
     var again = copy changed
     again.even_out(index, axis) catch _ { panic("what was just evened out isn't refused") }

@@ -47,7 +47,7 @@ pub fn expect_verdict(design: Design, reasons: [Refusal], change: fn(edit Design
   expect reasons.is_empty()
 }
 
-pub fn corner(layout: Layout, opening: Opening, across: Side, up: Side) -> Point {
+fn corner(layout: Layout, opening: Opening, across: Side, up: Side) -> Point {
   point(layout.bounds(opening, :x).end(across), layout.bounds(opening, :y).end(up))
 }
 
@@ -65,6 +65,18 @@ pub fn faults_when_moved(design: Design, layout: Layout, stock: Stock) -> List<R
   }
 
   faults + joint_faults(layout, stock, joints)
+}
+
+// Each corner of each opening has the joint that it had.
+pub fn expect_joints_carried(before: Design, after: Design) {
+  for index, was in before.layout.openings {
+    for across in Side.all {
+      for up in Side.all {
+        expect after.joints[corner(after.layout, after.layout.openings[index], across, up)]
+          == before.joints[corner(before.layout, was, across, up)]
+      }
+    }
+  }
 }
 
 // The indexes of the boards that make up one side of an opening.

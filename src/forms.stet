@@ -110,7 +110,7 @@ fn apply(purpose: Purpose, fields: [Field], edit app: App) {
   match (purpose, fields) {
     (:alcove, [width, height, depth]) => {
       alcove = Alcove { width: width.length(), height: height.length(), depth: depth.length() }
-      app.change(design => design.fit_into(alcove, design.fitting))
+      app.change(design => design.set_alcove(alcove, design.fitting))
     }
     (:fitting, [left_gap, right_gap, top_gap, plinth, back, ceiling]) => {
       fitting = Fitting {
@@ -122,7 +122,7 @@ fn apply(purpose: Purpose, fields: [Field], edit app: App) {
         ceiling: ceiling.allowance(),
       }
 
-      app.change(design => design.fit_into(design.alcove, fitting))
+      app.change(design => design.set_alcove(design.alcove, fitting))
     }
     (:stock, [thickness, groove_depth, stiffness, density, allowed_sag]) => {
       new_thickness = thickness.length()
@@ -134,7 +134,7 @@ fn apply(purpose: Purpose, fields: [Field], edit app: App) {
         allowed_sag: allowed_sag.length(),
       }
 
-      app.change(design => design.refit(design.layout.outside, new_thickness, stock))
+      app.change(design => design.set_stock(new_thickness, stock))
     }
     (:size(index, axis), [size]) => {
       length = size.length()

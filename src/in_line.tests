@@ -6,7 +6,7 @@ import ./geometry { Axis, Length, Mm, Pair, pair }
 import ./movement
 import ./resize
 import ./room { alignments, can_fit, thickest_stock }
-import ./samples { outside_for, locked_gallery, new_file, sizes, thickness_for }
+import ./samples { locked_gallery, new_file, outside_for, resize_case, sizes, thickness_for }
 
 // Three bays along the other axis. The first has four boards across it, the second is open, and the
 // third has one, in line with the first of the four at 416.4. Openings 0 and 1 are before those two
@@ -28,7 +28,7 @@ fn Design.boards_after(self, openings: [Int], axis: Axis) -> List<Mm> {
 
 fn Design.in_stock(self, thickness: Length) -> Design {
   var design = copy self
-  design.refit(@layout.outside, thickness, @stock)
+  design.set_stock(thickness, @stock)
   design
 }
 
@@ -44,7 +44,7 @@ test "shelves or dividers on either side of an open bay stay in line in thicker 
 
 test "shelves on either side of an open bay stay level in a taller alcove" {
   var design = around_open_bay(:y)
-  design.refit(Pair { x: 2400, y: 2300 }, 18, design.stock)
+  resize_case(edit design, Pair { x: 2400, y: 2300 })
   expect design.boards_after([0, 1], :y) == [456.4, 456.4]
 }
 

@@ -4,7 +4,9 @@ import random
 import ./boards { Board, Parts }
 import ./design { Design, Joint, Stock }
 import ./evening_model { faults_when_evened }
-import ./faults { expect_verdict, faults_when_moved, joint_faults, tied_to, wall }
+import ./faults {
+  expect_joints_carried, expect_verdict, faults_when_moved, joint_faults, tied_to, wall,
+}
 import ./fitting { Alcove, Fitting }
 import ./geometry { Axis, Length, Mm, Pair, Side, Span, pair }
 import ./layout { Layout }
@@ -12,8 +14,8 @@ import ./refusal { Refusal }
 import ./resize
 import ./room { can_fit, thickest_stock }
 import ./samples {
-  Edit, outside_for, any_fitting, apply, four_square, gallery, locked_gallery, sitting,
-  thickness_for,
+  Edit, alcove_for_case, any_fitting, apply, four_square, gallery, locked_gallery, outside_for,
+  sitting, thickness_for,
 }
 
 test "a joint is only refused if it would spoil a board" (seed: u32, joint: Joint) {
@@ -27,20 +29,47 @@ test "a joint is only refused if it would spoil a board" (seed: u32, joint: Join
   }
 }
 
-fn expect_refit(design: Design, outside: Pair<Length>, thickness: Length) {
+// The reasons against giving the case this outside size and stock.
+fn faults_when_refitted(
+  design: Design,
+  outside: Pair<Length>,
+  thickness: Length,
+  stock: Stock,
+) -> List<Refusal> {
   var reasons = List<Refusal>()
   for axis in Axis.all.filter(axis => not can_fit(design, axis, outside.on(axis), thickness)) {
     has_locks = design.layout.openings.any(opening => opening.is_locked.on(axis))
     reasons.push(if has_locks { :locked } else { :no_room })
   }
 
+  if not reasons.is_empty() { return reasons }
+  faults_when_moved(design, resize.refit(design.layout, outside, thickness, design.breaks()), stock)
+}
+
+fn expect_thickness(design: Design, thickness: Length) {
   stock = Stock { ..design.stock, groove_depth: 0.1 }
-  if reasons.is_empty() {
-    layout = resize.refit(design.layout, outside, thickness, design.breaks())
-    reasons = faults_when_moved(design, layout, stock)
+  reasons = faults_when_refitted(design, design.layout.outside, thickness, stock)
+  expect_verdict(design, reasons, changed => changed.set_stock(thickness, stock))
+}
+
+// The case is the alcove less the gaps and the plinth, and is refitted to that size.
+fn expect_fit(design: Design, alcove: Alcove, fitting: Fitting) {
+  outside: Pair<Length> = Pair {
+    x: alcove.width - fitting.left_gap - fitting.right_gap,
+    y: alcove.height - fitting.top_gap - fitting.plinth,
   }
 
-  expect_verdict(design, reasons, changed => changed.refit(outside, thickness, stock))
+  (thickness, board_width) = (design.layout.thickness, alcove.depth - fitting.back)
+  var reasons = faults_when_refitted(design, outside, thickness, design.stock)
+  if board_width <= 0 { reasons.push(:no_board_width) }
+  if fitting.plinth > 0 and board_width - thickness - thickness <= 0 { reasons.push(:no_bearer) }
+
+  expect_verdict(design, reasons, changed => {
+    changed.set_alcove(alcove, fitting)
+    expect changed.layout == resize.refit(design.layout, outside, thickness, design.breaks())
+    expect changed.stock == Stock { ..design.stock, depth: board_width }
+    expect_joints_carried(design, changed)
+  })
 }
 
 test "an alcove and a thickness are accepted if the locks and the joints allow them" (
@@ -49,30 +78,15 @@ test "an alcove and a thickness are accepted if the locks and the joints allow t
   tenths: u8,
 ) {
   for design in locked_gallery(seed) {
-    expect_refit(design, outside_for(growth), thickness_for(tenths))
-    expect_refit(design, design.layout.outside, thickness_for(tenths))
+    expect_thickness(design, thickness_for(tenths))
+
+    alcove = alcove_for_case(design, outside_for(growth))
+    expect_fit(design, alcove, design.fitting)
+
+    var resized = copy design
+    resized.set_alcove(alcove, design.fitting) catch _ { continue }
+    expect_thickness(resized, thickness_for(tenths))
   }
-}
-
-// The case is the alcove less the gaps and the plinth, and is refitted as for an alcove of that
-// size.
-fn expect_fit(design: Design, alcove: Alcove, fitting: Fitting) {
-  outside: Pair<Length> = Pair {
-    x: alcove.width - fitting.left_gap - fitting.right_gap,
-    y: alcove.height - fitting.top_gap - fitting.plinth,
-  }
-
-  (thickness, board_width) = (design.layout.thickness, alcove.depth - fitting.back)
-  var reasons = List<Refusal>(), plain = copy design
-  plain.refit(outside, thickness, design.stock) catch refusal { reasons.push(refusal) }
-  if board_width <= 0 { reasons.push(:no_board_width) }
-  if fitting.plinth > 0 and board_width - thickness - thickness <= 0 { reasons.push(:no_bearer) }
-
-  expect_verdict(design, reasons, changed => {
-    changed.fit_into(alcove, fitting)
-    expect changed.layout == plain.layout and changed.joints == plain.joints
-    expect changed.stock == Stock { ..design.stock, depth: board_width }
-  })
 }
 
 test "gaps, a plinth and a back are accepted if the case can be refitted and no part vanishes" (
@@ -95,14 +109,16 @@ test "gaps, a plinth and a back are accepted if the case can be refitted and no 
 test "the thickest stock that fits is accepted, and a tenth more is refused" (seed: u32) {
   for design in locked_gallery(seed) {
     fits = thickest_stock(design)
-    for thickness in [fits, fits + 0.1] { expect_refit(design, design.layout.outside, thickness) }
+    for thickness in [fits, fits + 0.1] { expect_thickness(design, thickness) }
   }
 }
 
 test "the alcove and the stock that a design already has change nothing" (seed: u32) {
   for design in locked_gallery(seed) {
     var changed = copy design
-    changed.refit(design.layout.outside, design.layout.thickness, design.stock)
+    changed.set_stock(design.layout.thickness, design.stock)
+    expect changed == design
+    changed.set_alcove(design.alcove, design.fitting)
     expect changed == design
   }
 }
@@ -221,7 +237,12 @@ fn faults_of(design: Design, step: Edit) -> List<Refusal>? {
       faults_when_pushed(design, boards, Int(number) % boards.size, Mm.units(50) * Int(distance))
     :extend(number, side) => faults_when_extended(design, boards[Int(number) % boards.size], side)
     :remove(number) => faults_when_removed(design, boards[Int(number) % boards.size])
-    :set_joint(_, _) | :lock(_, _) | :refit(_, _) | :restock(_) | :drop_in(_, _) => none
+    :set_joint(_, _)
+      | :lock(_, _)
+      | :resize_case(_)
+      | :set_thickness(_)
+      | :restock(_)
+      | :drop_in(_, _) => none
   }
 }
 

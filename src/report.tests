@@ -94,7 +94,7 @@ fn one_groove(groove_depth: Length) -> Design {
   var design = new_file(1200, 2100)
   design.divide(0, :y)
   design.set_joint(point(0, 1041), Joint { through: :y, is_grooved: true })
-  design.refit(design.layout.outside, 18, Stock { groove_depth })
+  design.set_stock(18, Stock { groove_depth })
   design
 }
 

@@ -1,4 +1,4 @@
-import ./samples { outside_for, gallery, in_bays, thickness_for }
+import ./samples { gallery, in_bays, outside_for, thickness_for }
 
 const case_size: Pair<Length> = Pair { x: 900, y: 1080 }
 

@@ -31,13 +31,13 @@ test "a spread load and a point load match the textbook" {
 
 test "stiffer stock sags less" {
   var design = one_shelf()
-  design.refit(design.layout.outside, 20, Stock { stiffness: 16_000 })
+  design.set_stock(20, Stock { stiffness: 16_000 })
   expect is_near(sags(design)[0].sag, spread_sag(own_kg) / 2)
 }
 
 test "a shelf's own weight follows the stock's density and depth" {
   var design = one_shelf()
-  design.refit(design.layout.outside, 20, Stock { density: 975, depth: 660 })
+  design.set_stock(20, Stock { density: 975, depth: 660 })
   expect is_near(sags(design)[0].kg, own_kg * 3)
   expect is_near(sags(design)[0].sag, spread_sag(own_kg) * 1.5)
 }

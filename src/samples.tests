@@ -38,7 +38,7 @@ pub fn grooved_crossing(thickness: Length) -> Design {
   design.divide(0, :x)
   for bay in [0, 1] { design.divide(bay, :y) }
   design.set_joint(point(591, 1041), Joint { through: :y, is_grooved: true })
-  design.refit(design.layout.outside, thickness, design.stock)
+  design.set_stock(thickness, design.stock)
   design
 }
 
@@ -46,7 +46,7 @@ pub fn grooved_crossing(thickness: Length) -> Design {
 pub fn staggered_grooves(groove_depth: Length, left_shelf: Mm) -> Design {
   var design = grooved_crossing(18)
   design.move(:x, 1041, design.layout.bounds(design.layout.openings[0], :x), left_shelf - 1041)
-  design.refit(design.layout.outside, 18, Stock { groove_depth })
+  design.set_stock(18, Stock { groove_depth })
   design
 }
 
@@ -60,7 +60,8 @@ pub type Edit =
   | move(board: u8, distance: i8)
   | extend(board: u8, Side)
   | remove(board: u8)
-  | refit(growth: Pair<i8>, tenths_thick: u8)
+  | resize_case(growth: Pair<i8>)
+  | set_thickness(tenths: u8)
   | restock(Stock)
   | drop_in(opening: u8, Thing)
 
@@ -69,6 +70,19 @@ pub fn outside_for(growth: Pair<i8>) -> Pair<Length> {
 }
 
 pub fn thickness_for(tenths: u8) -> Length { Mm.units(100 + Int(tenths)) }
+
+// The alcove that leaves the case this outside size, with the fitting that it has.
+pub fn alcove_for_case(design: Design, outside: Pair<Length>) -> Alcove {
+  Alcove {
+    ..design.alcove,
+    width: design.fitting.left_gap + outside.x + design.fitting.right_gap,
+    height: design.fitting.plinth + outside.y + design.fitting.top_gap,
+  }
+}
+
+pub fn resize_case(edit design: Design, outside: Pair<Length>) {
+  design.set_alcove(alcove_for_case(design, outside), design.fitting)
+}
 
 pub fn apply(edit design: Design, step: Edit) {
   count = design.layout.openings.size
@@ -93,8 +107,9 @@ pub fn apply(edit design: Design, step: Edit) {
       board = boards[Int(number) % boards.size]
       design.remove(board.axis, board.at, board.span)
     }
-    :refit(growth, tenths) => design.refit(outside_for(growth), thickness_for(tenths), design.stock)
-    :restock(stock) => design.refit(design.layout.outside, design.layout.thickness, stock)
+    :resize_case(growth) => resize_case(edit design, outside_for(growth))
+    :set_thickness(tenths) => design.set_stock(thickness_for(tenths), design.stock)
+    :restock(stock) => design.set_stock(design.layout.thickness, stock)
     :drop_in(opening, thing) => design.drop_in(Int(opening) % count, thing)
   }
 }
@@ -149,7 +164,7 @@ fn any_thing(edit rng: Rng) -> Thing {
 // Most moves are short, so that shelves are often staggered by about a thickness.
 fn any_edit(edit rng: Rng) -> Edit {
   target = any_byte(edit rng)
-  match rng.below(20) {
+  match rng.below(21) {
     0..=2 => :divide(target, any_axis(edit rng), u8(rng.below(2)))
     3..=7 => :set_joint(target, Joint { through: any_axis(edit rng), is_grooved: rng.chance(0.6) })
     8 | 9 => :lock(target, any_axis(edit rng))
@@ -157,11 +172,9 @@ fn any_edit(edit rng: Rng) -> Edit {
     11..=13 => :move(target, i8(rng.below(13) - 6))
     14 => :extend(target, Side.all[rng.below(2)])
     15 => :remove(target)
-    16 => {
-      growth = Pair { x: i8(rng.below(121) - 60), y: i8(rng.below(121) - 60) }
-      :refit(growth, any_byte(edit rng))
-    }
-    17 => :restock(any_stock(edit rng))
+    16 => :resize_case(Pair { x: i8(rng.below(121) - 60), y: i8(rng.below(121) - 60) })
+    17 => :set_thickness(any_byte(edit rng))
+    18 => :restock(any_stock(edit rng))
     else => :drop_in(target, any_thing(edit rng))
   }
 }
@@ -170,7 +183,7 @@ fn any_edit(edit rng: Rng) -> Edit {
 // run tries very few of them, so they seldom bring locks, grooves and staggered shelves together.
 pub fn sitting(seed: Int) -> List<Edit> {
   var rng = random.new(seed)
-  List.filled_by(50, _ => any_edit(edit rng))
+  List.filled_by(53, _ => any_edit(edit rng))
 }
 
 // Several crowded designs, each with its own alcove, stock and things.
@@ -199,7 +212,7 @@ pub fn fitted_gallery(seed: u32) -> List<Design> {
   for edit design in designs {
     (width, height) =
       (design.alcove.width * (1 + rng.below(4)), design.alcove.height * (1 + rng.below(2)))
-    design.fit_into(Alcove { ..design.alcove, width, height }, any_fitting(edit rng)) catch _ {}
+    design.set_alcove(Alcove { ..design.alcove, width, height }, any_fitting(edit rng)) catch _ {}
   }
 
   designs

@@ -3,7 +3,7 @@ import ./geometry { Axis, Pair }
 import ./layout { Layout }
 import ./resize
 import ./room { alignments, can_fit }
-import ./samples { outside_for, locked_gallery, thickness_for }
+import ./samples { locked_gallery, outside_for, thickness_for }
 
 // The percentage of its size that the hardest-hit opening has kept, or would with a tenth more.
 fn least_kept(before: Layout, after: Layout, axis: Axis) -> Int {

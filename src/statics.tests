@@ -295,7 +295,7 @@ test "loads and sag match the model's for any stock" (
 ) {
   var design = jointed(steps, joints)
   groove_depth = design.stock.groove_depth
-  design.refit(design.layout.outside, design.layout.thickness, Stock { ..stock, groove_depth })
+  design.set_stock(design.layout.thickness, Stock { ..stock, groove_depth })
   expect_to_match(stocked(design, 0))
 }
 

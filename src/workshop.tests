@@ -313,7 +313,7 @@ test "the sheets warn of just the parts that are too big, in an alcove of about 
   for edit design in designs {
     sizes = List.filled_by(3, _ => Mm([1200, 2420][rng.below(2)] + rng.below(120)))
     alcove = Alcove { width: sizes[0], height: sizes[1], depth: sizes[2] }
-    design.fit_into(alcove, design.fitting) catch _ {}
+    design.set_alcove(alcove, design.fitting) catch _ {}
     expect_to_build(design)
   }
 }
@@ -340,7 +340,7 @@ test "the sheets warn of just the boards that grooves leave weak, on either side
       deepest = (thickness * eighths).div(8, :down)
       for groove_depth in [deepest, deepest + 0.1] {
         stock = Stock { ..design.stock, groove_depth }
-        design.refit(design.layout.outside, thickness, stock) catch _ { continue }
+        design.set_stock(thickness, stock) catch _ { continue }
         expect_to_build(design)
       }
     }
@@ -360,7 +360,7 @@ fn staggered(edit rng: random.Rng) -> Design {
   }
 
   stock = Stock { groove_depth: Mm.units(1 + rng.below(179)) }
-  design.refit(design.layout.outside, 18, stock)
+  design.set_stock(18, stock)
   for at, joint in copy design.joints {
     design.set_joint(at, Joint { ..joint, is_grooved: true }) catch _ {}
   }

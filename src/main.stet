@@ -25,9 +25,21 @@ const save_interval = 250ms
 
 data Editor { state: State, store: Store }
 
+// A new file begins by asking for its alcove.
+fn Editor.open(path: Path) -> Editor {
+  if storage.open(path) is some(opened) {
+    return Editor { state: State(opened.design), store: opened.store }
+  }
+
+  design = app.starting_design()
+  var editor = Editor { state: State(design), store: Store.for_new_file(design) }
+  editor.state.ask(:alcove)
+  editor
+}
+
 // After a failure the user can go on drawing, and the save is tried again.
 fn Editor.autosave(edit self, path: Path) {
-  if @store.design != @state.app.plan.design and ui.every("save", save_interval) {
+  if not @store.has_saved(@state.app.plan.design) and ui.every("save", save_interval) {
     @state.save_problem = none
     @store.save(path, @state.app.plan.design) catch problem {
       @state.save_problem = problem.message
@@ -51,9 +63,7 @@ fn run_on_screen(path: Path, edit editor: Editor) -> ui.Ending {
 }
 
 fn edit_design(path: Path) -> u8 {
-  store = Store.open(path)
-  var editor = Editor { state: State(store.design else app.starting_design()), store }
-  if editor.store.design is none { editor.state.ask(:alcove) }
+  var editor = Editor.open(path)
   ending = run_on_screen(path, edit editor) catch e {
     fail Problem { message: "can't use the terminal: {e}" }
   }
@@ -70,8 +80,8 @@ fn edit_design(path: Path) -> u8 {
 }
 
 fn print_sheets(path: Path) -> u8 {
-  design = Store.open(path).design else fail Problem { message: "there's no such file" }
-  Console.print(report.sheets(Plan(design)).trim_end())
+  opened = storage.open(path) else fail Problem { message: "there's no such file" }
+  Console.print(report.sheets(Plan(opened.design)).trim_end())
   0
 }
 

@@ -11,7 +11,7 @@ with Env = FakeEnv { vars: Map(), arguments: ["hall.json"] },
   Stdout, Console = FakeStdout.new(),
   Terminal = FakeTerminal.new()
 
-fn saved_openings() -> Size? { Store.open("hall.json").design?.layout.openings.size }
+fn saved_openings() -> Size? { storage.open("hall.json")?.design.layout.openings.size }
 
 test "q quits, and the terminal is put back" {
   // If the q were lost, the program would rightly keep running.

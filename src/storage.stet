@@ -2,7 +2,6 @@
 import io
 import json { Json }
 import sha256
-import ./app
 import ./design { Design, Joints, Stock }
 import ./fitting { Fitting }
 import ./geometry { Length, Pair }
@@ -36,23 +35,26 @@ fn decode(bytes: [u8]) -> Design {
   Design.of(layout, saved.stock, saved.joints, saved.fitting)
 }
 
-// What this run knows of its file.
-pub type Store {
-  // What this run read from the file or last wrote to it, unless it has tried another since.
-  pub readonly design: Design? = none,
-  // The hash of the only contents that it may replace, which are those that it read or last wrote.
-  // It's none once the file has been found changed, since even the same contents would then be
-  // someone else's work.
-  replaceable: [u8; 32]?,
-}
+type Hash = [u8; 32]
 
-pub fn Store.open(path: Path) -> Store {
+// Where a copy of the program stands with its file. `own` is the hash of the only contents that it
+// may replace, which are those that it read or last wrote.
+type Standing =
+  // It read or wrote this design, and hasn't tried to save another since.
+  | saved(design: Design, own: Hash)
+  // The file is new, or the last save failed.
+  | unsaved(own: Hash)
+  // It has found the file changed. From then on, even its old contents are someone else's work.
+  | displaced
+
+pub type Store { standing: Standing }
+
+pub data Opened { design: Design, store: Store }
+
+// It's none if there's no such file.
+pub fn open(path: Path) -> Opened? {
   bytes = io.read(path) catch e {
-    if e.reason is :missing {
-      // Another copy may be starting too, and be the first to save the design that both begin with.
-      return Store { replaceable: sha256.sha256(encode(app.starting_design())) }
-    }
-
+    if e.reason is :missing { return none }
     fail Problem { message: "can't read {e}" }
   }
 
@@ -65,36 +67,79 @@ pub fn Store.open(path: Path) -> Store {
     fail Problem { message: "that file doesn't hold a valid design: {reason}" }
   }
 
-  Store { design, replaceable: sha256.sha256(bytes) }
+  Opened { design, store: Store { standing: :saved(design, sha256.sha256(bytes)) } }
+}
+
+// The starting design counts as its own, since another copy may be starting too, and save it first.
+pub fn Store.for_new_file(starting: Design) -> Store {
+  Store { standing: :unsaved(sha256.sha256(encode(starting))) }
+}
+
+pub fn Store.has_saved(self, design: Design) -> Bool {
+  @standing is :saved(last, _) and last == design
+}
+
+fn Store.own(self) -> Hash? {
+  match @standing {
+    :saved(_, own) | :unsaved(own) => own
+    :displaced => none
+  }
 }
 
 // Refuses to write over what someone else has saved in the meantime. If that's this very design,
 // there's nothing to write.
 pub fn Store.save(edit self, path: Path, design: Design) {
-  if @design == design { return }
+  if @has_saved(design) { return }
 
   text = encode(design)
-  hash = sha256.sha256(text)
-  @design = none
-  var may_write = false
+  attempt = try_to_replace(path, @own(), text)
+  @standing = match attempt {
+    :written => :saved(design, sha256.sha256(text))
+    :failed_but_written(_) => :unsaved(sha256.sha256(text))
+    :failed(_) => if @own() is some(own) { :unsaved(own) } else { :displaced }
+    :not_own => :displaced
+  }
+
+  match attempt {
+    :written => {}
+    :failed_but_written(error) | :failed(error) => fail Problem { message: "{error}" }
+    :not_own => confirm(path, text) catch io.Error(error) { fail Problem { message: "{error}" } }
+  }
+}
+
+type Attempt = written | failed_but_written(io.Error) | failed(io.Error) | not_own
+
+data NotOwn {}
+
+// Writes the text if the file is missing, or if its contents have the hash `own`.
+fn try_to_replace(path: Path, own: Hash?, text: Str) -> Attempt {
+  var has_begun = false  // An io.Error doesn't say whether it came before the writing began.
   io.update(path, contents => {
-    may_write = contents is not some(bytes) or @replaceable == sha256.sha256(bytes)
-    if not may_write {
-      @replaceable = none
-      if contents != text.bytes {
-        fail Problem { message: "another program has changed the file" }
-      }
+    if contents is some(bytes) and own != sha256.sha256(bytes) { fail NotOwn {} }
+    has_begun = true
+    copy text.bytes
+  }) catch e {
+    return match e {
+      NotOwn(_) => :not_own
+      // Only looking now can tell, since later the same contents may be another copy's.
+      io.Error(error) if has_begun and is_in_file(path, text) => :failed_but_written(error)
+      io.Error(error) => :failed(error)
+    }
+  }
+
+  :written
+}
+
+// Fails unless someone else has saved this very text. An update that changes nothing doesn't write
+// the file, but it does sync it, which they may not have.
+fn confirm(path: Path, text: Str) {
+  io.update(path, contents => {
+    if contents != text.bytes {
+      fail Problem { message: "another program has changed the file" }
     }
 
     copy text.bytes
-  }) catch io.Error(error) {
-    // A save that fails may still have been written. Only looking now can tell, since later the
-    // same contents may be another copy's.
-    if may_write and is_in_file(path, text) { @replaceable = hash }
-    fail Problem { message: "{error}" }
-  }
-
-  if may_write { self = Store { design, replaceable: hash } }
+  })
 }
 
 // False if the file can't be read, since it's then not known to hold this text.

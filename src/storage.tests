@@ -6,6 +6,8 @@ import ./things { Thing }
 
 with Fs, Disk, FileInfo, FileControl = FakeDisk.new()
 
+fn in_file() -> Design? { open("hall.json")?.design }
+
 test "a design reads back as it was" (steps: List<Edit>, joints: [Joint; 7], thing: Thing) {
   var design = jointed(steps, joints)
   design.drop_in(0, thing)
@@ -42,7 +44,7 @@ test "a file that breaks a rule is refused" {
 
 test "after a save fails at any point, the next one is written, even if it undoes the change" {
   run_as_written()
-  var store = Store.open("hall.json")
+  var store = Store.for_new_file(new_file(1200, 2100))
   store.save("hall.json", empty_case())
   Fs.failing_changes = [each(0..8)]
   store.save("hall.json", four_square()) catch _ {}
@@ -50,12 +52,12 @@ test "after a save fails at any point, the next one is written, even if it undoe
   Fs.failing_changes = []
   latest = each(empty_case(), four_square())
   store.save("hall.json", latest)
-  expect Store.open("hall.json").design == latest
+  expect in_file() == latest
 }
 
 test "an older version that someone has put back isn't written over" {
   run_as_written()
-  var store = Store.open("hall.json")
+  var store = Store.for_new_file(new_file(1200, 2100))
   store.save("hall.json", empty_case())
   store.save("hall.json", four_square())
   io.save("hall.json", encode(empty_case()))
@@ -63,14 +65,23 @@ test "an older version that someone has put back isn't written over" {
   var latest = four_square()
   latest.toggle_lock(0, :x)
   expect store.save("hall.json", latest) fails Problem { .. }
-  expect Store.open("hall.json").design == empty_case()
+  expect in_file() == empty_case()
+}
+
+test "a design that someone else has already put in the file survives a power cut once it's saved" {
+  run_as_written()
+  var store = Store.for_new_file(empty_case())
+  io.save("hall.json", encode(four_square()), durable: false)
+  store.save("hall.json", four_square())
+  Disk.restart(each(0..9))
+  expect in_file() == four_square()
 }
 
 test "a file that can't be read isn't taken for a new design" {
   run_as_written()
   io.save("hall.json", encode(four_square()))
   Fs.denied = ["hall.json"]
-  expect Store.open("hall.json") fails Problem { .. }
+  expect open("hall.json") fails Problem { .. }
 }
 
 // One of several copies that have the file open. `base` is the design that it opened or last wrote,
@@ -78,16 +89,17 @@ test "a file that can't be read isn't taken for a new design" {
 data OpenCopy { store: Store, base: Design? }
 
 fn open_copy() -> OpenCopy {
-  store = Store.open("hall.json")
-  OpenCopy { store, base: store.design }
+  if open("hall.json") is some(opened) {
+    return OpenCopy { store: opened.store, base: opened.design }
+  }
+
+  OpenCopy { store: Store.for_new_file(new_file(1200, 2100)), base: none }
 }
 
 fn OpenCopy.save(edit self, design: Design) -> Bool {
   @store.save("hall.json", design) catch _ { return false }
   true
 }
-
-fn in_file() -> Design? { Store.open("hall.json").design }
 
 // There are so few designs that the copies keep arriving at each other's.
 test "whatever copies save, and whatever fails, each only ever replaces its own work" (seed: u32) {
@@ -102,7 +114,7 @@ test "whatever copies save, and whatever fails, each only ever replaces its own 
       if rng.chance(0.1) { one = open_copy() }
       if rng.chance(0.05) { io.remove("hall.json") }
       design = designs[rng.below(3)]
-      if one.store.design == design { continue }
+      if one.store.has_saved(design) { continue }
 
       (before, is_failing) = (in_file(), rng.chance(0.4))
       if is_failing { Fs.failing_changes = [rng.below(8)] }

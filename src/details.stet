@@ -9,7 +9,6 @@ import ./plan { Plan }
 import ./report { side_name }
 import ./sag { Estimate }
 import ./selection { Target }
-import ./weakness { weakest }
 
 pub fn show(plan: Plan, target: Target) {
   match target {
@@ -73,7 +72,7 @@ fn show_sag(plan: Plan, estimate: Estimate) {
 }
 
 fn show_weakest(plan: Plan, board: Size) {
-  if weakest(plan.weaknesses.filter(each => each.board == board)) is some(weakness) {
+  if plan.weak_boards.first_where(each => each.board == board) is some(weakness) {
     ui.text(report.weak_warning(plan.parts, [weakness]), style: bad)
   }
 }

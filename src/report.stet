@@ -146,7 +146,7 @@ fn grooves(plan: Plan) -> Text {
       rows,
     )
 
-  for weakness in plan.weak_boards() { text.add("{weak_warning(parts, [weakness])}\n") }
+  for weakness in plan.weak_boards { text.add("{weak_warning(parts, [weakness])}\n") }
   text
 }
 

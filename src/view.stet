@@ -126,7 +126,7 @@ fn show_catalogue(edit state: State, opening: Size, choice: Size) {
 
 fn show_status(state: State) {
   // The picture marks weak joints too, but they may be scrolled out of sight.
-  weak_boards = state.app.plan.weak_boards()
+  weak_boards = state.app.plan.weak_boards
   if not weak_boards.is_empty() {
     ui.label(report.weak_warning(state.app.plan.parts, weak_boards), style: drawing.bad)
   }

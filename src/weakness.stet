@@ -36,7 +36,7 @@ spec fn is_grooved_at(
   }
 }
 
-// The weak grooves, board by board.
+// The weak grooves.
 pub fn find_weaknesses(fixings: [Fixing], thickness: Length, depth: Length) -> List<Weakness> {
   proved require depth < thickness
 
@@ -65,7 +65,7 @@ pub fn find_weaknesses(fixings: [Fixing], thickness: Length, depth: Length) -> L
     }
   }
 
-  weaknesses.sorted_by(weakness => weakness.board)
+  weaknesses
 }
 
 // The least wood behind a groove, or between it and one in the opposite face.
@@ -106,4 +106,10 @@ fn wood_left(fixings: [Fixing], thickness: Length, depth: Length, groove: Fixing
   left
 }
 
-pub fn weakest(weaknesses: [Weakness]) -> Weakness? { weaknesses.min_by(weakness => weakness.left) }
+// The weakest place in each board that has one, in the order of the boards.
+pub fn weakest_by_board(weaknesses: [Weakness]) -> List<Weakness> {
+  weaknesses
+    .sorted_by(weakness => weakness.board)
+    .chunks_by(weakness => weakness.board)
+    .filter_map(places => places.min_by(weakness => weakness.left))
+}

@@ -2,15 +2,7 @@
 import ./geometry { Length, Mm, Pair, Span }
 import ./layout { Layout }
 import ./lines { find_lines }
-
-const sheet_length: Mm = 2440
-const sheet_width: Mm = 1220
-
-pub fn fits_sheet(length: Mm, width: Mm) -> Bool {
-  claim result == ((length <= 2440 and width <= 1220) or (length <= 1220 and width <= 2440))
-
-  max(length, width) <= sheet_length and min(length, width) <= sheet_width
-}
+import ./plywood { fits_sheet }
 
 // The panels' places across the case, from the left. Each is as high as the case.
 pub fn panels(layout: Layout) -> List<Span> {

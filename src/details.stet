@@ -6,9 +6,9 @@ import ./drawing { bad, good, size_label }
 import ./geometry { Axis, Mm, Point, Side, mm }
 import ./layout { Opening }
 import ./plan { Plan }
-import ./report { side_name }
 import ./sag { Estimate }
 import ./selection { Target }
+import ./wording { side_name }
 
 pub fn show(plan: Plan, target: Target) {
   match target {
@@ -27,7 +27,7 @@ fn show_opening(plan: Plan, index: Size) {
   if not opening.things.is_empty() {
     spare = plan.design.spare(opening)
     ui.text(opening.things.map(thing => thing.title()).join(", "))
-    ui.text(report.fit_verdict(spare), style: if spare.fits() { good } else { bad })
+    ui.text(wording.fit_verdict(spare), style: if spare.fits() { good } else { bad })
   }
 
   for estimate in plan.sags {
@@ -61,7 +61,7 @@ fn sum_through(design: Design, opening: Opening, axis: Axis) -> Text {
 }
 
 fn show_sag(plan: Plan, estimate: Estimate) {
-  text = "{plan.parts.names[estimate.board]} {report.sag_verdict(estimate)}"
+  text = "{plan.parts.names[estimate.board]} {wording.sag_verdict(estimate)}"
   style = match estimate.verdict() {
     :within(_) => good
     :unsure(_) => Style {}
@@ -73,7 +73,7 @@ fn show_sag(plan: Plan, estimate: Estimate) {
 
 fn show_weakest(plan: Plan, board: Size) {
   if plan.weak_boards.first_where(each => each.board == board) is some(weakness) {
-    ui.text(report.weak_warning(plan.parts, [weakness]), style: bad)
+    ui.text(wording.weak_warning(plan.parts, [weakness]), style: bad)
   }
 }
 
@@ -107,7 +107,7 @@ fn show_board(plan: Plan, index: Size) {
   if not grooves.is_empty() { heading("Grooves, from {side_name(board.axis, :low)} end") }
   for groove in grooves {
     ui.label(
-      "{mm(groove.offset)} {report.face_name(parts, groove)} face, for {parts.names[groove.board]}"
+      "{mm(groove.offset)} {wording.face_name(parts, groove)} face, for {parts.names[groove.board]}"
     )
   }
 }

@@ -1,24 +1,14 @@
-// The sheets that go to the workshop, and the wording that the screen shares with them.
+// Lays out the report that's printed for the workshop.
 import unicode { Align }
-import ./assembly { Step }
-import ./back { fits_sheet }
-import ./boards { Fixing, Parts }
-import ./ceiling
-import ./design { Design }
 import ./drawing
-import ./extras { Extra, find_extras }
-import ./geometry { Axis, Mm, Pair, Side, mm }
-import ./layout { Layout }
+import ./extras { find_extras }
+import ./geometry { Mm, Pair, mm }
+import ./instructions { assembly_order }
 import ./plan { Plan }
-import ./sag { Estimate }
-import ./things { Spare }
-import ./weakness { Weakness }
-
-pub table side_name(axis: Axis, side: Side) -> Str {
-  :x | :low  => "left"
-  :x | :high => "right"
-  :y | :low  => "bottom"
-  :y | :high => "top"
+import ./plywood { fits_sheet }
+import ./wording {
+  alcove_size, case_size, ceiling_verdict, face_name, fit_verdict, sag_verdict, side_name,
+  weak_warning,
 }
 
 pub const picture_title = "FRONT VIEW"
@@ -34,26 +24,6 @@ pub fn sheets(plan: Plan) -> Text {
     section("SAG", sag_table(plan)),
     section(picture_title, "{picture.trim_end()}\n{drawing.legend}"),
   ].join("\n")
-}
-
-pub fn alcove_size(design: Design) -> Text {
-  "Alcove {dimensions(design.alcove.width, design.alcove.height, design.alcove.depth)}"
-}
-
-// The depth includes the back.
-pub fn case_size(design: Design) -> Text {
-  Layout { outside, thickness, .. } = design.layout
-  "Case {dimensions(outside.x, outside.y, design.alcove.depth)}, in {mm(thickness)} mm stock"
-}
-
-fn dimensions(width: Mm, height: Mm, depth: Mm) -> Text {
-  "{mm(width)} wide × {mm(height)} high × {mm(depth)} deep"
-}
-
-pub fn ceiling_verdict(design: Design) -> Text {
-  needed = mm(ceiling.needed(design))
-  if not ceiling.is_too_low(design) { return "Needs a ceiling of {needed}." }
-  "WON'T STAND UP: needs a ceiling of {needed}, and has {mm(design.fitting.ceiling)}."
 }
 
 fn section(title: Str, body: Str) -> Text { "{title}\n{body.trim_end()}\n" }
@@ -107,11 +77,6 @@ fn Batch.row(self) -> List<Text> {
   ["{@names.size}", mm(@length), mm(@width), mm(@thickness), @names.join(" ")]
 }
 
-// The face of its host that a board is fixed to.
-pub fn face_name(parts: Parts, fixing: Fixing) -> Str {
-  side_name(parts.boards[fixing.board].axis, fixing.face())
-}
-
 fn grooves(plan: Plan) -> Text {
   parts = plan.parts
   var rows = List<List<Text>>()
@@ -150,106 +115,6 @@ fn grooves(plan: Plan) -> Text {
   text
 }
 
-pub fn weak_warning(parts: Parts, weaknesses: [Weakness]) -> Text {
-  amounts = weaknesses.map(weakness => "{mm(weakness.left)} of {parts.names[weakness.board]}")
-  "WEAK: grooves leave only {amounts.join(", ")}."
-}
-
-fn assembly_order(plan: Plan) -> Text {
-  var text = "Build it on its back, sliding each board down into place. Each mark is for a\n"
-  text.add("board's left or bottom face.\n")
-  steps = assembly.steps(plan.parts).map(step => instructions(plan.parts, step))
-  for index, lines in steps + last_steps(plan.design) {
-    text.add("{numbered(index)} {lines.join("\n     ")}\n")
-  }
-
-  text
-}
-
-// The lines of each step that comes after the boards.
-fn last_steps(design: Design) -> List<List<Text>> {
-  (panels, plinth, fillers) = (extras.panels(design), extras.plinth(design), extras.fillers(design))
-  if panels.is_empty() and plinth.is_empty() and fillers.is_empty() {
-    return [["Check that the diagonals match, and slide the case into the alcove."]]
-  }
-
-  var steps: List<List<Text>> = [["Check that the diagonals match."]]
-  if not panels.is_empty() {
-    steps.push(with_parts("Turn the case over, keeping it square, and fix the back.", panels))
-  }
-
-  place = "{mm(design.fitting.left_gap)} from the left wall"
-  if plinth.is_empty() {
-    steps.push(["Stand the case up, and slide it into the alcove, {place}."])
-  } else {
-    steps.push(with_parts("Make the plinth, with every part on edge.", plinth))
-    steps.push(["Set the plinth {place} and {mm(design.fitting.back)} from the rear wall."])
-    steps.push(["Stand the case up, and put it on the plinth, {place}."])
-  }
-
-  if not fillers.is_empty() {
-    steps.push(with_parts("Scribe the fillers, and fit them.", fillers))
-  }
-
-  steps
-}
-
-fn with_parts(heading: Text, parts: [Extra]) -> List<Text> {
-  [heading] + parts.map(part => {
-    title = "{part.name} ({mm(part.length)} × {mm(part.width)})"
-    match part.role {
-      :panel(at) => "Fix {title} behind the boards, {mm(at)} from the case's left edge."
-      :front_rail => "Take {title} as the front rail."
-      :rear_rail => "Take {title} as the rear rail."
-      :bearer(at) => "Butt {title} between the rails, {mm(at)} from their left end."
-      :filler(axis, side) => "Fit {title} over the {side_name(axis, side)} gap."
-    }
-  })
-}
-
-fn numbered(index: Size) -> Text { "{index + 1}.".pad_start(4) }
-
-fn instructions(parts: Parts, step: Step) -> List<Text> {
-  board = parts.boards[step.board]
-  title = "{parts.names[step.board]} ({mm(board.length())})"
-  var lines: List<Text> = [
-    if step.fixings.is_empty() { "Stand {title} on its back edge." } else { "Put in {title}." },
-  ]
-  for fixing in step.fixings {
-    end = "the {side_name(parts.boards[fixing.board].axis, fixing.end)} end of {parts.names[fixing.board]}"
-    seat = "{parts.names[fixing.host]}'s {face_name(parts, fixing)}"
-    mark = "{mm(fixing.offset)} from its {side_name(parts.boards[fixing.host].axis, :low)} end"
-    lines.push(
-      if fixing.is_grooved {
-        "Glue {end} into {seat} groove, {mark}."
-      } else {
-        "Butt {end} to {seat} face, {mark}."
-      }
-    )
-  }
-
-  for loose in parts.fixings.filter(
-    fixing => fixing.board == step.board and not step.fixings.has(fixing)
-  ) {
-    lines.push(
-      "Prop its {side_name(board.axis, loose.end)} end until {parts.names[loose.host]} is in."
-    )
-  }
-
-  lines
-}
-
-pub fn fit_verdict(spare: Spare) -> Text {
-  if spare.fits() {
-    return "fits, {mm(spare.width)} spare across, {mm(spare.height)} above"
-  }
-
-  [(spare.width, "wide"), (spare.height, "tall"), (spare.depth, "deep")]
-    .filter(((left, _)) => left < 0)
-    .map(((left, word)) => "{mm(-left)} too {word}")
-    .join(", ")
-}
-
 fn fit_table(plan: Plan) -> Text {
   var rows = List<List<Text>>()
   for index, opening in plan.design.layout.openings {
@@ -264,16 +129,6 @@ fn fit_table(plan: Plan) -> Text {
 
   if rows.is_empty() { return "Nothing is stored." }
   tabulate([("On", :left), ("Right of", :left), ("Things", :left), ("Fit", :left)], rows)
-}
-
-pub fn sag_verdict(estimate: Estimate) -> Text {
-  allowed = estimate.allowed.to_fixed(2)
-  match estimate.verdict() {
-    :within(sag) => "sags {sag.to_fixed(2)}, within {allowed}"
-    :unsure(sag) => "about {sag.to_fixed(2)}, unsure, limit {allowed}"
-    :over(sag) => "SAGS {sag.to_fixed(2)}, over {allowed}"
-    :not_held => "NOT HELD UP at one end"
-  }
 }
 
 fn sag_table(plan: Plan) -> Text {

@@ -1,10 +1,10 @@
 import random
 import ./design { Joint, Stock }
 import ./geometry { Length }
-import ./report
 import ./samples { Edit, empty_case, four_square, jointed, new_file, point }
 import ./things { Thing, catalogue }
 import ./weighing { fifty_kg, is_near, sags }
+import ./wording
 
 // The figures for the samples' 980 mm shelf, for the formulas in any table of beams.
 const rigidity = 8000.0 * 330 * 20 * 20 * 20 / 12
@@ -135,7 +135,7 @@ test "two shelves that each carry the divider that the other ends on are held up
 }
 
 fn verdicts(design: Design) -> List<Text> {
-  sags(design).map(estimate => "{estimate.kg.to_fixed(1)} kg, {report.sag_verdict(estimate)}")
+  sags(design).map(estimate => "{estimate.kg.to_fixed(1)} kg, {wording.sag_verdict(estimate)}")
 }
 
 test "records that are pushed against a divider bend the shelf that it stands on" {

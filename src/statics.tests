@@ -4,9 +4,9 @@ import ./boards { Parts }
 import ./design { Design, Joint, Stock }
 import ./geometry { Axis, Length, Mm, Span }
 import ./lines { Line, find_lines }
-import ./report
 import ./samples { Edit, empty_case, fitted_gallery, gallery, jointed, point }
 import ./weighing { fifty_kg, is_near, sags }
+import ./wording
 
 // A shelf between two supports, with the kilograms on it and its sag times EI / g.
 data Stretch { level: Mm, clear: Span, kg: F64 = 0, bending: F64 = 0, is_held: Bool = true }
@@ -372,7 +372,7 @@ test "a span that says within sags no more anywhere, whichever shelf takes a div
         unstocked(design, Setup { loads_highest: number % 2 == 0, along: 0.3 + rng.float() * 0.4 })
       loaded = model.bearing(rows(design).map(row => (row, row.any_place(edit rng))))
       for index, estimate in found {
-        if not report.sag_verdict(estimate).contains("within") { continue }
+        if not wording.sag_verdict(estimate).contains("within") { continue }
         sag = estimate.sag else panic("it has a figure")
 
         // Rows are placed to a tenth, so the worst place may be half a tenth from the middle.

@@ -11,6 +11,7 @@ import ./geometry { Mm, Point }
 import ./report
 import ./selection { Mode }
 import ./things { catalogue }
+import ./wording
 
 const nudge: Mm = 10
 const out_of_line = "Boards had to go out of line. The locks or the room left no other way."
@@ -54,12 +55,12 @@ pub fn show(edit state: State) {
       })
     }
 
-    ui.label(report.alcove_size(plan.design), align: :right, width: :fill)
+    ui.label(wording.alcove_size(plan.design), align: :right, width: :fill)
   })
 
   ui.row(() => {
     show_hints("Tab mode")
-    ui.label(report.case_size(plan.design), align: :right, width: :fill)
+    ui.label(wording.case_size(plan.design), align: :right, width: :fill)
   })
 
   ui.row(height: :fill, () => {
@@ -128,11 +129,11 @@ fn show_status(state: State) {
   // The picture marks weak joints too, but they may be scrolled out of sight.
   weak_boards = state.app.plan.weak_boards
   if not weak_boards.is_empty() {
-    ui.label(report.weak_warning(state.app.plan.parts, weak_boards), style: drawing.bad)
+    ui.label(wording.weak_warning(state.app.plan.parts, weak_boards), style: drawing.bad)
   }
 
   design = state.app.plan.design
-  if ceiling.is_too_low(design) { ui.text(report.ceiling_verdict(design), style: drawing.bad) }
+  if ceiling.is_too_low(design) { ui.text(wording.ceiling_verdict(design), style: drawing.bad) }
   if state.save_problem is some(problem) { ui.text("Not saved: {problem}", style: drawing.bad) }
   if not state.notice.is_empty() { return ui.text(state.notice, style: drawing.bad) }
   if state.count > 1 {

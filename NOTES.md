@@ -27,14 +27,14 @@
     - A lock on the width of another opening in the same bay is outside the sum, so it has `E` refused.
     - It's one step to undo, or none if no board moves, and the same opening stays selected.
 13. **The ceiling.** No case is too tall for the given ceiling without a warning, which isn't a refusal.
-    - The case needs a ceiling as high as the diagonal of its side, back included, rounded up to a tenth, or as its top when it's on the plinth, if that's more. The sheets always give that figure.
-    - If the ceiling is lower, they say WON'T STAND UP, and so does the screen, whatever is selected. A ceiling that's lower than the alcove has no warning of its own.
+    - The case needs a ceiling as high as the diagonal of its side, back included, rounded up to a tenth, or as its top when it's on the plinth, if that's more. The report always gives that figure.
+    - If the ceiling is lower, it says WON'T STAND UP, and so does the screen, whatever is selected. A ceiling that's lower than the alcove has no warning of its own.
 
 ## Other rules
 
 ### The case and the alcove
 - No length is over 100 m.
-- The case always has two sides, a top and a bottom. The screen and the sheets give its size and the alcove's, and the screen's sums include the gaps and the plinth.
+- The case always has two sides, a top and a bottom. The screen and the report give its size and the alcove's, and the screen's sums include the gaps and the plinth.
 - The gaps, plinth, back and ceiling are saved, and a file that doesn't have them has none. They're applied together, as one step to undo, and a new alcove keeps them. If they change the case's size, it's refitted or refused as for a new alcove.
 - Unlocked openings share a change of stock or alcove in proportion to their sizes. Where bays side by side can't all do that, the opening that's hardest hit loses as little as it can, and each bay shares out what it's left with.
 

@@ -1,4 +1,4 @@
-// Fits cases to alcoves by typing into a new file, and reads the screen and the sheets.
+// Fits cases to alcoves by typing into a new file, and reads the screen and the report.
 import ./desk { escape, expect_same_result, fit, hall, typing, up }
 import ./fitting { Fitting }
 import ./samples { sizes }
@@ -8,7 +8,7 @@ test "the case is the alcove less the gaps and the plinth, and both sizes are gi
   expect desk.design().fitting
     == Fitting { left_gap: 15, right_gap: 25, top_gap: 20, plinth: 80, back: 6, ceiling: 2400 }
   expect sizes(desk.design(), :x) == [553, 553]
-  for text in [desk.screen, desk.sheets()] {
+  for text in [desk.screen, desk.report()] {
     expect text.contains("Alcove 1200 wide × 2400 high × 330 deep")
     expect text.contains("Case 1160 wide × 2300 high × 330 deep, in 18 mm stock")
   }

@@ -1,6 +1,6 @@
 import ./desk { fit, hall, typing }
 
-test "the sheets say what ceiling the case needs, and with the screen they warn of a lower one" {
+test "the report says what ceiling the case needs, and with the screen it warns of a lower one" {
   (tall, deep) = ("a1180\t2400\r", "a\t2000\t450\r")
   (keys, verdict): (Text, Str) = each(
     (hall(), "Needs a ceiling of 2380."),
@@ -22,7 +22,7 @@ test "the sheets say what ceiling the case needs, and with the screen they warn 
   )
 
   desk = typing(keys)
-  expect desk.sheets().lines().filter(line => line.contains("ceiling")) == [verdict]
+  expect desk.report().lines().filter(line => line.contains("ceiling")) == [verdict]
   expect desk.screen.contains(verdict) == verdict.starts_with("WON'T")
 }
 

@@ -60,13 +60,13 @@ pub fn Desk.press_on_shelf(edit self, at: Mm, keys: Str) {
 
 pub fn Desk.design(self) -> Design { @state.app.plan.design }
 
-pub fn Desk.sheets(self) -> Text { report.sheets(@state.app.plan) }
+pub fn Desk.report(self) -> Text { report.text(@state.app.plan) }
 
-// Typing either lot of keys gives the same design, screen and sheets.
+// Typing either lot of keys gives the same design, screen and report.
 pub fn expect_same_result(keys: Str, other_keys: Str) {
   (one, other) = (typing(keys), typing(other_keys))
   expect one.design() == other.design()
-  expect one.screen == other.screen and one.sheets() == other.sheets()
+  expect one.screen == other.screen and one.report() == other.report()
 }
 
 // The keys that fill in the fitting form. A figure that's left out keeps its value.
@@ -84,6 +84,6 @@ pub fn fit(
 // The keys for two bays, with all six figures of the fitting set.
 pub fn hall() -> Text { "a1200\t2400\rd" + fit("15", "25", "20", "80", "6", "2400") }
 
-pub fn Desk.section(self, title: Str) -> List<Text> { reading.section(@sheets(), title) }
+pub fn Desk.section(self, title: Str) -> List<Text> { reading.section(@report(), title) }
 
-pub fn Desk.rows(self, title: Str) -> List<Text> { reading.rows(@sheets(), title) }
+pub fn Desk.rows(self, title: Str) -> List<Text> { reading.rows(@report(), title) }

@@ -79,16 +79,16 @@ fn edit_design(path: Path) -> u8 {
   }
 }
 
-fn print_sheets(path: Path) -> u8 {
+fn print_report(path: Path) -> u8 {
   opened = storage.open(path) else fail Problem { message: "there's no such file" }
-  Console.print(report.sheets(Plan(opened.design)).trim_end())
+  Console.print(report.text(Plan(opened.design)).trim_end())
   0
 }
 
 pub fn main() -> u8 {
   options = cli.read<Options>("shelves") catch e { return cli.report(e) }
   path = options.file.path()
-  (if options.print { print_sheets(path) } else { edit_design(path) }) catch problem {
+  (if options.print { print_report(path) } else { edit_design(path) }) catch problem {
     io.report(1, "shelves: {system.unquoted_line(problem.message)}")
   }
 }

@@ -13,7 +13,7 @@ import ./wording {
 
 pub const picture_title = "FRONT VIEW"
 
-pub fn sheets(plan: Plan) -> Text {
+pub fn text(plan: Plan) -> Text {
   picture = drawing.on_paper(plan, Pair { x: 76, y: 30 })
   [
     "{alcove_size(plan.design)}\n{case_size(plan.design)}\n{ceiling_verdict(plan.design)}\n",

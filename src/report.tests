@@ -110,7 +110,7 @@ test "one deep groove is warned of, and each weak board has one line" {
     == ["WEAK: grooves leave only 4.4 of U1.", "WEAK: grooves leave only 4.4 of S3."]
 }
 
-test "the sheets say what doesn't fit, and what sags" {
+test "the report says what doesn't fit, and what sags" {
   expect fit_table(grooved()).lines() == [
     "On  Right of  Things       Fit",
     "S1  U1        Records ×50  fits, 230 spare across, 165 above",
@@ -119,7 +119,7 @@ test "the sheets say what doesn't fit, and what sags" {
   expect sag_table(grooved()).lines().has("S3           520   480  202.1  SAGS 1.62, over 0.82")
 }
 
-test "the sheets and the picture say that things fit just when they do" (seed: u32) {
+test "the report and the picture say that things fit just when they do" (seed: u32) {
   for design in gallery(seed) + fitted_gallery(seed) {
     stocked = design.layout.openings.filter(opening => not opening.things.is_empty())
     verdicts = stocked.map(opening => {
@@ -139,7 +139,7 @@ test "the sheets and the picture say that things fit just when they do" (seed: u
   }
 }
 
-// Whether the sheets have an upright fixed to a span, anywhere but at its ends.
+// Whether the report has an upright fixed to a span, anywhere but at its ends.
 fn has_divider(plan: Plan, estimate: Estimate) -> Bool {
   plan.parts.fixings.any(fixing => {
     foot = Span { low: fixing.point.x, high: fixing.point.x + plan.design.layout.thickness }

@@ -42,13 +42,13 @@ test "evened openings are the same when the file is opened again" with scenarios
     expect run_command("hall.json --print").stdout.contains("65 too tall")
 
     expect open_editor("eq").wait_for_exit(5s) == 0
-    sheets = run_command("hall.json --print").stdout
-    expect sheets.contains("40.7 above")
+    printed = run_command("hall.json --print").stdout
+    expect printed.contains("40.7 above")
 
     editor = open_editor("")
     expect editor.terminal_output().contains("Opening 573 × 355.7")
     editor.type_text("eq")
-    expect editor.wait_for_exit(5s) == 0 and run_command("hall.json --print").stdout == sheets
+    expect editor.wait_for_exit(5s) == 0 and run_command("hall.json --print").stdout == printed
   })
 }
 
@@ -56,8 +56,8 @@ test "the gaps, plinth, back and ceiling are the same when the file is opened ag
     with scenarios {
   scenarios.run(program.main, autostart: false, () => {
     expect open_editor("1200\t2400\rdf15\t25\t20\t80\t6\t2400\rq").wait_for_exit(5s) == 0
-    sheets = run_command("hall.json --print").stdout
-    expect sheets.lines()[..3] == [
+    printed = run_command("hall.json --print").stdout
+    expect printed.lines()[..3] == [
       "Alcove 1200 wide × 2400 high × 330 deep",
       "Case 1160 wide × 2300 high × 330 deep, in 18 mm stock",
       "Needs a ceiling of 2380.",
@@ -65,11 +65,11 @@ test "the gaps, plinth, back and ceiling are the same when the file is opened ag
 
     // It's saved again after a change and its undoing.
     expect open_editor("f\rsuq").wait_for_exit(5s) == 0
-    expect run_command("hall.json --print").stdout == sheets and sheets.contains("P3 (288 × 80)")
+    expect run_command("hall.json --print").stdout == printed and printed.contains("P3 (288 × 80)")
   })
 }
 
-test "q on the sheets doesn't end the program, and q on the drawing exits with 0" with scenarios {
+test "q on the report doesn't end the program, and q on the drawing exits with 0" with scenarios {
   scenarios.run(program.main, autostart: false, () => {
     editor = open_editor("\rpqpp")
     expect editor.exit_code() is none
@@ -100,8 +100,8 @@ test "a change brings back a file that was deleted" with scenarios {
     editor.type_text("sq")
     expect editor.wait_for_exit(5s) == 0
 
-    sheets = run_command("hall.json --print").stdout
-    expect reading.rows(sheets, "CUT LIST").has("3 864 330 18 S1 S2 S3")
+    printed = run_command("hall.json --print").stdout
+    expect reading.rows(printed, "CUT LIST").has("3 864 330 18 S1 S2 S3")
   })
 }
 
@@ -204,11 +204,11 @@ test "a file with no openings is refused, and not printed" with scenarios {
 }
 
 // A thorough run also damages this file, and looks for a panic.
-test "--print gives the sheets of the design that's in the file" with scenarios {
+test "--print gives the report of the design that's in the file" with scenarios {
   design = drawn(sitting(0)[..15])
   scenarios.run(program.main, autostart: false, () => {
     scenarios.write_file("hall.json", storage.encode(design))
     ran = run_command("hall.json --print")
-    expect ran.exit_code == 0 and ran.stdout == report.sheets(Plan(design))
+    expect ran.exit_code == 0 and ran.stdout == report.text(Plan(design))
   })
 }

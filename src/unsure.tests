@@ -20,7 +20,7 @@ test "a shelf under a divider is unsure" {
     "S4 sags 0.21, within 1.47",
     unsure_line,
   ]
-  expect desk.sheets().contains("S3▼") and not desk.sheets().contains("S2▼")
+  expect desk.report().contains("S3▼") and not desk.report().contains("S2▼")
 }
 
 test "a shelf is no longer unsure once its divider reaches the floor" {

@@ -25,8 +25,8 @@ pub data State {
   count: Size = 1,
   notice: Text = "",
   save_problem: Text? = none,
-  // The lines of the cut list and the other sheets, while they're shown.
-  sheets: Frozen<List<Text>>? = none,
+  // The lines of the report, while it's shown.
+  report_lines: Frozen<List<Text>>? = none,
 }
 
 pub fn State.new(take design: Design) -> State { State { app: App(design) } }
@@ -44,7 +44,7 @@ const common_hints = "←↑↓→/n select,a alcove,f fitting,t stock,p cut lis
 
 // This runs again after every key, so the state may only change inside a handler.
 pub fn show(edit state: State) {
-  if state.sheets is some(lines) { return show_sheets(edit state, lines) }
+  if state.report_lines is some(lines) { return show_report(edit state, lines) }
 
   (plan, selected) = (state.app.plan, state.app.selected)
   ui.row(() => {
@@ -154,16 +154,16 @@ fn show_hints(hints: Str) {
   ui.styled_text(runs)
 }
 
-fn show_sheets(edit state: State, lines: Frozen<List<Text>>) {
+fn show_report(edit state: State, lines: Frozen<List<Text>>) {
   // Words and tables wrap, so that no figure is lost. The picture is cut off at the edge instead.
-  picture = lines.find(report.picture_title) else panic("the sheets end with a picture")
-  ui.scroll_list("sheets", lines.size, index => {
+  picture = lines.find(report.picture_title) else panic("the report ends with a picture")
+  ui.scroll_list("report", lines.size, index => {
     if index < picture { ui.text(lines[index]) } else { ui.label(lines[index]) }
   })
 
   show_hints("↑↓/PgUp/PgDn scroll,Esc back,--print on the command line prints this")
   if ui.is_pressed(:escape) or ui.is_pressed(:char('p')) or ui.is_pressed(:char('q')) {
-    state.sheets = none
+    state.report_lines = none
   }
 }
 
@@ -183,7 +183,7 @@ fn press(edit state: State, key: tui.Key) {
     :char('u') => state.app.undo()
     :char('r') => state.app.redo()
     :char('p') =>
-      state.sheets = Frozen.of(report.sheets(state.app.plan).lines().map(line => "{line}"))
+      state.report_lines = Frozen.of(report.text(state.app.plan).lines().map(line => "{line}"))
     :char('q') => ui.quit()
     else => match state.app.selected {
       :opening(index) => press_in_opening(edit state, key, index, count)

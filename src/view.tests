@@ -79,12 +79,12 @@ test "undo and redo go through the changes" {
   expect screen_after("dusr").contains("nothing to redo")
 }
 
-test "p shows the sheets, and Escape goes back" {
+test "p shows the report, and Escape goes back" {
   expect screen_after("sp").contains("  3     980    330     20  S1 S2 S3")
   expect screen_after("spd{escape}") == screen_after("s")
 }
 
-test "q and p go back from the sheets to the drawing, and only there does q quit" {
+test "q and p go back from the report to the drawing, and only there does q quit" {
   var desk = typing("p")
   expect desk.screen.contains("CUT LIST")
 
@@ -210,7 +210,7 @@ test "each figure that's typed goes where its label says" {
     == [Thing { name: "Jar", count: 3, width: 40, height: 50, depth: 60, weight: 7 }]
 }
 
-test "the front view of a wide case isn't wrapped on the sheets" {
+test "the front view of a wide case isn't wrapped on the report" {
   expect screen_after("7dp{end_key}")
     .lines()[..20]
     .all(line => line.starts_with(" ║") or line.starts_with(" U1"))
@@ -220,11 +220,11 @@ fn left_edge(text: Str) -> Text {
   text.lines().map(line => "{unicode.truncate(line.pad_end(20), 12)}").join("\n")
 }
 
-test "on a screen of any width, the sheets' picture keeps its rows" (seed: u32, width: u8) {
+test "on a screen of any width, the report's picture keeps its rows" (seed: u32, width: u8) {
   (design, columns) = (gallery(seed)[0], Int(width) % 100 + 20)
   var desk = Desk(design, (columns, 16))
   desk.press("p{end_key}")
 
   // The picture ends with the case's bottom and the legend.
-  expect left_edge(desk.screen).contains(left_edge(desk.sheets().lines().last_items(6).join("\n")))
+  expect left_edge(desk.screen).contains(left_edge(desk.report().lines().last_items(6).join("\n")))
 }

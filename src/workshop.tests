@@ -1,4 +1,4 @@
-// Builds a case from nothing but the words on its printed sheets, as a carpenter would.
+// Builds a case from nothing but the words on its printed report, as a carpenter would.
 import random
 import ./bench { Groove, Piece, expect_to_fill }
 import ./design { Design, Joint, Stock }
@@ -33,27 +33,27 @@ fn axis_of(name: Str) -> Axis {
 }
 
 // The cut list's table, without the warnings below it.
-fn part_rows(sheets: Str) -> List<Text> {
-  rows(sheets, "CUT LIST").filter(row => not row.contains("TOO BIG"))
+fn part_rows(printed: Str) -> List<Text> {
+  rows(printed, "CUT LIST").filter(row => not row.contains("TOO BIG"))
 }
 
 // The cut list's rows of boards, which come before those of the other parts.
-fn board_rows(sheets: Str) -> List<Text> {
-  all = part_rows(sheets)
+fn board_rows(printed: Str) -> List<Text> {
+  all = part_rows(printed)
   copy all[..all.count(row => row.words().last()?.get(0) is some('U' | 'S'))]
 }
 
 // The assembly order up to the step that checks the diagonals, and from there on.
-fn assembly_rows(sheets: Str) -> (List<Text>, List<Text>) {
-  all = rows(sheets, "ASSEMBLY ORDER")
+fn assembly_rows(printed: Str) -> (List<Text>, List<Text>) {
+  all = rows(printed, "ASSEMBLY ORDER")
   check = all.find_where(row => row.contains("Check that the diagonals match"))
     else panic("they're checked")
   (copy all[..check], copy all[check..])
 }
 
-fn cut(sheets: Str, depth: Mm) -> Map<Text, Blank> {
+fn cut(printed: Str, depth: Mm) -> Map<Text, Blank> {
   var blanks = Map<Text, Blank>()
-  for row in board_rows(sheets) {
+  for row in board_rows(printed) {
     words = row.words().list()
     expect words[0].to_int() == words.size - 4 and number(words[2]) == depth
     for name in words[4..] {
@@ -62,7 +62,7 @@ fn cut(sheets: Str, depth: Mm) -> Map<Text, Blank> {
     }
   }
 
-  for row in rows(sheets, "GROOVES").filter(row => not row.starts_with("WEAK")) {
+  for row in rows(printed, "GROOVES").filter(row => not row.starts_with("WEAK")) {
     [host, face, from, "end", start, stop, deep, takes, ..] =
       row.words().list() else panic("can't read {row}")
     span = Span { low: number(start), high: number(stop) }
@@ -76,9 +76,9 @@ fn cut(sheets: Str, depth: Mm) -> Map<Text, Blank> {
 }
 
 // Follows the assembly order, in which a board has to be there before anything is done with it.
-fn read_joinings(sheets: Str, blanks: Map<Text, Blank>) -> List<Joining> {
+fn read_joinings(printed: Str, blanks: Map<Text, Blank>) -> List<Joining> {
   var present = Set<Text>(), propped = List<(Text, Side)>(), joinings = List<Joining>()
-  for row in assembly_rows(sheets).0 {
+  for row in assembly_rows(printed).0 {
     match row.replace("'s", "").words().list() {
       [_, "Stand", name, length, ..] | [_, "Put", "in", name, length] => {
         expect not present.has(name)
@@ -161,9 +161,9 @@ fn put_together(blanks: Map<Text, Blank>, joinings: [Joining]) -> Map<Text, Poin
 // A part that isn't a board, as it's cut.
 data Cutting { length: Mm, width: Mm, thickness: Mm }
 
-fn cut_extras(sheets: Str) -> Map<Text, Cutting> {
+fn cut_extras(printed: Str) -> Map<Text, Cutting> {
   var cuttings = Map<Text, Cutting>()
-  for row in part_rows(sheets)[board_rows(sheets).size..] {
+  for row in part_rows(printed)[board_rows(printed).size..] {
     words = row.words().list()
     expect words[0].to_int() == words.size - 4
     for name in words[4..] {
@@ -181,7 +181,7 @@ fn cut_extras(sheets: Str) -> Map<Text, Cutting> {
 
 // Follows the rest of the assembly order, with the case's boards together. Every part has to be
 // used once, and with the gaps they have to make up the alcove that was measured.
-fn expect_to_install(design: Design, sheets: Str, pieces: [Piece]) {
+fn expect_to_install(design: Design, printed: Str, pieces: [Piece]) {
   Design { alcove, fitting, .. } = design
   width = pieces.map(piece => piece.outline.x.high).max() else panic("there are boards")
   height = pieces.map(piece => piece.outline.y.high).max() else panic("there are boards")
@@ -189,14 +189,14 @@ fn expect_to_install(design: Design, sheets: Str, pieces: [Piece]) {
   expect fitting.left_gap + width + fitting.right_gap == alcove.width
   expect fitting.plinth + height + fitting.top_gap == alcove.height
 
-  var unused = cut_extras(sheets), covered: Mm = 0, rails = 0, marks = List<Mm>()
+  var unused = cut_extras(printed), covered: Mm = 0, rails = 0, marks = List<Mm>()
   var gaps = Map.of_pairs([
     ("left", fitting.left_gap),
     ("right", fitting.right_gap),
     ("top", fitting.top_gap),
   ])
   var stands_at: Mm = 0
-  (_, last_rows) = assembly_rows(sheets)
+  (_, last_rows) = assembly_rows(printed)
   expect (last_rows.size == 1) == unused.is_empty()
   for row in last_rows {
     if row.cut_text(" from the left wall") is (before, some(_)) {
@@ -245,22 +245,22 @@ fn expect_to_install(design: Design, sheets: Str, pieces: [Piece]) {
 }
 
 // The cut list ends with a line for each part that won't come out of a sheet, in the same order.
-fn expect_size_warnings(sheets: Str) {
+fn expect_size_warnings(printed: Str) {
   var warnings = List<Text>()
-  for row in part_rows(sheets) {
+  for row in part_rows(printed) {
     words = row.words().list()
     (length, width) = (number(words[1]), number(words[2]))
     if (length <= 2440 and width <= 1220) or (length <= 1220 and width <= 2440) { continue }
     for name in words[4..] { warnings.push("{name} is TOO BIG for a sheet.") }
   }
 
-  expect rows(sheets, "CUT LIST")[part_rows(sheets).size..] == warnings
+  expect rows(printed, "CUT LIST")[part_rows(printed).size..] == warnings
 }
 
 fn expect_to_build(design: Design) {
-  sheets = report.sheets(Plan(design))
-  blanks = cut(sheets, design.alcove.depth - design.fitting.back)
-  corners = put_together(blanks, read_joinings(sheets, blanks))
+  printed = report.text(Plan(design))
+  blanks = cut(printed, design.alcove.depth - design.fitting.back)
+  corners = put_together(blanks, read_joinings(printed, blanks))
   pieces = blanks.map((name, blank) => {
     (axis, corner) = (axis_of(name), corners[name])
     along = Span { low: corner.on(axis), high: corner.on(axis) + blank.length }
@@ -269,8 +269,8 @@ fn expect_to_build(design: Design) {
   })
 
   expect_to_fill(design.layout, pieces)
-  expect_to_install(design, sheets, pieces)
-  expect_size_warnings(sheets)
+  expect_to_install(design, printed, pieces)
+  expect_size_warnings(printed)
 
   // GROOVES ends with a warning for just those boards that are left with less than a quarter.
   var warnings = List<Text>()
@@ -281,7 +281,7 @@ fn expect_to_build(design: Design) {
     }
   }
 
-  grooves = rows(sheets, "GROOVES")
+  grooves = rows(printed, "GROOVES")
   expect grooves.last_items(warnings.size).sorted() == warnings.sorted()
   expect grooves.count(row => row.contains("WEAK")) == warnings.size
 
@@ -298,15 +298,15 @@ fn expect_to_build(design: Design) {
   }
 }
 
-test "the sheets for a crowded design build just that case" (seed: u32) {
+test "the report for a crowded design builds just that case" (seed: u32) {
   for design in gallery(seed) { expect_to_build(design) }
 }
 
-test "the sheets for a design with gaps, a plinth and a back fill just its alcove" (seed: u32) {
+test "the report for a design with gaps, a plinth and a back fills just its alcove" (seed: u32) {
   for design in fitted_gallery(seed) { expect_to_build(design) }
 }
 
-test "the sheets warn of just the parts that are too big, in an alcove of about a sheet's size" (
+test "the report warns of just the parts that are too big, in an alcove of about a sheet's size" (
   seed: u32,
 ) {
   var rng = random.new(seed), designs = fitted_gallery(seed)
@@ -318,14 +318,14 @@ test "the sheets warn of just the parts that are too big, in an alcove of about 
   }
 }
 
-test "the sheets for any drawn design build just that case" (
+test "the report for any drawn design builds just that case" (
   steps: List<Edit>,
   joints: [Joint; 7],
 ) {
   expect_to_build(jointed(steps, joints))
 }
 
-test "the sheets warn of just the boards that grooves leave weak, on either side of the limit" (
+test "the report warns of just the boards that grooves leave weak, on either side of the limit" (
   seed: u32,
 ) {
   for drawn in gallery(seed) {
@@ -368,7 +368,7 @@ fn staggered(edit rng: random.Rng) -> Design {
   design
 }
 
-test "the sheets warn of just the weak boards, where grooves overlap, touch or just miss" (
+test "the report warns of just the weak boards, where grooves overlap, touch or just miss" (
   seed: u32,
 ) {
   var rng = random.new(seed)

@@ -1,4 +1,4 @@
-// Examples of evening out, by keys and on a design. evening_model.tests has the generated ones.
+// Evening out, by keys and on a design. evening_model.tests compares it with a model.
 import ./boards { Board }
 import ./design { Joint }
 import ./desk { Desk, typing }

@@ -1,5 +1,5 @@
 // A program that refused every change would keep every claim, so these tests say, from the rules in
-// NOTES.md, which changes have to be accepted.
+// README.md and NOTES.md, which changes have to be accepted.
 import random
 import ./boards { Board, Parts }
 import ./design { Design, Joint, Stock }

@@ -1,4 +1,4 @@
-// These tests run whole copies of the program on a simulated machine.
+// Saving, quitting and printing, by whole copies of the program on a simulated machine.
 import tasks
 import server/scenarios { HostProcess, becomes_true, run_command, start_command }
 import ./main as program
@@ -23,6 +23,25 @@ fn set_width(editor: HostProcess, width: Str) {
 
 fn printed_width() -> Text {
   run_command("hall.json --print").stdout.trim_prefix("Alcove ").cut(' ').0
+}
+
+test "the keys in README.md give the cut list that it shows" with scenarios {
+  scenarios.run(program.main, autostart: false, () => {
+    expect open_editor("900\rd2si\r\rq").wait_for_exit(5s) == 0
+    expect run_command("hall.json --print").stdout.lines()[..11] == [
+      "Alcove 900 wide × 2100 high × 330 deep",
+      "Case 900 wide × 2100 high × 330 deep, in 18 mm stock",
+      "Needs a ceiling of 2125.8.",
+      "",
+      "CUT LIST",
+      "Lengths include what sits in grooves, and nothing for the saw's kerf.",
+      "Qty  Length  Width  Thick  Boards",
+      "  2    2100    330     18  U1 U3",
+      "  1    2064    330     18  U2",
+      "  2     864    330     18  S1 S4",
+      "  2     423    330     18  S2 S3",
+    ]
+  })
 }
 
 test "a design survives a power cut, and is printed" with scenarios {
